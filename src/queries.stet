@@ -1,0 +1,20 @@
+// The commands that only read.
+import ./protocol { Query }
+import ./state { State }
+
+// Returns the reply.
+pub fn run(state: State, query: Query) -> Text {
+  match query {
+    :show(material) => {
+      state.catalog.check_defined(material)
+      listing([])
+    }
+  }
+}
+
+fn listing(lines: [Text]) -> Text {
+  var reply = "OK {lines.size}"
+  for line in lines { reply.add("\n{line}") }
+
+  reply
+}

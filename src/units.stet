@@ -1,0 +1,8 @@
+// Names and amounts. Each one's range is part of its type, so it's checked once, where it's read.
+
+// The name of a material, a station or a batch. It has no capitals, so it has only one spelling.
+pub type Name = Text where is_name(it)
+
+fn is_name(text: Str) -> Bool {
+  1 <= text.size <= 64 and text.bytes.all(c => c is 'a'..='z' | '0'..='9' | '-' | '_' | '.')
+}

@@ -5,7 +5,7 @@ import ./state { State }
 // Returns the reply.
 pub fn run(edit state: State, command: Command) -> Text {
   match command {
-    :define(material) => state.catalog.define(material)
+    :define(material, recipe) => state.catalog.define(material, recipe)
   }
 
   "OK"

@@ -1,23 +1,59 @@
 // Parses a line into a request. README.md lists the commands.
+import ./materials { Component, Parts, Recipe, Strength }
 import ./rejection { Rejection }
-import ./units { Name }
+import ./units { Name, Percent }
 
 pub type Request = query(Query) | command(Command)
 
-pub type Query = | show(material: Name)
+pub type Query = show(material: Name)
 
-pub type Command = | define(material: Name)
+pub type Command = define(material: Name, recipe: Recipe)
 
 pub fn parse(line: [u8]) -> Request {
   text = line.utf8() else fail Rejection.unknown
-  match text.words().list()[..] {
-    ["MATERIAL", name] => :command(:define(parse_name(name)))
+  words = text.words().list()
+  match words[..] {
+    ["MATERIAL", name] => :command(:define(parse_name(name), []))
+    ["BLEND", name, ..] => :command(:define(parse_name(name), parse_recipe(words[2..])))
+    ["DILUTION", name, material, strength, solvent] => {
+      recipe =
+        materials.dilution(parse_name(material), parse_strength(strength), parse_name(solvent))
+      :command(:define(parse_name(name), recipe))
+    }
     ["SHOW", name] => :query(:show(parse_name(name)))
     [word, ..] if is_command(word) => fail Rejection.args
     else => fail Rejection.unknown
   }
 }
 
-fn is_command(word: Str) -> Bool { word is "MATERIAL" | "SHOW" }
+fn is_command(word: Str) -> Bool { word is "MATERIAL" | "BLEND" | "DILUTION" | "SHOW" }
+
+fn parse_recipe(words: [Str]) -> Recipe {
+  parse_pairs(words, (material, parts) => Component { material, parts: parse_parts(parts) })
+}
+
+// Reads a list in which each material's name is followed by its quantity.
+fn parse_pairs<T: Owned>(words: [Str], to_item: fn(Name, Str) -> T fails Rejection) -> List<T> {
+  if words.is_empty() or words.size % 2 != 0 { fail Rejection.args }
+  if words.size / 2 > materials.max_components { fail Rejection.full("ingredients") }
+  var items = List<T>()
+  for at in 0..words.size by 2 { items.push(to_item(parse_name(words[at]), words[at + 1])) }
+
+  items
+}
 
 fn parse_name(word: Str) -> Name { Name.of(word) else fail Rejection.bad("name") }
+
+fn parse_parts(word: Str) -> Parts {
+  Parts.of(parse_number(word, "parts")) else fail Rejection.bad("parts")
+}
+
+fn parse_strength(word: Str) -> Strength {
+  Strength.of(parse_percent(word, "strength")) else fail Rejection.bad("strength")
+}
+
+fn parse_number(word: Str, kind: Str) -> Int { word.parse_digits(10) else fail Rejection.bad(kind) }
+
+fn parse_percent(word: Str, kind: Str) -> Percent {
+  Percent.read(word) else fail Rejection.bad(kind)
+}

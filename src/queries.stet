@@ -5,10 +5,7 @@ import ./state { State }
 // Returns the reply.
 pub fn run(state: State, query: Query) -> Text {
   match query {
-    :show(material) => {
-      state.catalog.check_defined(material)
-      listing([])
-    }
+    :show(material) => listing(state.catalog.recipe(material).map(it => "{it.material} {it.parts}"))
   }
 }
 

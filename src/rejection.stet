@@ -6,6 +6,7 @@ pub type Rejection =
   | args           // It has the wrong number of arguments.
   | bad(Text)      // The argument of this kind is malformed or out of range.
   | missing(Name)  // Nothing has this name.
+  | exists(Name)   // Something else already has this name.
   | full(Text)     // There would be too many of these.
 
 // Returns the reply that the client gets.
@@ -15,6 +16,7 @@ pub fn Rejection.reply(self) -> Text {
     :args => "ERR args"
     :bad(kind) => "ERR bad {kind}"
     :missing(name) => "ERR missing {name}"
+    :exists(name) => "ERR exists {name}"
     :full(kind) => "ERR full {kind}"
   }
 }

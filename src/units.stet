@@ -6,3 +6,6 @@ pub type Name = Text where is_name(it)
 fn is_name(text: Str) -> Bool {
   1 <= text.size <= 64 and text.bytes.all(c => c is 'a'..='z' | '0'..='9' | '-' | '_' | '.')
 }
+
+pub type Percent = Decimal(4)
+pub const hundred_percent = 1_000_000  // in a Percent's units

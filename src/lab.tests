@@ -1,0 +1,30 @@
+// Runs requests as talk.stet does, but with no network or disk.
+import ./commands
+import ./protocol
+import ./queries
+import ./state { State }
+
+pub type Lab { pub state: State = State {} }
+
+// Returns a lab that has accepted each of these requests.
+pub fn Lab.new(lines: [Str]) -> Lab {
+  var lab = Lab {}
+  for line in lines { expect lab.send(line).starts_with("OK") }
+
+  lab
+}
+
+// Returns the reply. A rejected request's draft is discarded.
+pub fn Lab.send(edit self, line: Str) -> Text {
+  var draft = copy @state
+  reply = respond(edit draft, line) catch e { return e.reply() }
+  @state = draft
+  reply
+}
+
+fn respond(edit state: State, line: Str) -> Text {
+  match protocol.parse(line) {
+    :query(query) => queries.run(state, query)
+    :command(command) => commands.run(edit state, command)
+  }
+}

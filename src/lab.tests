@@ -3,6 +3,7 @@ import ./commands
 import ./protocol
 import ./queries
 import ./state { State }
+import ./stations { ConnectionId }
 
 pub type Lab { pub state: State = State {} }
 
@@ -14,17 +15,17 @@ pub fn Lab.new(lines: [Str]) -> Lab {
   lab
 }
 
-// Returns the reply. A rejected request's draft is discarded.
-pub fn Lab.send(edit self, line: Str) -> Text {
+// Returns the reply to a request on a numbered connection. A rejected request's draft is discarded.
+pub fn Lab.send(edit self, line: Str, on: Int = 0) -> Text {
   var draft = copy @state
-  reply = respond(edit draft, line) catch e { return e.reply() }
+  reply = respond(edit draft, line, ConnectionId(on)) catch e { return e.reply() }
   @state = draft
   reply
 }
 
-fn respond(edit state: State, line: Str) -> Text {
+fn respond(edit state: State, line: Str, connection: ConnectionId) -> Text {
   match protocol.parse(line) {
     :query(query) => queries.run(state, query)
-    :command(command) => commands.run(edit state, command)
+    :command(command) => commands.run(edit state, command, connection)
   }
 }

@@ -1,13 +1,17 @@
 // Parses a line into a request. README.md lists the commands.
 import ./materials { Component, Parts, Recipe, Strength }
 import ./rejection { Rejection }
-import ./units { Name, Percent }
+import ./stations { Kind, Station }
+import ./units { Amount, Name, Percent, Weight }
 
 pub type Request = query(Query) | command(Command)
 
-pub type Query = show(material: Name)
+pub type Query = show(material: Name) | inventory(station: Name)
 
-pub type Command = define(material: Name, recipe: Recipe)
+pub type Command =
+  | define(material: Name, recipe: Recipe)
+  | register(Station)
+  | set_stock(material: Name, weight: Weight)
 
 pub fn parse(line: [u8]) -> Request {
   text = line.utf8() else fail Rejection.unknown
@@ -20,13 +24,22 @@ pub fn parse(line: [u8]) -> Request {
         materials.dilution(parse_name(material), parse_strength(strength), parse_name(solvent))
       :command(:define(parse_name(name), recipe))
     }
+    ["STATION", name, kind, precision] => :command(:register(Station {
+      name: parse_name(name),
+      kind: Kind.from_name(kind) else fail Rejection.bad("kind"),
+      precision: parse_amount(precision),
+    }))
+    ["STOCK", material, weight] => :command(:set_stock(parse_name(material), parse_weight(weight)))
+    ["INVENTORY", name] => :query(:inventory(parse_name(name)))
     ["SHOW", name] => :query(:show(parse_name(name)))
     [word, ..] if is_command(word) => fail Rejection.args
     else => fail Rejection.unknown
   }
 }
 
-fn is_command(word: Str) -> Bool { word is "MATERIAL" | "BLEND" | "DILUTION" | "SHOW" }
+fn is_command(word: Str) -> Bool {
+  word is "MATERIAL" | "BLEND" | "DILUTION" | "SHOW" | "STATION" | "STOCK" | "INVENTORY"
+}
 
 fn parse_recipe(words: [Str]) -> Recipe {
   parse_pairs(words, (material, parts) => Component { material, parts: parse_parts(parts) })
@@ -43,6 +56,14 @@ fn parse_pairs<T: Owned>(words: [Str], to_item: fn(Name, Str) -> T fails Rejecti
 }
 
 fn parse_name(word: Str) -> Name { Name.of(word) else fail Rejection.bad("name") }
+
+fn parse_weight(word: Str) -> Weight {
+  Weight.of(parse_number(word, "weight")) else fail Rejection.bad("weight")
+}
+
+fn parse_amount(word: Str) -> Amount {
+  Amount.of(parse_weight(word)) else fail Rejection.bad("weight")
+}
 
 fn parse_parts(word: Str) -> Parts {
   Parts.of(parse_number(word, "parts")) else fail Rejection.bad("parts")

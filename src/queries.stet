@@ -6,6 +6,8 @@ import ./state { State }
 pub fn run(state: State, query: Query) -> Text {
   match query {
     :show(material) => listing(state.catalog.recipe(material).map(it => "{it.material} {it.parts}"))
+    :inventory(station) =>
+      listing(state.stations.inventory(station).map((material, amount) => "{material} {amount}"))
   }
 }
 

@@ -8,6 +8,7 @@ pub type Rejection =
   | missing(Name)  // Nothing has this name.
   | exists(Name)   // Something else already has this name.
   | full(Text)     // There would be too many of these.
+  | unregistered   // Only a station may send this, and the connection doesn't speak for one.
 
 // Returns the reply that the client gets.
 pub fn Rejection.reply(self) -> Text {
@@ -18,5 +19,6 @@ pub fn Rejection.reply(self) -> Text {
     :missing(name) => "ERR missing {name}"
     :exists(name) => "ERR exists {name}"
     :full(kind) => "ERR full {kind}"
+    :unregistered => "ERR unregistered"
   }
 }

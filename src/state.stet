@@ -2,8 +2,9 @@
 import server/saved_state
 import server/store
 import ./materials { Catalog }
+import ./stations { Stations }
 
-pub data State { catalog: Catalog = Catalog.new() }
+pub data State { catalog: Catalog = Catalog.new(), stations: Stations = Stations.new() }
 pub State is store.Tables
 
 pub const database = saved_state.Database<State>.new()

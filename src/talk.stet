@@ -8,6 +8,7 @@ import ./protocol
 import ./queries
 import ./rejection { Rejection }
 import ./state { database, State }
+import ./stations { ConnectionId }
 
 const max_line_size = 32 << 10
 
@@ -20,10 +21,11 @@ pub const options: listener.Options = listener.Options {
 }
 
 pub fn handle_connection(edit connection: listener.Connection) {
+  id = ConnectionId(Random.below(Int.max_value()))
   loop {
     connection.mark_idle()
     line = connection.read_line(max_line_size)
-    reply = respond(line) catch e {
+    reply = respond(line, id) catch e {
       match e {
         // The client may be speaking another protocol, so its later lines mustn't run as commands.
         Rejection(:unknown) => return connection.send("{Rejection.unknown.reply()}\n")
@@ -47,10 +49,10 @@ pub fn send_goodbye(socket: net.Conn, reason: listener.EndReason) {
   }
 }
 
-fn respond(line: [u8]) -> Text {
+fn respond(line: [u8], id: ConnectionId) -> Text {
   match protocol.parse(line) {
     :query(query) => queries.run(database.state(), query)
     :command(command) =>
-      database.change(rules.no_caller(), (state, _) => commands.run(edit state, command))
+      database.change(rules.no_caller(), (state, _) => commands.run(edit state, command, id))
   }
 }

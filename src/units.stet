@@ -7,5 +7,10 @@ fn is_name(text: Str) -> Bool {
   1 <= text.size <= 64 and text.bytes.all(c => c is 'a'..='z' | '0'..='9' | '-' | '_' | '.')
 }
 
+// Weights are in whole milligrams, up to a tonne.
+pub const max_weight = 1_000_000_000
+pub type Weight = Int where 0 <= it <= max_weight
+pub type Amount = Int where 1 <= it <= max_weight
+
 pub type Percent = Decimal(4)
 pub const hundred_percent = 1_000_000  // in a Percent's units

@@ -1,0 +1,77 @@
+// The dosing machines and hand-weighing stations, and what each has in stock.
+import server/store
+import ./rejection { Rejection }
+import ./units { Amount, Name, Weight }
+
+const max_stations = 1_000
+
+pub type Kind = machine | hand
+
+// `precision` is the step of the station's scale.
+pub data Station { name: Name, kind: Kind, precision: Amount }
+
+// A random number that stands for one TCP connection.
+pub type ConnectionId = distinct Int
+
+// Only the connection that registered a station last may speak for it. Otherwise a dead connection
+// that was still waiting for work could take a pour that nobody would ever see.
+data Registration { kind: Kind, precision: Amount, connection: ConnectionId? }
+data RegistrationIndexes { connection: store.Index<Int> }
+
+RegistrationIndexes is store.Indexes<Name, Registration> {
+  fn add_keys(edit self, _name: Name, registration: Registration) {
+    if registration.connection is some(id) { @connection.add_unique(Int(id)) }
+  }
+}
+
+data Holding { amount: Amount }
+
+pub type Stations {
+  registrations: store.Table<Name, Registration, store.InMemory, RegistrationIndexes> =
+    store.Table(),
+  stock: store.Table<(Name, Name), Holding> = store.Table(),  // by station, and then material
+}
+
+pub Stations is store.Tables
+
+pub fn Stations.new() -> Stations { Stations {} }
+
+// A station that registers again keeps its stock.
+pub fn Stations.register(edit self, station: Station, connection: ConnectionId) {
+  if not @registrations.has(station.name) and @registrations.size() >= max_stations {
+    fail Rejection.full("stations")
+  }
+
+  if @registrations.find(it => it.connection, Int(connection)) is some((previous, _)) {
+    _ = @registrations.update(previous, registration => { registration.connection = none })
+  }
+
+  Station { name, kind, precision } = station
+  @registrations.put(name, Registration { kind, precision, connection })
+}
+
+// Returns the station that a connection speaks for.
+pub fn Stations.on_connection(self, connection: ConnectionId) -> Station {
+  (name, registration) =
+    @registrations.find(it => it.connection, Int(connection)) else fail Rejection.unregistered
+  Station { name, kind: registration.kind, precision: registration.precision }
+}
+
+// ## Stock
+
+pub fn Stations.set_stock(edit self, station: Name, material: Name, weight: Weight) {
+  if Amount.of(weight) is some(amount) {
+    @stock.put((station, material), Holding { amount })
+  } else {
+    @stock.remove((station, material))
+  }
+}
+
+// Returns how much a station has of each material that it stocks, in order of name.
+pub fn Stations.inventory(self, station: Name) -> Map<Name, Amount> {
+  if not @registrations.has(station) { fail Rejection.missing(station) }
+  var inventory = Map<Name, Amount>()
+  for row in @stock.all().under(station) { inventory[row.key().1] = row.value().amount }
+
+  inventory
+}

@@ -1,0 +1,150 @@
+// The arithmetic of one bottle: what's in it, what to pour next, and how to recover from an
+// overshoot. All of it is in whole milligrams.
+import bytes { Bytes }
+import ./units { Amount, hundred_percent, max_weight, Name, Percent, Weight }
+
+pub const max_ingredients = 250
+
+// How far an ingredient may be from its target, either way.
+pub type Tolerance = Percent where 0 < it <= 50
+
+// A station's report is recorded even if it's more than the bottle was meant to hold.
+pub type Poured = Int where 0 <= it <= 2 * max_weight
+
+// `ordered` is the ingredient's target before any enlargement.
+pub data Ingredient { material: Name, ordered: Amount, poured: Poured = 0 }
+
+// The most that a weight may differ from this target.
+pub fn allowance(target: Weight, tolerance: Tolerance) -> Weight {
+  target * tolerance.units / hundred_percent
+}
+
+// A scale can weigh an ingredient only if one of its steps is within the ingredient's tolerance.
+pub fn is_precise_enough(precision: Amount, target: Weight, tolerance: Tolerance) -> Bool {
+  claim result == (precision * 1_000_000 <= target * tolerance.units)
+
+  precision <= allowance(target, tolerance)
+}
+
+pub type Bottle {
+  pub readonly ingredients: List<Ingredient>,  // in the order that they're poured
+  pub readonly ordered_size: Amount,
+  pub readonly size: Amount,  // what the batch is now meant to weigh
+  pub readonly limit: Amount,
+  pub readonly tolerance: Tolerance,
+}
+  claim @ingredients.size <= max_ingredients
+  claim every ingredient in @ingredients { ingredient.ordered <= @ordered_size }
+  // **The limit.** A batch is never sized for more than its bottle holds.
+  claim @ordered_size <= @size <= @limit
+
+pub Bottle is Bytes
+
+// Returns an empty bottle, or none if the amounts don't fit in it. The smallest is poured first,
+// since it's the easiest to overshoot, and an early overshoot needs few top-ups.
+pub fn Bottle.plan(amounts: [(Name, Amount)], limit: Amount, tolerance: Tolerance) -> Bottle? {
+  require 1 <= amounts.size <= max_ingredients
+
+  var ingredients = amounts.map(((material, ordered)) => Ingredient { material, ordered })
+  ingredients.sort_by(it => (it.ordered, it.material[..]))
+  size = ingredients.sum(it => it.ordered)
+  if size > limit { return none }
+  Bottle { ingredients, ordered_size: size, size, limit, tolerance }
+}
+
+pub fn Bottle.contents(self) -> Int { @ingredients.sum(it => it.poured) }
+
+// ## Targets
+
+pub fn Bottle.target(self, ingredient: Ingredient) -> Weight {
+  require ingredient.ordered <= @ordered_size
+
+  ingredient.ordered * @size / @ordered_size
+}
+
+fn Bottle.least(self, ingredient: Ingredient) -> Int {
+  require ingredient.ordered <= @ordered_size
+
+  target = @target(ingredient)
+  target - allowance(target, @tolerance)
+}
+
+pub type Verdict = short | within | over
+
+pub fn Bottle.verdict(self, ingredient: Ingredient) -> Verdict {
+  require ingredient.ordered <= @ordered_size
+
+  target = @target(ingredient)
+  excess = ingredient.poured - target
+  allowed = allowance(target, @tolerance)
+  if excess < -allowed { :short } else if excess > allowed { :over } else { :within }
+}
+
+// The room that would be left if every short ingredient were brought just within tolerance.
+fn Bottle.spare_room(self) -> Int { @limit - @ingredients.sum(it => max(it.poured, @least(it))) }
+
+// Whether the batch can be finished at its present size, by only adding to it.
+pub fn Bottle.can_finish(self) -> Bool {
+  @spare_room() >= 0 and @ingredients.all(it => @verdict(it) is not :over)
+}
+
+pub fn Bottle.is_finished(self) -> Bool {
+  // **Passing.** Each ingredient is within tolerance of its share of the batch, rounded down.
+  claim result == (@contents() <= @limit and every it in @ingredients { is_on_target(self, it) })
+
+  @contents() <= @limit and @ingredients.all(it => @verdict(it) is :within)
+}
+
+pub spec fn is_on_target(bottle: Bottle, ingredient: Ingredient) -> Bool {
+  target = ingredient.ordered * bottle.size / bottle.ordered_size
+  (ingredient.poured - target).abs() * 1_000_000 <= target * bottle.tolerance.units
+}
+
+// ## Pouring
+
+// `ingredient` is a position in the bottle's ingredients.
+pub data Pour { ingredient: Size, amount: Amount }
+
+// Returns the first pour that a station with this precision and stock can make.
+pub fn Bottle.next_pour(self, precision: Amount, stock: Map<Name, Amount>) -> Pour? {
+  claim if result is some(pour) { is_safe(self, pour) and suits(self, pour, precision, stock) }
+
+  for index, ingredient in @ingredients {
+    in_stock = stock.get(ingredient.material) else continue
+    if @verdict(ingredient) is not :short { continue }
+    target = @target(ingredient)
+    if not is_precise_enough(precision, target, @tolerance) { continue }
+
+    // In a tight bottle, aim below the target, to leave room for the other ingredients.
+    aim = min(target, @least(ingredient) + @spare_room())
+    steps = min(aim - ingredient.poured, in_stock) / precision
+    if steps > 0 { return Pour { ingredient: index, amount: steps * precision } }
+  }
+
+  none
+}
+
+// **Safe pours.** A pour adds material, and passes neither the limit nor the ingredient's share.
+pub spec fn is_safe(bottle: Bottle, pour: Pour) -> Bool {
+  ingredient = bottle.ingredients.get(pour.ingredient) else return false
+  pour.amount > 0
+    and bottle.ingredients.sum(it => it.poured) + pour.amount <= bottle.limit
+    and (ingredient.poured + pour.amount) * bottle.ordered_size <= ingredient.ordered * bottle.size
+}
+
+// **Suitable pours.** The station has that much, and can weigh it within the tolerance.
+pub spec fn suits(bottle: Bottle, pour: Pour, precision: Amount, stock: Map<Name, Amount>) -> Bool {
+  ingredient = bottle.ingredients.get(pour.ingredient) else return false
+  target = ingredient.ordered * bottle.size / bottle.ordered_size
+  pour.amount <= (stock.get(ingredient.material) else 0)
+    and pour.amount % precision == 0
+    and precision * 1_000_000 <= target * bottle.tolerance.units
+}
+
+// Records what went in.
+pub fn Bottle.add(edit self, index: Size, weight: Weight) {
+  require index < @ingredients.size, @contents() <= @limit
+  claim @contents() == old @contents() + weight
+
+  @ingredients[index].poured += weight
+}

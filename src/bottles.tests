@@ -1,0 +1,50 @@
+// Returns an empty bottle for ingredients named a, b, c and so on.
+fn bottle_of(amounts: [Amount], limit: Amount, tolerance: Tolerance = 1) -> Bottle {
+  named = List.filled_by(amounts.size, i => (Name("abcdef"[i..i + 1]), amounts[i]))
+  Bottle.plan(named, limit, tolerance) else panic("the amounts fit")
+}
+
+// Returns the next pour's ingredient and amount, at a station that has `in_stock` of everything.
+fn Bottle.asks(self, precision: Amount = 1, in_stock: Amount = max_weight) -> (Int, Int)? {
+  pour = try @next_pour(precision, Map.of(@ingredients, it => (it.material, in_stock)))
+  (pour.ingredient, pour.amount)
+}
+
+test "a formula has to fit its bottle, and is poured smallest first" {
+  expect Bottle.plan([("a", 600), ("b", 401)], 1_000, 1) is none
+  expect bottle_of([600, 200, 200], 1_000).ingredients.map(it => it.material) == ["b", "c", "a"]
+}
+
+test "the tolerance includes its edges, and a fraction of a milligram doesn't widen it" {
+  for (poured, passes) in [(1_088, false), (1_089, true), (1_109, true), (1_110, false)] {
+    var bottle = bottle_of([1_099], 1_109)
+    bottle.add(0, poured)
+    expect bottle.is_finished() == passes
+  }
+}
+
+test "a short pour is topped up to its target, unless it's within tolerance" {
+  var bottle = bottle_of([1_000, 3_000], 5_000)
+  bottle.add(0, 989)
+  expect bottle.asks() == (0, 11)
+  bottle.add(0, 1)
+  expect bottle.asks() == (1, 3_000)
+}
+
+test "a pour suits the station's precision and stock" {
+  bottle = bottle_of([1_005, 3_005], 5_000)
+  expect bottle.asks(precision: 10) == (0, 1_000)
+  expect bottle.asks(precision: 11) == (1, 3_003)
+  expect bottle.asks(precision: 31) is none
+  expect bottle.asks(precision: 10, in_stock: 255) == (0, 250)
+  expect bottle.asks(precision: 10, in_stock: 9) is none
+  expect bottle.next_pour(1, Map()) is none
+}
+
+test "in a tight bottle, a later pour aims low to make up for an earlier one" {
+  var bottle = bottle_of([1_000, 3_000], 4_000)
+  bottle.add(0, 1_010)
+  expect bottle.asks() == (1, 2_990)
+  bottle.add(1, 2_991)
+  expect not bottle.is_finished() and not bottle.can_finish()
+}

@@ -141,10 +141,100 @@ pub spec fn suits(bottle: Bottle, pour: Pour, precision: Amount, stock: Map<Name
     and precision * 1_000_000 <= target * bottle.tolerance.units
 }
 
-// Records what went in.
+// ## Overshoots
+
+// Records what went in, and enlarges the batch if that was an overshoot and the bottle has room.
 pub fn Bottle.add(edit self, index: Size, weight: Weight) {
-  require index < @ingredients.size, @contents() <= @limit
-  claim @contents() == old @contents() + weight
+  require index < @ingredients.size, @can_finish()
+
+  // **Weights.** The weight is counted once, for its own ingredient.
+  claim @ingredients.size == old @ingredients.size
+  claim every at, was in old @ingredients {
+    @ingredients[at]
+      == if at == index { Ingredient { ..was, poured: was.poured + weight } } else { was }
+  }
+
+  claim @size >= old @size and @limit == old @limit and @tolerance == old @tolerance
+
+  // **Recovery.** A batch is only left unfinishable if no size up to the limit would save it.
+  claim every size: Amount {
+    if @can_finish_at(size) { @can_finish() }
+  }
 
   @ingredients[index].poured += weight
+  @size = @best_size(index)
+}
+
+// After an overshoot, the best size makes it the ingredient's new target. If the bottle has no room
+// for that, the smallest size that brings it within tolerance needs the least room of any.
+fn Bottle.best_size(self, index: Size) -> Amount {
+  require index < @ingredients.size
+  proved require every at, it in @ingredients { at == index or @verdict(it) is not :over }
+  claim result == @size or @can_finish_at(result)
+  claim every size: Amount {
+    if @can_finish_at(size) { @can_finish_at(result) }
+  }
+
+  ingredient = @ingredients[index]
+  if @verdict(ingredient) is not :over {
+    prove every size: Amount {
+      if @can_finish_at(size) { @can_finish_at(@size) }
+    } by {
+      smaller_size_needs_less_room(self, @size, size)
+    }
+
+    return @size
+  }
+
+  in_proportion = (ingredient.poured * @ordered_size).ceil_div(ingredient.ordered)
+  if @can_finish_at(in_proportion) { return in_proportion }
+
+  just_enough = @smallest_size_for(ingredient)
+  prove every size: Amount {
+    if @can_finish_at(size) { @can_finish_at(just_enough) }
+  } by {
+    smaller_size_needs_less_room(self, just_enough, size)
+    prove not is_not_over(self, ingredient, @size)
+    prove is_not_over(self, ingredient, size)
+    prove @size < just_enough <= size
+    prove is_not_over(self, ingredient, just_enough)
+    larger_size_adds_no_overshoot(self, just_enough)
+    prove every it in @ingredients { is_not_over(self, it, just_enough) }
+  }
+
+  if @can_finish_at(just_enough) { just_enough } else { @size }
+}
+
+// Returns the smallest size at which an ingredient isn't over its tolerance.
+fn Bottle.smallest_size_for(self, ingredient: Ingredient) -> Int {
+  claim every size: Int { (size >= result) == is_not_over(self, ingredient, size) }
+
+  target = (ingredient.poured * hundred_percent).ceil_div(hundred_percent + @tolerance.units)
+  (target * @ordered_size).ceil_div(ingredient.ordered)
+}
+
+// Whether the batch could be finished at this size. A batch never shrinks.
+fn Bottle.can_finish_at(self, size: Int) -> Bool {
+  @size <= size <= @limit and Bottle { ..self, size }.can_finish()
+}
+
+// ## Proofs
+
+spec fn is_not_over(bottle: Bottle, ingredient: Ingredient, size: Int) -> Bool {
+  target = (ingredient.ordered * size).floor_div(bottle.ordered_size)
+  ingredient.poured * 1_000_000 <= target * (1_000_000 + bottle.tolerance.units)
+}
+
+proof fn smaller_size_needs_less_room(bottle: Bottle, smaller: Int, larger: Int) {
+  claim if bottle.size <= smaller <= larger <= bottle.limit {
+    Bottle { ..bottle, size: smaller }.spare_room()
+      >= Bottle { ..bottle, size: larger }.spare_room()
+  }
+}
+
+proof fn larger_size_adds_no_overshoot(bottle: Bottle, size: Int) {
+  require bottle.size <= size
+  claim every it in bottle.ingredients {
+    if bottle.verdict(it) is not :over { is_not_over(bottle, it, size) }
+  }
 }

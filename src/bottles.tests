@@ -48,3 +48,72 @@ test "in a tight bottle, a later pour aims low to make up for an earlier one" {
   bottle.add(1, 2_991)
   expect not bottle.is_finished() and not bottle.can_finish()
 }
+
+test "an overshoot becomes the new target, and the other ingredients are topped up" {
+  var bottle = bottle_of([1_000, 3_000], 4_400)
+  bottle.add(0, 1_000)
+  bottle.add(1, 3_300)
+  expect bottle.size == 4_400 and bottle.asks() == (0, 100)
+  bottle.add(0, 100)
+  expect bottle.is_finished()
+}
+
+test "with less room, the batch grows just enough to bring the overshoot within tolerance" {
+  var bottle = bottle_of([1_000, 3_000], 4_360)
+  bottle.add(0, 1_100)
+  expect bottle.size == 4_360 and bottle.asks() == (1, 3_260)
+
+  var smaller = bottle_of([1_000, 3_000], 4_359)
+  smaller.add(0, 1_100)
+  expect smaller.size == 4_000 and not smaller.can_finish()
+}
+
+test "the largest weights don't overflow" {
+  for index in 0..2 {
+    var bottle = bottle_of([2, max_weight - 2], max_weight, 50)
+    bottle.add(1, max_weight - 2)
+    bottle.add(index, max_weight)
+    expect not bottle.can_finish()
+  }
+}
+
+// The slow model: tries every size, and for each ingredient every weight that it could end at.
+fn could_be_saved(ordered: [Amount], poured: [Int], from: Int, limit: Int, percent: Int) -> Bool {
+  for size in from..=limit {
+    var total = 0
+    for index, amount in ordered {
+      target = amount * size / ordered.sum()
+      var weight = poured[index]
+      while weight <= limit and (weight - target).abs() * 100 > target * percent { weight += 1 }
+
+      total += weight
+    }
+
+    if total <= limit { return true }
+  }
+
+  false
+}
+
+type Small = Int where 1 <= it <= 50
+type Position = Int where 0 <= it <= 2
+
+test "a batch is given up exactly when a search of every size can't save it" (
+  a: Small,
+  b: Small,
+  c: Small,
+  room: Small,
+  percent: Small,
+  pours: [(Position, Small)],
+) {
+  ordered: List<Amount> = [a, b, c].sorted().map(it => Amount(it))
+  limit = a + b + c + room - 1
+  var bottle = bottle_of(ordered, limit, Percent.units(percent * 10_000)), poured = [0, 0, 0]
+  for (index, weight) in pours {
+    size_before = bottle.size
+    bottle.add(index, weight)
+    poured[index] += weight
+    expect bottle.can_finish() == could_be_saved(ordered, poured, size_before, limit, percent)
+    if not bottle.can_finish() { return }
+  }
+}

@@ -55,3 +55,53 @@ pub fn Catalog.recipe(self, name: Name) -> Recipe { @material(name).recipe }
 fn Catalog.material(self, name: Name) -> Material {
   @materials.get(name) else fail Rejection.missing(name)
 }
+
+// ## Expansion
+
+// Milligrams, to a millionth.
+pub type FineWeight = Decimal(6)
+
+// Breaks weights in milligrams down into raw materials, and premixes that `keeps_whole` accepts.
+// The total stays exactly the same. Later definitions go first, so that each premix is decided on
+// once, with its full weight.
+pub fn Catalog.expand(
+  self,
+  weights: [(Name, Int)],
+  keeps_whole: fn(Name, FineWeight) -> Bool,
+) -> Map<Name, FineWeight> {
+  var pending = Pending {}, expanded = Map<Name, FineWeight>()
+  for (name, weight) in weights { pending.add(self, name, FineWeight(1) * weight) }
+
+  while pending.take_latest() is some((name, weight)) {
+    recipe = @recipe(name)
+    if recipe.is_empty() or keeps_whole(name, weight) {
+      expanded[name] = weight
+      continue
+    }
+
+    shares =
+      weight.split_by_weights(recipe.map(it => Int(it.parts))) else panic("parts are positive")
+    for index, component in recipe { pending.add(self, component.material, shares[index]) }
+  }
+
+  expanded
+}
+
+// The materials that an expansion has reached, but not yet decided on.
+type Pending { weights: Map<Name, FineWeight> = Map(), by_serial: Heap<(Size, Name)> = Heap() }
+
+fn Pending.add(edit self, catalog: Catalog, name: Name, weight: FineWeight) {
+  if not @weights.has(name) {
+    @by_serial.push((catalog.material(name).serial, name), is_later)
+  }
+
+  @weights.get_or_insert(name, 0) += weight
+}
+
+fn Pending.take_latest(edit self) -> (Name, FineWeight)? {
+  (_, name) = try @by_serial.pop(is_later)
+  weight = @weights.swap_remove(name) else panic("every name in the heap has a weight")
+  (name, weight)
+}
+
+fn is_later(a: (Size, Name), b: (Size, Name)) -> Bool { a.0 > b.0 }

@@ -1,14 +1,16 @@
-import ./units { Name }
+import ./units { Name, Weight }
 
 // Why a request was rejected. A rejected request changes nothing.
 pub type Rejection =
-  | unknown        // There's no such command.
-  | args           // It has the wrong number of arguments.
-  | bad(Text)      // The argument of this kind is malformed or out of range.
+  | unknown  // There's no such command.
+  | args  // It has the wrong number of arguments.
+  | bad(Text)  // The argument of this kind is malformed or out of range.
   | missing(Name)  // Nothing has this name.
-  | exists(Name)   // Something else already has this name.
-  | full(Text)     // There would be too many of these.
-  | unregistered   // Only a station may send this, and the connection doesn't speak for one.
+  | exists(Name)  // Something else already has this name.
+  | full(Text)  // There would be too many of these.
+  | unregistered  // Only a station may send this, and the connection doesn't speak for one.
+  | overflow  // The formula weighs more than the bottle's limit.
+  | unpourable(Name, Weight)  // Stations that are precise enough don't have this in stock.
 
 // Returns the reply that the client gets.
 pub fn Rejection.reply(self) -> Text {
@@ -20,5 +22,7 @@ pub fn Rejection.reply(self) -> Text {
     :exists(name) => "ERR exists {name}"
     :full(kind) => "ERR full {kind}"
     :unregistered => "ERR unregistered"
+    :overflow => "ERR overflow"
+    :unpourable(material, weight) => "ERR unpourable {material} {weight}"
   }
 }

@@ -1,5 +1,6 @@
 // The dosing machines and hand-weighing stations, and what each has in stock.
 import server/store
+import ./bottles { Tolerance }
 import ./rejection { Rejection }
 import ./units { Amount, Name, Weight }
 
@@ -24,12 +25,18 @@ RegistrationIndexes is store.Indexes<Name, Registration> {
   }
 }
 
+type StockKey = (Name, Name)  // the station, and then the material
 data Holding { amount: Amount }
+data StockIndexes { material: store.Index<Name> }
+
+StockIndexes is store.Indexes<StockKey, Holding> {
+  fn add_keys(edit self, key: StockKey, _holding: Holding) { @material.add(key.1) }
+}
 
 pub type Stations {
   registrations: store.Table<Name, Registration, store.InMemory, RegistrationIndexes> =
     store.Table(),
-  stock: store.Table<(Name, Name), Holding> = store.Table(),  // by station, and then material
+  stock: store.Table<StockKey, Holding, store.InMemory, StockIndexes> = store.Table(),
 }
 
 pub Stations is store.Tables
@@ -74,4 +81,18 @@ pub fn Stations.inventory(self, station: Name) -> Map<Name, Amount> {
   for row in @stock.all().under(station) { inventory[row.key().1] = row.value().amount }
 
   inventory
+}
+
+// Whether the stations that are precise enough have enough between them to reach the tolerance.
+pub fn Stations.can_supply(self, material: Name, target: Weight, tolerance: Tolerance) -> Bool {
+  var needed = target - bottles.allowance(target, tolerance)
+  for row in @stock.all_with_key(it => it.material, material) {
+    registration = @registrations.get(row.key().0) else panic("only a station has stock")
+    precision = registration.precision
+    if not bottles.is_precise_enough(precision, target, tolerance) { continue }
+    needed -= row.value().amount / precision * precision
+    if needed <= 0 { return true }
+  }
+
+  false
 }

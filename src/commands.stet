@@ -1,4 +1,5 @@
 // The commands that write. Each edits a draft of the State, which is discarded if it's rejected.
+import ./dispatch
 import ./protocol { Command }
 import ./state { State }
 import ./stations { ConnectionId }
@@ -13,6 +14,7 @@ pub fn run(edit state: State, command: Command, connection: ConnectionId) -> Tex
       state.catalog.check_defined(material)
       state.stations.set_stock(station.name, material, weight)
     }
+    :enqueue(batch, formula) => dispatch.enqueue(edit state, batch, formula)
   }
 
   "OK"

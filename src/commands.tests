@@ -69,3 +69,48 @@ test "a connection speaks for one station, until another connection registers it
   expect lab.send("STOCK rose 6") == "ERR unregistered"
   expect lab.send("INVENTORY b") == "OK 1\nrose 5"
 }
+
+// ## Queueing
+
+// Connection 0 is a hand station, precise to 1 mg, with plenty of rose and musk-10.
+fn stocked_lab(lines: [Str] = []) -> Lab {
+  setup: List<Str> = [
+    "MATERIAL rose",
+    "MATERIAL musk",
+    "MATERIAL dpg",
+    "DILUTION musk-10 musk 10 dpg",
+    "STATION bench hand 1",
+    "STOCK rose 50000",
+    "STOCK musk-10 50000",
+  ]
+  Lab(setup + lines)
+}
+
+test "a queued batch has a record of its targets" {
+  var lab = stocked_lab(["QUEUE z 5000 0.5 rose 3000 musk-10 1000", "QUEUE a 200 1 rose 200"])
+  expect lab.send("BATCHES") == "OK 2\nz ready\na ready"
+  expect lab.send("RECORD z") == """
+    OK 4
+    batch z ready
+    bottle ordered 4000 size 4000 contents 0 limit 5000 tolerance 0.5
+    ingredient musk-10 target 1000 allowed 5 poured 0 short
+    ingredient rose target 3000 allowed 15 poured 0 short
+    """
+}
+
+test "a batch that can't be queued is told why" {
+  var lab = stocked_lab(["QUEUE a 200 1 rose 200"])
+  for (line, reply) in [
+    ("QUEUE a 200 1 rose 200", "ERR exists a"),
+    ("QUEUE b 200 1", "ERR args"),
+    ("QUEUE b 200 0 rose 200", "ERR bad tolerance"),
+    ("QUEUE b 200 50.01 rose 200", "ERR bad tolerance"),
+    ("QUEUE b 200 1 rose 0", "ERR bad weight"),
+    ("QUEUE b 200 1 rose 1.5", "ERR bad weight"),
+    ("QUEUE b 199 1 rose 200", "ERR overflow"),
+    ("QUEUE b 200 1 musk 200", "ERR unpourable musk 200"),
+    ("RECORD b", "ERR missing b"),
+  ] {
+    expect lab.send(line) == reply
+  }
+}

@@ -1,17 +1,20 @@
 // Parses a line into a request. README.md lists the commands.
+import ./bottles { Tolerance }
 import ./materials { Component, Parts, Recipe, Strength }
+import ./planning { Formula }
 import ./rejection { Rejection }
 import ./stations { Kind, Station }
 import ./units { Amount, Name, Percent, Weight }
 
 pub type Request = query(Query) | command(Command)
 
-pub type Query = show(material: Name) | inventory(station: Name)
+pub type Query = show(material: Name) | inventory(station: Name) | batches | record(batch: Name)
 
 pub type Command =
   | define(material: Name, recipe: Recipe)
   | register(Station)
   | set_stock(material: Name, weight: Weight)
+  | enqueue(batch: Name, formula: Formula)
 
 pub fn parse(line: [u8]) -> Request {
   text = line.utf8() else fail Rejection.unknown
@@ -30,6 +33,13 @@ pub fn parse(line: [u8]) -> Request {
       precision: parse_amount(precision),
     }))
     ["STOCK", material, weight] => :command(:set_stock(parse_name(material), parse_weight(weight)))
+    ["QUEUE", name, limit, tolerance, ..] => :command(:enqueue(parse_name(name), Formula {
+      limit: parse_amount(limit),
+      tolerance: parse_tolerance(tolerance),
+      amounts: parse_pairs(words[4..], (material, amount) => (material, parse_amount(amount))),
+    }))
+    ["BATCHES"] => :query(:batches)
+    ["RECORD", name] => :query(:record(parse_name(name)))
     ["INVENTORY", name] => :query(:inventory(parse_name(name)))
     ["SHOW", name] => :query(:show(parse_name(name)))
     [word, ..] if is_command(word) => fail Rejection.args
@@ -38,7 +48,8 @@ pub fn parse(line: [u8]) -> Request {
 }
 
 fn is_command(word: Str) -> Bool {
-  word is "MATERIAL" | "BLEND" | "DILUTION" | "SHOW" | "STATION" | "STOCK" | "INVENTORY"
+  word is "MATERIAL" | "BLEND" | "DILUTION" | "SHOW" | "STATION" | "STOCK" | "INVENTORY" | "QUEUE"
+    | "BATCHES" | "RECORD"
 }
 
 fn parse_recipe(words: [Str]) -> Recipe {
@@ -71,6 +82,10 @@ fn parse_parts(word: Str) -> Parts {
 
 fn parse_strength(word: Str) -> Strength {
   Strength.of(parse_percent(word, "strength")) else fail Rejection.bad("strength")
+}
+
+fn parse_tolerance(word: Str) -> Tolerance {
+  Tolerance.of(parse_percent(word, "tolerance")) else fail Rejection.bad("tolerance")
 }
 
 fn parse_number(word: Str, kind: Str) -> Int { word.parse_digits(10) else fail Rejection.bad(kind) }

@@ -1,5 +1,6 @@
 // The commands that only read.
 import ./protocol { Query }
+import ./records
 import ./state { State }
 
 // Returns the reply.
@@ -8,6 +9,8 @@ pub fn run(state: State, query: Query) -> Text {
     :show(material) => listing(state.catalog.recipe(material).map(it => "{it.material} {it.parts}"))
     :inventory(station) =>
       listing(state.stations.inventory(station).map((material, amount) => "{material} {amount}"))
+    :batches => listing(state.open_batches().map(row => "{row.key()} {row.value().status.name}"))
+    :record(name) => listing(records.lines(name, state.batch(name), state.catalog))
   }
 }
 

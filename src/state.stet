@@ -1,10 +1,26 @@
 // The stored data, and the rules that every change to it has to follow.
 import server/saved_state
 import server/store
+import ./batches { Batch }
 import ./materials { Catalog }
 import ./stations { Stations }
+import ./rejection { Rejection }
+import ./units { Name }
 
-pub data State { catalog: Catalog = Catalog.new(), stations: Stations = Stations.new() }
+pub data BatchIndexes { queue: store.Index<Int> }
+
+pub BatchIndexes is store.Indexes<Name, Batch> {
+  fn add_keys(edit self, _name: Name, batch: Batch) {
+    if batch.status.is_open { @queue.add_unique(batch.serial) }
+  }
+}
+
+pub data State {
+  catalog: Catalog = Catalog.new(),
+  stations: Stations = Stations.new(),
+  batches: store.Table<Name, Batch, store.InMemory, BatchIndexes> = store.Table(),
+}
+
 pub State is store.Tables
 
 pub const database = saved_state.Database<State>.new()
@@ -12,4 +28,13 @@ pub const database = saved_state.Database<State>.new()
 pub State is saved_state.Stored {
   // This runs after every change, and nothing is saved if a rule is broken.
   fn rules(_before: State, _after: State, edit _tx: saved_state.Tx) {}
+}
+
+pub fn State.batch(self, name: Name) -> Batch {
+  @batches.get(name) else fail Rejection.missing(name)
+}
+
+// The batches that haven't ended, oldest first.
+pub fn State.open_batches(self) -> store.Iter<Name, Batch, store.InMemory, store.ByIndex<Int>> {
+  @batches.all_by(it => it.queue)
 }

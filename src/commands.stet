@@ -1,11 +1,11 @@
 // The commands that write. Each edits a draft of the State, which is discarded if it's rejected.
-import ./dispatch
+import ./dispatch { Assignment }
 import ./protocol { Command }
 import ./state { State }
 import ./stations { ConnectionId }
 
 // Returns the reply.
-pub fn run(edit state: State, command: Command, connection: ConnectionId) -> Text {
+pub fn run(edit state: State, command: Command, connection: ConnectionId, now: Moment) -> Text {
   match command {
     :define(material, recipe) => state.catalog.define(material, recipe)
     :register(station) => state.stations.register(station, connection)
@@ -15,7 +15,23 @@ pub fn run(edit state: State, command: Command, connection: ConnectionId) -> Tex
       state.stations.set_stock(station.name, material, weight)
     }
     :enqueue(batch, formula) => dispatch.enqueue(edit state, batch, formula)
+    :next => {
+      station = state.stations.on_connection(connection)
+      return assignment_reply(dispatch.assign(edit state, station, now) else return "IDLE")
+    }
+    :acknowledge(report) => {
+      dispatch.acknowledge(edit state, state.stations.on_connection(connection), report)
+      batch = state.batch(report.batch)
+      return "OK {batch.status.name} {batch.bottle.size}"
+    }
   }
 
   "OK"
+}
+
+fn assignment_reply(assignment: Assignment) -> Text {
+  Assignment { batch, step, instruction } = assignment
+  match instruction {
+    :pour(material, amount) => "POUR {batch} {step} {material} {amount}"
+  }
 }

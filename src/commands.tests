@@ -114,3 +114,87 @@ test "a batch that can't be queued is told why" {
     expect lab.send(line) == reply
   }
 }
+
+// ## Pouring
+
+// Sends each request, and expects the reply that's paired with it.
+fn Lab.expect_replies(edit self, exchanges: [(Str, Str)], on: Int = 0) {
+  for (line, reply) in exchanges { expect @send(line, on) == reply }
+}
+
+const trial = "QUEUE t 5000 1 rose 3000 musk-10 1000"
+
+test "an overshoot enlarges the batch, and the record has what really went in" {
+  var lab = stocked_lab([trial])
+  lab.expect_replies([
+    ("NEXT", "POUR t 1 musk-10 1000"),
+    ("DONE t 1 1004", "OK ready 4000"),
+    ("NEXT", "POUR t 2 rose 3000"),
+    ("DONE t 2 3300", "OK ready 4400"),
+    ("NEXT", "POUR t 3 musk-10 96"),
+    ("DONE t 3 95", "OK passed 4400"),
+    ("NEXT", "IDLE"),
+    ("BATCHES", "OK 0"),
+    ("INVENTORY bench", "OK 2\nmusk-10 48901\nrose 46700"),
+  ])
+  expect lab.send("RECORD t") == """
+    OK 7
+    batch t passed
+    bottle ordered 4000 size 4400 contents 4399 limit 5000 tolerance 1
+    ingredient musk-10 target 1100 allowed 11 poured 1099 within
+    ingredient rose target 3300 allowed 33 poured 3300 within
+    raw dpg 989.1 22.4847%
+    raw musk 109.9 2.4983%
+    raw rose 3300 75.0170%
+    """
+}
+
+test "an overshoot that the bottle has no room for ends the batch" {
+  var lab = stocked_lab([trial])
+  weight = each(1_263, 1_000_000_000)
+  lab.expect_replies([
+    ("NEXT", "POUR t 1 musk-10 1000"),
+    ("DONE t 1 {weight}", "OK no_room 4000"),
+    ("NEXT", "IDLE"),
+  ])
+  expect lab.send("RECORD t").contains("musk-10 target 1000 allowed 10 poured {weight} over")
+}
+
+test "a report counts once, and only from the station that was given the step" {
+  var lab = stocked_lab([trial])
+  expect lab.send("NEXT") == "POUR t 1 musk-10 1000"
+  lab.expect_replies(
+    [
+      ("DONE t 1 9", "ERR unregistered"),
+      ("STATION other hand 1", "OK"),
+      ("DONE t 1 9", "ERR step"),
+    ],
+    on: 1,
+  )
+  lab.expect_replies([
+    ("DONE t 2 400", "ERR step"),
+    ("DONE u 1 400", "ERR missing u"),
+    ("DONE t 1 400", "OK ready 4000"),
+    ("NEXT", "POUR t 2 musk-10 600"),
+    ("DONE t 1 400", "OK pouring 4000"),
+    ("DONE t 1 401", "ERR conflict 400"),
+    ("INVENTORY bench", "OK 2\nmusk-10 49600\nrose 50000"),
+  ])
+}
+
+test "each station gets the oldest batch that its stock and precision suit, one pour to a bottle" {
+  var lab = stocked_lab([trial, "QUEUE small 900 1 rose 900", "QUEUE large 2000 1 rose 2000"])
+  expect lab.send("NEXT") == "POUR t 1 musk-10 1000"
+  lab.expect_replies(
+    [
+      ("STATION doser machine 10", "OK"),
+      ("STOCK musk-10 5000", "OK"),
+      ("STOCK rose 1505", "OK"),
+      ("NEXT", "POUR large 1 rose 1500"),
+      ("DONE large 1 1510", "OK ready 2000"),
+      ("INVENTORY doser", "OK 1\nmusk-10 5000"),
+      ("NEXT", "IDLE"),
+    ],
+    on: 1,
+  )
+}

@@ -1,9 +1,11 @@
-// The queue of batches.
+// The queue of batches: which step each station gets next, and what its report does.
 import ./batches { Batch }
 import ./planning { Formula }
 import ./rejection { Rejection }
 import ./state { State }
-import ./units { Name }
+import ./stations { Station }
+import ./steps { Instruction, Step }
+import ./units { Name, Weight }
 
 const max_open_batches = 1_000
 
@@ -13,4 +15,51 @@ pub fn enqueue(edit state: State, name: Name, formula: Formula) {
   if state.open_batches().count() >= max_open_batches { fail Rejection.full("batches") }
   bottle = planning.plan(formula, state.catalog, state.stations)
   state.batches.insert(name, Batch(state.batches.size(), bottle))
+}
+
+// Returns the oldest batch that the station can do something for.
+pub fn next_batch(state: State, station: Station) -> Name? {
+  stock = state.stations.inventory(station.name)
+  for row in state.open_batches() {
+    if row.value().task_for(station, stock) is not none { return row.key() }
+  }
+
+  none
+}
+
+pub data Assignment { batch: Name, step: Int, instruction: Instruction }
+
+// Gives a station its next step, or returns none if there's nothing that it can do.
+pub fn assign(edit state: State, station: Station, now: Moment) -> Assignment? {
+  name = try next_batch(state, station)
+  var batch = state.batch(name)
+  task = batch.start_step(station, state.stations.inventory(station.name))
+    else panic("the batch was chosen for having a task")
+  instruction: Instruction = match task {
+    :pour(pour) => :pour(batch.bottle.ingredients[pour.ingredient].material, pour.amount)
+  }
+
+  step = batch.steps
+  state.steps.insert((name, step), Step { station: station.name, instruction, given_at: now })
+  state.batches.put(name, batch)
+  Assignment { batch: name, step, instruction }
+}
+
+pub data Report { batch: Name, step: Int, weight: Weight }
+
+// A report that's sent again does nothing, so a station can safely retry.
+pub fn acknowledge(edit state: State, station: Station, report: Report) {
+  var batch = state.batch(report.batch)
+  key = (report.batch, report.step)
+  step = state.steps.get(key) else fail Rejection.step
+  if step.station != station.name { fail Rejection.step }
+  if step.reported is some(weight) {
+    if weight == report.weight { return }
+    fail Rejection.conflict(weight)
+  }
+
+  used = batch.confirm_pour(report.step, report.weight)
+  state.stations.use_stock(used.station, used.material, used.weight)
+  state.steps.put(key, Step { ..step, reported: report.weight })
+  state.batches.put(report.batch, batch)
 }

@@ -5,7 +5,7 @@ import ./queries
 import ./state { State }
 import ./stations { ConnectionId }
 
-pub type Lab { pub state: State = State {} }
+pub type Lab { pub state: State = State {}, pub now: Moment = Moment.epoch() }
 
 // Returns a lab that has accepted each of these requests.
 pub fn Lab.new(lines: [Str]) -> Lab {
@@ -18,14 +18,14 @@ pub fn Lab.new(lines: [Str]) -> Lab {
 // Returns the reply to a request on a numbered connection. A rejected request's draft is discarded.
 pub fn Lab.send(edit self, line: Str, on: Int = 0) -> Text {
   var draft = copy @state
-  reply = respond(edit draft, line, ConnectionId(on)) catch e { return e.reply() }
+  reply = respond(edit draft, line, ConnectionId(on), @now) catch e { return e.reply() }
   @state = draft
   reply
 }
 
-fn respond(edit state: State, line: Str, connection: ConnectionId) -> Text {
+fn respond(edit state: State, line: Str, connection: ConnectionId, now: Moment) -> Text {
   match protocol.parse(line) {
     :query(query) => queries.run(state, query)
-    :command(command) => commands.run(edit state, command, connection)
+    :command(command) => commands.run(edit state, command, connection, now)
   }
 }

@@ -1,5 +1,6 @@
 // Parses a line into a request. README.md lists the commands.
 import ./bottles { Tolerance }
+import ./dispatch { Report }
 import ./materials { Component, Parts, Recipe, Strength }
 import ./planning { Formula }
 import ./rejection { Rejection }
@@ -15,6 +16,8 @@ pub type Command =
   | register(Station)
   | set_stock(material: Name, weight: Weight)
   | enqueue(batch: Name, formula: Formula)
+  | next
+  | acknowledge(Report)
 
 pub fn parse(line: [u8]) -> Request {
   text = line.utf8() else fail Rejection.unknown
@@ -38,6 +41,12 @@ pub fn parse(line: [u8]) -> Request {
       tolerance: parse_tolerance(tolerance),
       amounts: parse_pairs(words[4..], (material, amount) => (material, parse_amount(amount))),
     }))
+    ["NEXT"] => :command(:next)
+    ["DONE", batch, step, weight] => :command(:acknowledge(Report {
+      batch: parse_name(batch),
+      step: parse_number(step, "step"),
+      weight: parse_weight(weight),
+    }))
     ["BATCHES"] => :query(:batches)
     ["RECORD", name] => :query(:record(parse_name(name)))
     ["INVENTORY", name] => :query(:inventory(parse_name(name)))
@@ -49,7 +58,7 @@ pub fn parse(line: [u8]) -> Request {
 
 fn is_command(word: Str) -> Bool {
   word is "MATERIAL" | "BLEND" | "DILUTION" | "SHOW" | "STATION" | "STOCK" | "INVENTORY" | "QUEUE"
-    | "BATCHES" | "RECORD"
+    | "BATCHES" | "RECORD" | "NEXT" | "DONE"
 }
 
 fn parse_recipe(words: [Str]) -> Recipe {

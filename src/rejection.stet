@@ -11,6 +11,9 @@ pub type Rejection =
   | unregistered  // Only a station may send this, and the connection doesn't speak for one.
   | overflow  // The formula weighs more than the bottle's limit.
   | unpourable(Name, Weight)  // Stations that are precise enough don't have this in stock.
+  | step  // This station wasn't given such a step.
+  | stale  // The batch is no longer waiting for that step.
+  | conflict(Weight)  // The step was already acknowledged, with this other weight.
 
 // Returns the reply that the client gets.
 pub fn Rejection.reply(self) -> Text {
@@ -24,5 +27,8 @@ pub fn Rejection.reply(self) -> Text {
     :unregistered => "ERR unregistered"
     :overflow => "ERR overflow"
     :unpourable(material, weight) => "ERR unpourable {material} {weight}"
+    :step => "ERR step"
+    :stale => "ERR stale"
+    :conflict(weight) => "ERR conflict {weight}"
   }
 }

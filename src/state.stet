@@ -5,6 +5,7 @@ import ./batches { Batch }
 import ./materials { Catalog }
 import ./stations { Stations }
 import ./rejection { Rejection }
+import ./steps { Step, StepKey }
 import ./units { Name }
 
 pub data BatchIndexes { queue: store.Index<Int> }
@@ -19,6 +20,7 @@ pub data State {
   catalog: Catalog = Catalog.new(),
   stations: Stations = Stations.new(),
   batches: store.Table<Name, Batch, store.InMemory, BatchIndexes> = store.Table(),
+  steps: store.Table<StepKey, Step> = store.Table(),
 }
 
 pub State is store.Tables

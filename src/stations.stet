@@ -74,6 +74,12 @@ pub fn Stations.set_stock(edit self, station: Name, material: Name, weight: Weig
   }
 }
 
+// A station can turn out to have had more than it declared, and then has none left.
+pub fn Stations.use_stock(edit self, station: Name, material: Name, weight: Weight) {
+  holding = @stock.get((station, material)) else return
+  @set_stock(station, material, max(holding.amount - weight, 0))
+}
+
 // Returns how much a station has of each material that it stocks, in order of name.
 pub fn Stations.inventory(self, station: Name) -> Map<Name, Amount> {
   if not @registrations.has(station) { fail Rejection.missing(station) }

@@ -52,7 +52,9 @@ pub fn send_goodbye(socket: net.Conn, reason: listener.EndReason) {
 fn respond(line: [u8], id: ConnectionId) -> Text {
   match protocol.parse(line) {
     :query(query) => queries.run(database.state(), query)
-    :command(command) =>
-      database.change(rules.no_caller(), (state, _) => commands.run(edit state, command, id))
+    :command(command) => database.change(
+      rules.no_caller(),
+      (state, tx) => commands.run(edit state, command, id, tx.now),
+    )
   }
 }

@@ -1,0 +1,13 @@
+// The history of what stations were asked to do, and what they reported.
+import ./units { Amount, Name, Weight }
+
+pub type StepKey = (Name, Int)  // the batch, and then the step's number, which counts from 1
+
+pub type Instruction = pour(material: Name, amount: Amount)
+
+pub data Step {
+  station: Name,
+  instruction: Instruction,
+  given_at: Moment,
+  reported: Weight? = none,
+}

@@ -6,14 +6,19 @@ import ./stations { Station }
 import ./units { Amount, Name, Weight }
 
 pub table Status | is_open: Bool {
-  ready          | true   // It's waiting for its next pour.
-  pouring        | true   // A station has been given a pour, and hasn't confirmed it.
+  ready          | true  // It's waiting for its next pour.
+  pouring        | true  // A station has been given a pour, and hasn't confirmed it.
+  weighing       | true  // A pour was never confirmed, and a station has been asked to weigh the bottle.
   passed         | false  // Every ingredient is within tolerance.
   no_room        | false  // It can't be brought within tolerance inside the bottle's limit.
+  spilled        | false  // It weighed less than what had gone in, so its composition is unknown.
 }
 
 // A pour that was given to a station.
 pub data Delivery { pour: Pour, station: Name }
+
+// Until this time, no other station is given the bottle.
+pub data Hold { station: Name, until: Moment }
 
 pub type Batch {
   pub readonly serial: Size,  // its place in the queue
@@ -21,14 +26,19 @@ pub type Batch {
   pub readonly status: Status = :ready,
   pub readonly steps: Size = 0,  // how many have been given out, and so the latest one's number
   pub readonly unconfirmed: Delivery? = none,
+  pub readonly hold: Hold? = none,
 }
   // **Passing.** No batch is ever marked as passed unless all of it is within tolerance.
   claim if @status is :passed { @bottle.is_finished() }
   // **Plans.** A batch is only worked on while it can be finished by adding, within the limit.
   claim if @status.is_open { @bottle.can_finish() }
   claim if @status is :ready | :passed { @unconfirmed is none }
-  claim if @status is :pouring { @unconfirmed is not none }
+  claim if @status is :pouring | :weighing { @unconfirmed is not none }
   claim if @unconfirmed is some(delivery) { delivery.pour.ingredient < @bottle.ingredients.size }
+  // **Unconfirmed pours.** Only a reported weight changes the bottle or settles a pour.
+  claim every method except [confirm_pour, confirm_weighing, settle] {
+    @bottle == old @bottle and (old @unconfirmed is none or @unconfirmed == old @unconfirmed)
+  }
 
 pub Batch is Bytes
 
@@ -38,18 +48,35 @@ pub fn Batch.new(serial: Size, take bottle: Bottle) -> Batch {
   Batch { serial, bottle }
 }
 
-pub type Task = pour(Pour)
+// ## Giving out steps
 
-// Returns what a station with this stock could do for the batch.
-pub fn Batch.task_for(self, station: Station, stock: Map<Name, Amount>) -> Task? {
+pub type Task = pour(Pour) | weigh
+
+// Returns what a station with this stock could do for the batch. One that asks for work while it
+// holds an unconfirmed pour has lost track of it, so it's told to weigh the bottle at once.
+pub fn Batch.task_for(self, station: Station, stock: Map<Name, Amount>, now: Moment) -> Task? {
+  if @hold is some(hold) and hold.station != station.name and now < hold.until { return none }
   match @status {
     :ready => :pour(try @bottle.next_pour(station.precision, stock))
-    :pouring | :passed | :no_room => none
+    :pouring | :weighing => if @can_be_weighed_by(station) { :weigh } else { none }
+    :passed | :no_room | :spilled => none
   }
 }
 
+// The weighing decides how much of one ingredient went in, so it has to be as precise as a pour.
+fn Batch.can_be_weighed_by(self, station: Station) -> Bool {
+  delivery = @unconfirmed else return false
+  target = @bottle.target(@bottle.ingredients[delivery.pour.ingredient])
+  bottles.is_precise_enough(station.precision, target, @bottle.tolerance)
+}
+
 // Gives a station its task, if there is one, as the batch's next step.
-pub fn Batch.start_step(edit self, station: Station, stock: Map<Name, Amount>) -> Task? {
+pub fn Batch.start_step(
+  edit self,
+  station: Station,
+  stock: Map<Name, Amount>,
+  now: Moment,
+) -> Task? {
   claim if result is some(:pour(pour)) {
     old @unconfirmed is none
       and @unconfirmed == Delivery { pour, station: station.name }
@@ -57,36 +84,64 @@ pub fn Batch.start_step(edit self, station: Station, stock: Map<Name, Amount>) -
       and bottles.suits(@bottle, pour, station.precision, stock)
   }
 
-  task = try @task_for(station, stock)
+  task = try @task_for(station, stock, now)
   @steps += 1
+  @hold = Hold { station: station.name, until: now + station.kind.patience }
   match task {
     :pour(pour) => {
       @status = :pouring
       @unconfirmed = Delivery { pour, station: station.name }
     }
+    :weigh => @status = :weighing
   }
 
   task
 }
 
+// ## Taking reports
+
 // What a station took from its stock.
 pub data Usage { station: Name, material: Name, weight: Weight }
 
-// Takes the weight that went in as the acknowledgment of a pour.
+// Takes the weight that went in as the acknowledgment of a pour. It's accepted however late it is,
+// unless a weighing has been ordered since.
 pub fn Batch.confirm_pour(edit self, step: Int, weight: Weight) -> Usage {
   claim succeeds == (step == old @steps and old @status is :pouring)
   claim if succeeds { @bottle.contents() == old @bottle.contents() + weight }
+  claim if fails { self == old self }
 
   if step != @steps or @status is not :pouring { fail Rejection.stale }
   @settle(weight)
 }
 
+// Takes the weight of all that's in the bottle, and puts any gain down to the unconfirmed pour. A
+// loss of up to one step of the scale means that nothing went in. Returns none after a larger loss.
+pub fn Batch.confirm_weighing(edit self, step: Int, contents: Weight, precision: Amount) -> Usage? {
+  claim succeeds == (step == old @steps and old @status is :weighing)
+  claim if succeeds { @bottle.contents() == max(contents, old @bottle.contents()) }
+  claim if succeeds {
+    (@status is :spilled) == (contents + precision < old @bottle.contents())
+  }
+
+  claim if fails { self == old self }
+
+  if step != @steps or @status is not :weighing { fail Rejection.stale }
+  gain = contents - @bottle.contents()
+  if gain < -precision {
+    @status = :spilled
+    return none
+  }
+
+  @settle(max(gain, 0))
+}
+
 // Records how much of the unconfirmed pour went in.
 fn Batch.settle(edit self, weight: Weight) -> Usage {
-  require @status is :pouring
+  require @status is :pouring | :weighing
 
   Delivery { pour, station } = @unconfirmed.take() else panic("a pour is under way")
   @bottle.add(pour.ingredient, weight)
+  @hold = none
   @status = if @bottle.is_finished() {
     :passed
   } else if @bottle.can_finish() {

@@ -33,5 +33,6 @@ fn assignment_reply(assignment: Assignment) -> Text {
   Assignment { batch, step, instruction } = assignment
   match instruction {
     :pour(material, amount) => "POUR {batch} {step} {material} {amount}"
+    :weigh => "WEIGH {batch} {step}"
   }
 }

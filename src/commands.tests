@@ -198,3 +198,83 @@ test "each station gets the oldest batch that its stock and precision suit, one 
     on: 1,
   )
 }
+
+// ## Unconfirmed pours
+
+// The bottle has 1,000 mg in it, and the bench has been asked for 3,000 mg of rose.
+fn lab_in_mid_pour() -> Lab {
+  var lab = stocked_lab([trial])
+  lab.expect_replies([
+    ("NEXT", "POUR t 1 musk-10 1000"),
+    ("DONE t 1 1000", "OK ready 4000"),
+    ("NEXT", "POUR t 2 rose 3000"),
+  ])
+  lab
+}
+
+test "a station that lost track of a pour weighs the bottle, which decides what follows" {
+  for (contents, outcome, next) in [
+    (998, "OK spilled 4000", "IDLE"),
+    (999, "OK ready 4000", "POUR t 4 rose 3000"),
+    (1_000, "OK ready 4000", "POUR t 4 rose 3000"),
+    (2_200, "OK ready 4000", "POUR t 4 rose 1800"),
+    (4_000, "OK passed 4000", "IDLE"),
+    (4_300, "OK ready 4400", "POUR t 4 musk-10 100"),
+    (5_001, "OK no_room 4000", "IDLE"),
+  ] {
+    var lab = lab_in_mid_pour()
+    lab.expect_replies([("NEXT", "WEIGH t 3"), ("WEIGHED t 3 {contents}", outcome), ("NEXT", next)])
+  }
+}
+
+test "once a weighing is ordered, only its own report settles the pour" {
+  var lab = lab_in_mid_pour()
+  lab.expect_replies([
+    ("WEIGHED t 2 4000", "ERR step"),
+    ("NEXT", "WEIGH t 3"),
+    ("DONE t 2 3000", "ERR stale"),
+    ("DONE t 3 3000", "ERR step"),
+    ("NEXT", "WEIGH t 4"),
+    ("WEIGHED t 3 1000", "ERR stale"),
+  ])
+  expect lab.send("RECORD t").contains("\nunconfirmed rose 3000 bench\n")
+  for _ in 0..2 { expect lab.send("WEIGHED t 4 4000") == "OK passed 4000" }
+}
+
+test "when a station's time is up, another that's precise enough weighs the bottle" {
+  var lab = lab_in_mid_pour()
+  expect lab.send("STATION coarse machine 31", on: 1) == "OK"
+  expect lab.send("STATION fine machine 30", on: 2) == "OK"
+  lab.now += 15m - 1ms
+  expect lab.send("NEXT", on: 2) == "IDLE"
+
+  lab.now += 1ms
+  expect lab.send("NEXT", on: 1) == "IDLE"
+  expect lab.send("NEXT", on: 2) == "WEIGH t 3"
+
+  // A machine has less time than a person.
+  lab.now += 2m - 1ms
+  expect lab.send("NEXT") == "IDLE"
+  lab.now += 1ms
+  expect lab.send("NEXT") == "WEIGH t 4"
+}
+
+test "what a weighing finds comes out of the stock of the station that poured it" {
+  var lab = lab_in_mid_pour()
+  lab.now += 15m
+  lab.expect_replies(
+    [
+      ("STATION other hand 1", "OK"),
+      ("NEXT", "WEIGH t 3"),
+      ("WEIGHED t 3 1500", "OK ready 4000"),
+      ("INVENTORY bench", "OK 2\nmusk-10 49000\nrose 49500"),
+    ],
+    on: 1,
+  )
+}
+
+test "a late report is accepted if no weighing has been ordered" {
+  var lab = lab_in_mid_pour()
+  lab.now += 24h
+  lab.expect_replies([("STATION bench hand 1", "OK"), ("DONE t 2 3000", "OK passed 4000")], on: 1)
+}

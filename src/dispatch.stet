@@ -1,5 +1,5 @@
 // The queue of batches: which step each station gets next, and what its report does.
-import ./batches { Batch }
+import ./batches { Batch, Usage }
 import ./planning { Formula }
 import ./rejection { Rejection }
 import ./state { State }
@@ -17,11 +17,15 @@ pub fn enqueue(edit state: State, name: Name, formula: Formula) {
   state.batches.insert(name, Batch(state.batches.size(), bottle))
 }
 
-// Returns the oldest batch that the station can do something for.
-pub fn next_batch(state: State, station: Station) -> Name? {
+// Returns a batch that the station can do something for: one that it holds, or else the oldest.
+pub fn next_batch(state: State, station: Station, now: Moment) -> Name? {
   stock = state.stations.inventory(station.name)
+  for row in state.batches.all_with_key(it => it.holder, station.name) {
+    if row.value().task_for(station, stock, now) is not none { return row.key() }
+  }
+
   for row in state.open_batches() {
-    if row.value().task_for(station, stock) is not none { return row.key() }
+    if row.value().task_for(station, stock, now) is not none { return row.key() }
   }
 
   none
@@ -31,12 +35,13 @@ pub data Assignment { batch: Name, step: Int, instruction: Instruction }
 
 // Gives a station its next step, or returns none if there's nothing that it can do.
 pub fn assign(edit state: State, station: Station, now: Moment) -> Assignment? {
-  name = try next_batch(state, station)
+  name = try next_batch(state, station, now)
   var batch = state.batch(name)
-  task = batch.start_step(station, state.stations.inventory(station.name))
+  task = batch.start_step(station, state.stations.inventory(station.name), now)
     else panic("the batch was chosen for having a task")
   instruction: Instruction = match task {
     :pour(pour) => :pour(batch.bottle.ingredients[pour.ingredient].material, pour.amount)
+    :weigh => :weigh
   }
 
   step = batch.steps
@@ -45,21 +50,32 @@ pub fn assign(edit state: State, station: Station, now: Moment) -> Assignment? {
   Assignment { batch: name, step, instruction }
 }
 
-pub data Report { batch: Name, step: Int, weight: Weight }
+// A station weighs either what it poured or all that's in the bottle. It says which, so that one
+// can't be taken for the other.
+pub type Weighed = pour | bottle
+pub data Report { weighed: Weighed, batch: Name, step: Int, weight: Weight }
 
 // A report that's sent again does nothing, so a station can safely retry.
 pub fn acknowledge(edit state: State, station: Station, report: Report) {
   var batch = state.batch(report.batch)
   key = (report.batch, report.step)
   step = state.steps.get(key) else fail Rejection.step
-  if step.station != station.name { fail Rejection.step }
+  is_same_kind = (step.instruction is :weigh) == (report.weighed is :bottle)
+  if step.station != station.name or not is_same_kind { fail Rejection.step }
   if step.reported is some(weight) {
     if weight == report.weight { return }
     fail Rejection.conflict(weight)
   }
 
-  used = batch.confirm_pour(report.step, report.weight)
-  state.stations.use_stock(used.station, used.material, used.weight)
+  usage: Usage? = match report.weighed {
+    :pour => batch.confirm_pour(report.step, report.weight)
+    :bottle => batch.confirm_weighing(report.step, report.weight, station.precision)
+  }
+
+  if usage is some(used) {
+    state.stations.use_stock(used.station, used.material, used.weight)
+  }
+
   state.steps.put(key, Step { ..step, reported: report.weight })
   state.batches.put(report.batch, batch)
 }

@@ -1,6 +1,6 @@
 // Parses a line into a request. README.md lists the commands.
 import ./bottles { Tolerance }
-import ./dispatch { Report }
+import ./dispatch { Report, Weighed }
 import ./materials { Component, Parts, Recipe, Strength }
 import ./planning { Formula }
 import ./rejection { Rejection }
@@ -42,11 +42,10 @@ pub fn parse(line: [u8]) -> Request {
       amounts: parse_pairs(words[4..], (material, amount) => (material, parse_amount(amount))),
     }))
     ["NEXT"] => :command(:next)
-    ["DONE", batch, step, weight] => :command(:acknowledge(Report {
-      batch: parse_name(batch),
-      step: parse_number(step, "step"),
-      weight: parse_weight(weight),
-    }))
+    ["DONE", batch, step, weight] =>
+      :command(:acknowledge(parse_report(:pour, batch, step, weight)))
+    ["WEIGHED", batch, step, weight] =>
+      :command(:acknowledge(parse_report(:bottle, batch, step, weight)))
     ["BATCHES"] => :query(:batches)
     ["RECORD", name] => :query(:record(parse_name(name)))
     ["INVENTORY", name] => :query(:inventory(parse_name(name)))
@@ -58,7 +57,16 @@ pub fn parse(line: [u8]) -> Request {
 
 fn is_command(word: Str) -> Bool {
   word is "MATERIAL" | "BLEND" | "DILUTION" | "SHOW" | "STATION" | "STOCK" | "INVENTORY" | "QUEUE"
-    | "BATCHES" | "RECORD" | "NEXT" | "DONE"
+    | "BATCHES" | "RECORD" | "NEXT" | "DONE" | "WEIGHED"
+}
+
+fn parse_report(weighed: Weighed, batch: Str, step: Str, weight: Str) -> Report {
+  Report {
+    weighed,
+    batch: parse_name(batch),
+    step: parse_number(step, "step"),
+    weight: parse_weight(weight),
+  }
 }
 
 fn parse_recipe(words: [Str]) -> Recipe {

@@ -1,5 +1,5 @@
 // The record of a batch's composition.
-import ./batches { Batch }
+import ./batches { Batch, Delivery }
 import ./bottles { Bottle }
 import ./materials { Catalog, FineWeight }
 import ./units { Name, Percent }
@@ -18,6 +18,11 @@ pub fn lines(name: Name, batch: Batch, catalog: Catalog) -> List<Text> {
         + " allowed {bottles.allowance(target, bottle.tolerance)}"
         + " poured {ingredient.poured} {bottle.verdict(ingredient).name}"
     )
+  }
+
+  if batch.unconfirmed is some(Delivery { pour, station }) {
+    material = bottle.ingredients[pour.ingredient].material
+    record.push("unconfirmed {material} {pour.amount} {station}")
   }
 
   record + raw_lines(bottle, catalog)

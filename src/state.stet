@@ -8,11 +8,13 @@ import ./rejection { Rejection }
 import ./steps { Step, StepKey }
 import ./units { Name }
 
-pub data BatchIndexes { queue: store.Index<Int> }
+pub data BatchIndexes { queue: store.Index<Int>, holder: store.Index<Name> }
 
 pub BatchIndexes is store.Indexes<Name, Batch> {
   fn add_keys(edit self, _name: Name, batch: Batch) {
-    if batch.status.is_open { @queue.add_unique(batch.serial) }
+    if not batch.status.is_open { return }
+    @queue.add_unique(batch.serial)
+    if batch.hold is some(hold) { @holder.add(hold.station) }
   }
 }
 

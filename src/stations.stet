@@ -6,7 +6,11 @@ import ./units { Amount, Name, Weight }
 
 const max_stations = 1_000
 
-pub type Kind = machine | hand
+// `patience` is how long a station has for a step, before another may take the bottle and weigh it.
+pub table Kind | patience: Duration {
+  machine      | 2m
+  hand         | 15m
+}
 
 // `precision` is the step of the station's scale.
 pub data Station { name: Name, kind: Kind, precision: Amount }

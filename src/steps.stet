@@ -3,7 +3,7 @@ import ./units { Amount, Name, Weight }
 
 pub type StepKey = (Name, Int)  // the batch, and then the step's number, which counts from 1
 
-pub type Instruction = pour(material: Name, amount: Amount)
+pub type Instruction = pour(material: Name, amount: Amount) | weigh
 
 pub data Step {
   station: Name,

@@ -5,6 +5,9 @@ import ./rejection { Rejection }
 import ./stations { Station }
 import ./units { Amount, Name, Weight }
 
+// How long a bottle waits for the station that has it to ask for its next pour.
+const time_between_pours = 1m
+
 pub table Status | is_open: Bool {
   ready          | true  // It's waiting for its next pour.
   pouring        | true  // A station has been given a pour, and hasn't confirmed it.
@@ -12,6 +15,7 @@ pub table Status | is_open: Bool {
   passed         | false  // Every ingredient is within tolerance.
   no_room        | false  // It can't be brought within tolerance inside the bottle's limit.
   spilled        | false  // It weighed less than what had gone in, so its composition is unknown.
+  canceled       | false
 }
 
 // A pour that was given to a station.
@@ -48,6 +52,13 @@ pub fn Batch.new(serial: Size, take bottle: Bottle) -> Batch {
   Batch { serial, bottle }
 }
 
+// An unconfirmed pour stays on the record, since it may be in the bottle.
+pub fn Batch.cancel(edit self) {
+  if @status is :canceled { return }
+  if not @status.is_open { fail Rejection.ended }
+  @status = :canceled
+}
+
 // ## Giving out steps
 
 pub type Task = pour(Pour) | weigh
@@ -59,7 +70,7 @@ pub fn Batch.task_for(self, station: Station, stock: Map<Name, Amount>, now: Mom
   match @status {
     :ready => :pour(try @bottle.next_pour(station.precision, stock))
     :pouring | :weighing => if @can_be_weighed_by(station) { :weigh } else { none }
-    :passed | :no_room | :spilled => none
+    :passed | :no_room | :spilled | :canceled => none
   }
 }
 
@@ -96,6 +107,13 @@ pub fn Batch.start_step(
   }
 
   task
+}
+
+// Leaves the bottle with a station that has another pour for it, to save carrying it to and fro.
+pub fn Batch.stay_if_needed(edit self, station: Station, stock: Map<Name, Amount>, now: Moment) {
+  if @task_for(station, stock, now) is some(:pour(_)) {
+    @hold = Hold { station: station.name, until: now + time_between_pours }
+  }
 }
 
 // ## Taking reports

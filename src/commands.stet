@@ -15,12 +15,13 @@ pub fn run(edit state: State, command: Command, connection: ConnectionId, now: M
       state.stations.set_stock(station.name, material, weight)
     }
     :enqueue(batch, formula) => dispatch.enqueue(edit state, batch, formula)
+    :cancel(batch) => dispatch.cancel(edit state, batch)
     :next => {
       station = state.stations.on_connection(connection)
       return assignment_reply(dispatch.assign(edit state, station, now) else return "IDLE")
     }
     :acknowledge(report) => {
-      dispatch.acknowledge(edit state, state.stations.on_connection(connection), report)
+      dispatch.acknowledge(edit state, state.stations.on_connection(connection), report, now)
       batch = state.batch(report.batch)
       return "OK {batch.status.name} {batch.bottle.size}"
     }

@@ -199,6 +199,35 @@ test "each station gets the oldest batch that its stock and precision suit, one 
   )
 }
 
+test "a bottle stays for a minute with a station that has more to pour into it" {
+  var lab = stocked_lab([trial])
+  lab.expect_replies([("NEXT", "POUR t 1 musk-10 1000"), ("DONE t 1 1000", "OK ready 4000")])
+  lab.expect_replies(
+    [("STATION m machine 1", "OK"), ("STOCK rose 4000", "OK"), ("NEXT", "IDLE")],
+    on: 1,
+  )
+  lab.now += 1m
+  lab.expect_replies([("NEXT", "POUR t 2 rose 3000"), ("DONE t 2 3300", "OK ready 4400")], on: 1)
+
+  // The machine has no musk-10, so it lets go at once.
+  expect lab.send("NEXT") == "POUR t 3 musk-10 100"
+}
+
+test "a station finishes the bottle that it has before it takes an older one" {
+  var lab = stocked_lab([trial, "QUEUE u 5000 1 rose 3000 musk-10 1000"])
+  lab.expect_replies(
+    [
+      ("STATION m machine 1", "OK"),
+      ("STOCK musk-10 1000", "OK"),
+      ("NEXT", "POUR t 1 musk-10 1000"),
+    ],
+    on: 1,
+  )
+  lab.expect_replies([("NEXT", "POUR u 1 musk-10 1000"), ("DONE u 1 1000", "OK ready 4000")])
+  expect lab.send("DONE t 1 1000", on: 1) == "OK ready 4000"
+  expect lab.send("NEXT") == "POUR u 2 rose 3000"
+}
+
 // ## Unconfirmed pours
 
 // The bottle has 1,000 mg in it, and the bench has been asked for 3,000 mg of rose.
@@ -277,4 +306,43 @@ test "a late report is accepted if no weighing has been ordered" {
   var lab = lab_in_mid_pour()
   lab.now += 24h
   lab.expect_replies([("STATION bench hand 1", "OK"), ("DONE t 2 3000", "OK passed 4000")], on: 1)
+}
+
+// ## Canceling, and the history
+
+test "a canceled batch gets no more steps, and its record keeps the unconfirmed pour" {
+  var lab = lab_in_mid_pour()
+  lab.expect_replies([
+    ("CANCEL t", "OK"),
+    ("CANCEL t", "OK"),
+    ("CANCEL u", "ERR missing u"),
+    ("DONE t 2 3000", "ERR stale"),
+    ("NEXT", "IDLE"),
+  ])
+  record = lab.send("RECORD t").lines().map(it => Text(it))
+  expect record.has("batch t canceled") and record.has("unconfirmed rose 3000 bench")
+}
+
+test "a batch that has passed can't be canceled" {
+  var lab = lab_in_mid_pour()
+  lab.expect_replies([("DONE t 2 3000", "OK passed 4000"), ("CANCEL t", "ERR ended")])
+}
+
+test "the history lists each step and its report" {
+  var lab = lab_in_mid_pour()
+  lab.now += 5m
+  lab.expect_replies([
+    ("NEXT", "WEIGH t 3"),
+    ("WEIGHED t 3 4001", "OK passed 4000"),
+    ("QUEUE t2 200 1 rose 200", "OK"),
+    ("NEXT", "POUR t2 1 rose 200"),
+    ("HISTORY t 3", "OK 0"),
+    ("HISTORY u", "ERR missing u"),
+  ])
+  expect lab.send("HISTORY t") == """
+    OK 3
+    1 1970-01-01T00:00:00.000Z bench pour musk-10 1000 reported 1000
+    2 1970-01-01T00:00:00.000Z bench pour rose 3000 unreported
+    3 1970-01-01T00:05:00.000Z bench weigh reported 4001
+    """
 }

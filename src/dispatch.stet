@@ -17,6 +17,10 @@ pub fn enqueue(edit state: State, name: Name, formula: Formula) {
   state.batches.insert(name, Batch(state.batches.size(), bottle))
 }
 
+pub fn cancel(edit state: State, name: Name) {
+  if not state.batches.update(name, batch => batch.cancel()) { fail Rejection.missing(name) }
+}
+
 // Returns a batch that the station can do something for: one that it holds, or else the oldest.
 pub fn next_batch(state: State, station: Station, now: Moment) -> Name? {
   stock = state.stations.inventory(station.name)
@@ -56,7 +60,7 @@ pub type Weighed = pour | bottle
 pub data Report { weighed: Weighed, batch: Name, step: Int, weight: Weight }
 
 // A report that's sent again does nothing, so a station can safely retry.
-pub fn acknowledge(edit state: State, station: Station, report: Report) {
+pub fn acknowledge(edit state: State, station: Station, report: Report, now: Moment) {
   var batch = state.batch(report.batch)
   key = (report.batch, report.step)
   step = state.steps.get(key) else fail Rejection.step
@@ -76,6 +80,7 @@ pub fn acknowledge(edit state: State, station: Station, report: Report) {
     state.stations.use_stock(used.station, used.material, used.weight)
   }
 
+  batch.stay_if_needed(station, state.stations.inventory(station.name), now)
   state.steps.put(key, Step { ..step, reported: report.weight })
   state.batches.put(report.batch, batch)
 }

@@ -9,13 +9,19 @@ import ./units { Amount, Name, Percent, Weight }
 
 pub type Request = query(Query) | command(Command)
 
-pub type Query = show(material: Name) | inventory(station: Name) | batches | record(batch: Name)
+pub type Query =
+  | show(material: Name)
+  | inventory(station: Name)
+  | batches
+  | record(batch: Name)
+  | history(batch: Name, after: Int)
 
 pub type Command =
   | define(material: Name, recipe: Recipe)
   | register(Station)
   | set_stock(material: Name, weight: Weight)
   | enqueue(batch: Name, formula: Formula)
+  | cancel(batch: Name)
   | next
   | acknowledge(Report)
 
@@ -41,6 +47,7 @@ pub fn parse(line: [u8]) -> Request {
       tolerance: parse_tolerance(tolerance),
       amounts: parse_pairs(words[4..], (material, amount) => (material, parse_amount(amount))),
     }))
+    ["CANCEL", name] => :command(:cancel(parse_name(name)))
     ["NEXT"] => :command(:next)
     ["DONE", batch, step, weight] =>
       :command(:acknowledge(parse_report(:pour, batch, step, weight)))
@@ -48,6 +55,8 @@ pub fn parse(line: [u8]) -> Request {
       :command(:acknowledge(parse_report(:bottle, batch, step, weight)))
     ["BATCHES"] => :query(:batches)
     ["RECORD", name] => :query(:record(parse_name(name)))
+    ["HISTORY", name] => :query(:history(parse_name(name), 0))
+    ["HISTORY", name, after] => :query(:history(parse_name(name), parse_number(after, "step")))
     ["INVENTORY", name] => :query(:inventory(parse_name(name)))
     ["SHOW", name] => :query(:show(parse_name(name)))
     [word, ..] if is_command(word) => fail Rejection.args
@@ -57,7 +66,7 @@ pub fn parse(line: [u8]) -> Request {
 
 fn is_command(word: Str) -> Bool {
   word is "MATERIAL" | "BLEND" | "DILUTION" | "SHOW" | "STATION" | "STOCK" | "INVENTORY" | "QUEUE"
-    | "BATCHES" | "RECORD" | "NEXT" | "DONE" | "WEIGHED"
+    | "BATCHES" | "RECORD" | "NEXT" | "DONE" | "WEIGHED" | "CANCEL" | "HISTORY"
 }
 
 fn parse_report(weighed: Weighed, batch: Str, step: Str, weight: Str) -> Report {

@@ -1,7 +1,10 @@
 // The commands that only read.
 import ./protocol { Query }
 import ./records
+import ./rejection { Rejection }
 import ./state { State }
+
+const history_page_size = 1_000
 
 // Returns the reply.
 pub fn run(state: State, query: Query) -> Text {
@@ -11,6 +14,11 @@ pub fn run(state: State, query: Query) -> Text {
       listing(state.stations.inventory(station).map((material, amount) => "{material} {amount}"))
     :batches => listing(state.open_batches().map(row => "{row.key()} {row.value().status.name}"))
     :record(name) => listing(records.lines(name, state.batch(name), state.catalog))
+    :history(name, after) => {
+      if not state.batches.has(name) { fail Rejection.missing(name) }
+      page = state.steps.all().under(name).after((name, after)).limit(history_page_size)
+      listing(page.map(row => "{row.key().1} {row.value().line()}"))
+    }
   }
 }
 

@@ -14,6 +14,7 @@ pub type Rejection =
   | step  // This station wasn't given such a step.
   | stale  // The batch is no longer waiting for that step.
   | conflict(Weight)  // The step was already acknowledged, with this other weight.
+  | ended  // The batch has already passed or failed.
 
 // Returns the reply that the client gets.
 pub fn Rejection.reply(self) -> Text {
@@ -27,6 +28,7 @@ pub fn Rejection.reply(self) -> Text {
     :unregistered => "ERR unregistered"
     :overflow => "ERR overflow"
     :unpourable(material, weight) => "ERR unpourable {material} {weight}"
+    :ended => "ERR ended"
     :step => "ERR step"
     :stale => "ERR stale"
     :conflict(weight) => "ERR conflict {weight}"

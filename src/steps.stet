@@ -11,3 +11,13 @@ pub data Step {
   given_at: Moment,
   reported: Weight? = none,
 }
+
+pub fn Step.line(self) -> Text {
+  instruction = match @instruction {
+    :pour(material, amount) => "pour {material} {amount}"
+    :weigh => "weigh"
+  }
+
+  outcome = if @reported is some(weight) { "reported {weight}" } else { "unreported" }
+  "{@given_at} {@station} {instruction} {outcome}"
+}

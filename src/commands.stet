@@ -16,10 +16,6 @@ pub fn run(edit state: State, command: Command, connection: ConnectionId, now: M
     }
     :enqueue(batch, formula) => dispatch.enqueue(edit state, batch, formula)
     :cancel(batch) => dispatch.cancel(edit state, batch)
-    :next => {
-      station = state.stations.on_connection(connection)
-      return assignment_reply(dispatch.assign(edit state, station, now) else return "IDLE")
-    }
     :acknowledge(report) => {
       dispatch.acknowledge(edit state, state.stations.on_connection(connection), report, now)
       batch = state.batch(report.batch)
@@ -30,8 +26,12 @@ pub fn run(edit state: State, command: Command, connection: ConnectionId, now: M
   "OK"
 }
 
-fn assignment_reply(assignment: Assignment) -> Text {
-  Assignment { batch, step, instruction } = assignment
+pub const no_step_reply = "IDLE"
+
+// Gives a station its next step and returns the reply, or none if there's nothing that it can do.
+pub fn next_step(edit state: State, connection: ConnectionId, now: Moment) -> Text? {
+  station = state.stations.on_connection(connection)
+  Assignment { batch, step, instruction } = try dispatch.assign(edit state, station, now)
   match instruction {
     :pour(material, amount) => "POUR {batch} {step} {material} {amount}"
     :weigh => "WEIGH {batch} {step}"

@@ -27,5 +27,6 @@ fn respond(edit state: State, line: Str, connection: ConnectionId, now: Moment) 
   match protocol.parse(line) {
     :query(query) => queries.run(state, query)
     :command(command) => commands.run(edit state, command, connection, now)
+    :next(_) => commands.next_step(edit state, connection, now) else commands.no_step_reply
   }
 }

@@ -1,5 +1,6 @@
 // These tests run the real main on a simulated network, disk and clock.
-import server/scenarios { power_loss, start, write_bytes }
+import tasks
+import server/scenarios { checkpoint, close, power_loss, send_sigterm, start, wait, write_bytes }
 
 with scenarios
 
@@ -33,5 +34,104 @@ test "a mistake in a command keeps the connection, but a line that isn't one clo
     expect reply.bytes() == "ERR unknown\n" and reply.is_closed()
     expect send("other", "SHOW iris") == "ERR missing iris"
     expect send("other", "MATERIAL {"a".repeat(40_000)}") == "ERR long"
+  })
+}
+
+// ## Waiting for work
+
+fn receive(connection: Str) -> Text {
+  write_bytes(connection, "", 1s).bytes().utf8_lossy().trim_end()
+}
+
+// Registers a machine on a connection of the same name, with 10 g of rose.
+fn add_machine(name: Str) {
+  for request in ["MATERIAL rose", "STATION {name} machine 1", "STOCK rose 10000"] {
+    expect send(name, request) == "OK"
+  }
+}
+
+const trial = "QUEUE t 2000 1 rose 1000"
+
+test "a waiting station gets a batch when it's queued, or IDLE when its time is up" {
+  with_server(() => {
+    add_machine("m1")
+    expect send("m1", "NEXT 3601") == "ERR bad wait"
+    expect send("m1", "NEXT 11") == ""
+    wait(500ms)
+    expect receive("m1") == "IDLE"
+
+    expect send("m1", "NEXT 60") == ""
+    expect send("chemist", trial) == "OK"
+    expect receive("m1") == "POUR t 1 rose 1000"
+  })
+}
+
+test "when a machine dies in mid-pour, a waiting one is told to weigh the bottle" {
+  with_server(() => {
+    for name in ["m1", "m2"] { add_machine(name) }
+    expect send("chemist", trial) == "OK"
+    expect send("m1", "NEXT") == "POUR t 1 rose 1000"
+    close("m1")
+
+    expect send("m2", "NEXT 600") == ""
+    wait(100s)
+    expect receive("m2") == ""
+    wait(10s)
+    expect receive("m2") == "WEIGH t 2"
+    expect send("m2", "WEIGHED t 2 400") == "OK ready 1000"
+    expect send("m2", "NEXT") == "POUR t 3 rose 600"
+  })
+}
+
+test "a wait that was hung up on, or whose station has reconnected, takes no pour" {
+  with_server(() => {
+    for name in ["m1", "m2"] {
+      add_machine(name)
+      expect send(name, "NEXT 600") == ""
+    }
+
+    close("m1")
+    expect send("m2-again", "STATION m2 machine 1") == "OK"
+    expect send("chemist", trial) == "OK"
+    expect receive("m2") == "ERR unregistered"
+    wait(1s)
+    expect send("m2-again", "NEXT") == "POUR t 1 rose 1000"
+  })
+}
+
+test "a shutdown ends a wait at once" {
+  with_server(() => {
+    add_machine("m1")
+    expect send("m1", "NEXT 600") == ""
+    since = checkpoint()
+    send_sigterm()
+    expect since.exit_codes() == [0] and checkpoint().at - since.at < 3_000
+    expect receive("m1") == "IDLE"
+  })
+}
+
+// ## Races
+
+test "when stations ask at once, only one gets the pour" {
+  with_server(() => {
+    names = ["m1", "m2", "m3"]
+    for name in names { add_machine(name) }
+    expect send("chemist", trial) == "OK"
+    replies = simulate(only: [], () => tasks.map(names, name => send(name, "NEXT")))
+    expect replies.sorted() == ["IDLE", "IDLE", "POUR t 1 rose 1000"]
+  })
+}
+
+test "when a late report races a reweighing, just one of them wins" {
+  with_server(() => {
+    for name in ["m1", "m2"] { add_machine(name) }
+    expect send("chemist", trial) == "OK"
+    expect send("m1", "NEXT") == "POUR t 1 rose 1000"
+    wait(2m)
+    replies = simulate(
+      only: [],
+      () => tasks.all(() => send("m1", "DONE t 1 1000"), () => send("m2", "NEXT")),
+    )
+    expect replies == ("OK passed 1000", "IDLE") or replies == ("ERR stale", "WEIGH t 2")
   })
 }

@@ -7,7 +7,9 @@ import ./rejection { Rejection }
 import ./stations { Kind, Station }
 import ./units { Amount, Name, Percent, Weight }
 
-pub type Request = query(Query) | command(Command)
+const max_wait_seconds = 3_600
+
+pub type Request = query(Query) | command(Command) | next(wait: Duration)
 
 pub type Query =
   | show(material: Name)
@@ -22,7 +24,6 @@ pub type Command =
   | set_stock(material: Name, weight: Weight)
   | enqueue(batch: Name, formula: Formula)
   | cancel(batch: Name)
-  | next
   | acknowledge(Report)
 
 pub fn parse(line: [u8]) -> Request {
@@ -48,7 +49,8 @@ pub fn parse(line: [u8]) -> Request {
       amounts: parse_pairs(words[4..], (material, amount) => (material, parse_amount(amount))),
     }))
     ["CANCEL", name] => :command(:cancel(parse_name(name)))
-    ["NEXT"] => :command(:next)
+    ["NEXT"] => :next(0s)
+    ["NEXT", seconds] => :next(parse_wait(seconds))
     ["DONE", batch, step, weight] =>
       :command(:acknowledge(parse_report(:pour, batch, step, weight)))
     ["WEIGHED", batch, step, weight] =>
@@ -112,6 +114,12 @@ fn parse_strength(word: Str) -> Strength {
 
 fn parse_tolerance(word: Str) -> Tolerance {
   Tolerance.of(parse_percent(word, "tolerance")) else fail Rejection.bad("tolerance")
+}
+
+fn parse_wait(word: Str) -> Duration {
+  seconds = parse_number(word, "wait")
+  if seconds > max_wait_seconds { fail Rejection.bad("wait") }
+  Duration.from_seconds(seconds)
 }
 
 fn parse_number(word: Str, kind: Str) -> Int { word.parse_digits(10) else fail Rejection.bad(kind) }

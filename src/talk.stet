@@ -1,9 +1,12 @@
-// Handles one connection. A write gets its reply only once it's on disk.
+// Handles one connection. A write gets its reply only once it's on disk, so no station is ever told
+// of a pour that a crash could make the server forget.
 import error
 import net
+import tasks
 import server/listener
 import server/rules
 import ./commands
+import ./dispatch
 import ./protocol
 import ./queries
 import ./rejection { Rejection }
@@ -11,6 +14,9 @@ import ./state { database, State }
 import ./stations { ConnectionId }
 
 const max_line_size = 32 << 10
+
+// Work can become due just by time passing, so a waiting station looks for it at intervals.
+const poll_interval = 250ms
 
 pub const options: listener.Options = listener.Options {
   idle_timeout: 1h,  // A person at a scale can be silent for a long time.
@@ -25,7 +31,7 @@ pub fn handle_connection(edit connection: listener.Connection) {
   loop {
     connection.mark_idle()
     line = connection.read_line(max_line_size)
-    reply = respond(line, id) catch e {
+    reply = respond(edit connection, id, line) catch e {
       match e {
         // The client may be speaking another protocol, so its later lines mustn't run as commands.
         Rejection(:unknown) => return connection.send("{Rejection.unknown.reply()}\n")
@@ -34,6 +40,7 @@ pub fn handle_connection(edit connection: listener.Connection) {
           Log.line("can't save a change: {failure}")
           return connection.send("ERR down\n")
         }
+        listener.EndReason(reason) => fail reason
       }
     }
 
@@ -49,12 +56,37 @@ pub fn send_goodbye(socket: net.Conn, reason: listener.EndReason) {
   }
 }
 
-fn respond(line: [u8], id: ConnectionId) -> Text {
+fn respond(edit connection: listener.Connection, id: ConnectionId, line: [u8]) -> Text {
   match protocol.parse(line) {
     :query(query) => queries.run(database.state(), query)
     :command(command) => database.change(
       rules.no_caller(),
       (state, tx) => commands.run(edit state, command, id, tx.now),
     )
+    :next(wait) => wait_for_step(edit connection, id, wait) else commands.no_step_reply
   }
+}
+
+// Returns none if the time runs out, the station hangs up or the server is stopping.
+fn wait_for_step(edit connection: listener.Connection, id: ConnectionId, wait: Duration) -> Text? {
+  deadline = Clock.monotonic() + wait
+  loop {
+    if take_step(id) is some(reply) { return reply }
+    remaining = deadline - Clock.monotonic()
+    if remaining <= 0s { return none }
+
+    connection.flush()
+    ending = connection.wait_for(tasks.Notify.new(), min(remaining, poll_interval), () => false)
+    if ending is :peer_closed or listener.is_draining() { return none }
+  }
+}
+
+fn take_step(id: ConnectionId) -> Text? {
+  // Looking first keeps idle stations out of the way of other writers. The change looks again.
+  if not has_work(database.state(), id, Clock.now()) { return none }
+  database.change(rules.no_caller(), (state, tx) => commands.next_step(edit state, id, tx.now))
+}
+
+fn has_work(state: State, id: ConnectionId, now: Moment) -> Bool {
+  dispatch.next_batch(state, state.stations.on_connection(id), now) is not none
 }

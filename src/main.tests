@@ -1,6 +1,8 @@
 // These tests run the real main on a simulated network, disk and clock.
 import tasks
-import server/scenarios { checkpoint, close, power_loss, send_sigterm, start, wait, write_bytes }
+import server/scenarios {
+  checkpoint, close, power_loss, send_sigterm, set_disk_fault, start, wait, write_bytes,
+}
 
 with scenarios
 
@@ -133,5 +135,50 @@ test "when a late report races a reweighing, just one of them wins" {
       () => tasks.all(() => send("m1", "DONE t 1 1000"), () => send("m2", "NEXT")),
     )
     expect replies == ("OK passed 1000", "IDLE") or replies == ("ERR stale", "WEIGH t 2")
+  })
+}
+
+// ## Failures
+
+test "a pour that can't be saved is never sent" {
+  with_server(() => {
+    add_machine("m1")
+    expect send("chemist", trial) == "OK"
+    set_disk_fault(:full)
+    expect send("m1", "NEXT") == "ERR down"
+    expect send("chemist", "BATCHES") == "OK 1\nt ready"
+  })
+}
+
+// These run many times, each with a different fault inside `simulate`: a crash, a power loss, a
+// full disk or a failed sync, at each write and sync in turn.
+test "whatever fails, a pour that a station heard of isn't repeated without a weighing" {
+  with_server(() => {
+    add_machine("m1")
+    expect send("chemist", trial) == "OK"
+    first = simulate(() => send("m1", "NEXT"))
+
+    expect send("again", "STATION m1 machine 1") == "OK"
+    second = send("again", "NEXT")
+    expect second == "WEIGH t 2"
+      or (second == "POUR t 1 rose 1000" and not first.starts_with("POUR"))
+  })
+}
+
+test "whatever fails, an accepted weight is kept, and one that's sent again counts once" {
+  with_server(() => {
+    add_machine("m1")
+    expect send("chemist", trial) == "OK"
+    expect send("m1", "NEXT") == "POUR t 1 rose 1000"
+    reply = simulate(() => send("m1", "DONE t 1 400"))
+
+    expect send("again", "STATION m1 machine 1") == "OK"
+    if reply.starts_with("OK") {
+      expect send("again", "RECORD t").contains("poured 400 short")
+    }
+
+    expect send("again", "DONE t 1 400") == "OK ready 1000"
+    expect send("again", "INVENTORY m1") == "OK 1\nrose 9600"
+    expect send("again", "NEXT") == "POUR t 2 rose 600"
   })
 }

@@ -31,7 +31,25 @@ pub const database = saved_state.Database<State>.new()
 
 pub State is saved_state.Stored {
   // This runs after every change, and nothing is saved if a rule is broken.
-  fn rules(_before: State, _after: State, edit _tx: saved_state.Tx) {}
+  fn rules(before: State, after: State, edit tx: saved_state.Tx) {
+    pours_follow_reports = after.steps.all_changes(before.steps, ((batch, number), _, step) => {
+      step?.instruction is not some(:pour(_, _))
+        or number == 1
+        or after.steps.get((batch, number - 1))?.reported is not none
+    })
+
+    tx.guard_rule("a pour only follows a step whose weight was reported", pours_follow_reports)
+
+    history_is_fixed = after.steps.all_changes(before.steps, (_, old_step, new_step) => {
+      was = old_step else return true
+      was.reported is none and new_step is some(step) and Step { ..step, reported: none } == was
+    })
+
+    tx.guard_rule("a step only changes by getting its report, once", history_is_fixed)
+
+    records_are_fixed = after.batches.all_old_rows(before.batches, batch => batch.status.is_open)
+    tx.guard_rule("a batch that has ended never changes", records_are_fixed)
+  }
 }
 
 pub fn State.batch(self, name: Name) -> Batch {

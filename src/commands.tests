@@ -228,6 +228,36 @@ test "a station finishes the bottle that it has before it takes an older one" {
   expect lab.send("NEXT") == "POUR u 2 rose 3000"
 }
 
+fn Lab.is_stalled(edit self, batch: Str) -> Bool { @send("RECORD {batch}").lines().has("stalled") }
+
+test "a batch stalls when its stock runs out, and goes on after a refill" {
+  var lab = stocked_lab([trial, "STOCK rose 0"])
+  expect not lab.is_stalled("t")
+  lab.expect_replies([
+    ("NEXT", "POUR t 1 musk-10 1000"),
+    ("DONE t 1 1000", "OK ready 4000"),
+    ("NEXT", "IDLE"),
+  ])
+  expect lab.is_stalled("t")
+  lab.expect_replies([("STOCK rose 3000", "OK"), ("NEXT", "POUR t 2 rose 3000")])
+  expect not lab.is_stalled("t")
+}
+
+test "a top-up that only fits in fine steps waits for a fine station" {
+  var lab = stocked_lab(["STATION bench hand 10", "QUEUE t 4000 1 rose 3000 musk-10 1000"])
+  lab.expect_replies([
+    ("NEXT", "POUR t 1 musk-10 1000"),
+    ("DONE t 1 985", "OK ready 4000"),
+    ("STOCK musk-10 0", "OK"),
+    ("NEXT", "POUR t 2 rose 3000"),
+    ("DONE t 2 3008", "OK ready 4000"),
+    ("STOCK musk-10 500", "OK"),
+    ("NEXT", "IDLE"),
+  ])
+  expect lab.is_stalled("t")
+  lab.expect_replies([("STATION bench hand 1", "OK"), ("NEXT", "POUR t 3 musk-10 7")])
+}
+
 // ## Unconfirmed pours
 
 // The bottle has 1,000 mg in it, and the bench has been asked for 3,000 mg of rose.

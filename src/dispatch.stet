@@ -35,6 +35,15 @@ pub fn next_batch(state: State, station: Station, now: Moment) -> Name? {
   none
 }
 
+// Whether a batch is waiting for a step that no station could take, even once the bottle is free.
+pub fn is_stalled(state: State, batch: Batch) -> Bool {
+  materials = batch.bottle.ingredients.map(it => it.material)
+  once_free = batch.hold?.until else Moment.epoch()
+  batch.status.is_open and state.stations.all().all(station => {
+    batch.task_for(station, state.stations.inventory_of(station.name, materials), once_free) is none
+  })
+}
+
 pub data Assignment { batch: Name, step: Int, instruction: Instruction }
 
 // Gives a station its next step, or returns none if there's nothing that it can do.

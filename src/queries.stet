@@ -13,7 +13,7 @@ pub fn run(state: State, query: Query) -> Text {
     :inventory(station) =>
       listing(state.stations.inventory(station).map((material, amount) => "{material} {amount}"))
     :batches => listing(state.open_batches().map(row => "{row.key()} {row.value().status.name}"))
-    :record(name) => listing(records.lines(name, state.batch(name), state.catalog))
+    :record(name) => listing(records.lines(state, name))
     :history(name, after) => {
       if not state.batches.has(name) { fail Rejection.missing(name) }
       page = state.steps.all().under(name).after((name, after)).limit(history_page_size)

@@ -1,10 +1,13 @@
 // The record of a batch's composition.
-import ./batches { Batch, Delivery }
+import ./batches { Delivery }
 import ./bottles { Bottle }
+import ./dispatch
 import ./materials { Catalog, FineWeight }
+import ./state { State }
 import ./units { Name, Percent }
 
-pub fn lines(name: Name, batch: Batch, catalog: Catalog) -> List<Text> {
+pub fn lines(state: State, name: Name) -> List<Text> {
+  batch = state.batch(name)
   bottle = batch.bottle
   var record: List<Text> = [
     "batch {name} {batch.status.name}",
@@ -25,7 +28,8 @@ pub fn lines(name: Name, batch: Batch, catalog: Catalog) -> List<Text> {
     record.push("unconfirmed {material} {pour.amount} {station}")
   }
 
-  record + raw_lines(bottle, catalog)
+  if dispatch.is_stalled(state, batch) { record.push("stalled") }
+  record + raw_lines(bottle, state.catalog)
 }
 
 // Breaks what was poured down into raw materials, with the weight and the percentage of each.

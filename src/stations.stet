@@ -61,11 +61,20 @@ pub fn Stations.register(edit self, station: Station, connection: ConnectionId) 
   @registrations.put(name, Registration { kind, precision, connection })
 }
 
+// In order of name.
+pub fn Stations.all(self) -> List<Station> {
+  @registrations.all().map(row => station_of(row.key(), row.value()))
+}
+
+fn station_of(name: Name, registration: Registration) -> Station {
+  Station { name, kind: registration.kind, precision: registration.precision }
+}
+
 // Returns the station that a connection speaks for.
 pub fn Stations.on_connection(self, connection: ConnectionId) -> Station {
   (name, registration) =
     @registrations.find(it => it.connection, Int(connection)) else fail Rejection.unregistered
-  Station { name, kind: registration.kind, precision: registration.precision }
+  station_of(name, registration)
 }
 
 // ## Stock
@@ -91,6 +100,11 @@ pub fn Stations.inventory(self, station: Name) -> Map<Name, Amount> {
   for row in @stock.all().under(station) { inventory[row.key().1] = row.value().amount }
 
   inventory
+}
+
+// The same, for just these materials.
+pub fn Stations.inventory_of(self, station: Name, materials: [Name]) -> Map<Name, Amount> {
+  Map.of_pairs(materials.filter_map(it => (it, (try @stock.get((station, it))).amount)))
 }
 
 // Whether the stations that are precise enough have enough between them to reach the tolerance.

@@ -145,7 +145,8 @@ pub spec fn suits(bottle: Bottle, pour: Pour, precision: Amount, stock: Map<Name
 
 // Records what went in, and enlarges the batch if that was an overshoot and the bottle has room.
 pub fn Bottle.add(edit self, index: Size, weight: Weight) {
-  require index < @ingredients.size, @can_finish()
+  require index < @ingredients.size
+  proved require @can_finish()
 
   // **Weights.** The weight is counted once, for its own ingredient.
   claim @ingredients.size == old @ingredients.size

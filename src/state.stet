@@ -21,7 +21,7 @@ pub BatchIndexes is store.Indexes<Name, Batch> {
 pub data State {
   catalog: Catalog = Catalog.new(),
   stations: Stations = Stations.new(),
-  batches: store.Table<Name, Batch, store.InMemory, BatchIndexes> = store.Table(),
+  batches: store.Table<Name, Batch, store.InMemory, BatchIndexes> = store.Table(max_history: 1_000),
   steps: store.Table<StepKey, Step> = store.Table(),
 }
 

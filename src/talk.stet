@@ -6,11 +6,11 @@ import tasks
 import server/listener
 import server/rules
 import ./commands
-import ./dispatch
+import ./lookout { Lookout }
 import ./protocol
 import ./queries
 import ./rejection { Rejection }
-import ./state { database, State }
+import ./state { database }
 import ./stations { ConnectionId }
 
 const max_line_size = 32 << 10
@@ -70,8 +70,9 @@ fn respond(edit connection: listener.Connection, id: ConnectionId, line: [u8]) -
 // Returns none if the time runs out, the station hangs up or the server is stopping.
 fn wait_for_step(edit connection: listener.Connection, id: ConnectionId, wait: Duration) -> Text? {
   deadline = Clock.monotonic() + wait
+  var lookout = Lookout()
   loop {
-    if take_step(id) is some(reply) { return reply }
+    if take_step(edit lookout, id) is some(reply) { return reply }
     remaining = deadline - Clock.monotonic()
     if remaining <= 0s { return none }
 
@@ -81,12 +82,9 @@ fn wait_for_step(edit connection: listener.Connection, id: ConnectionId, wait: D
   }
 }
 
-fn take_step(id: ConnectionId) -> Text? {
-  // Looking first keeps idle stations out of the way of other writers. The change looks again.
-  if not has_work(database.state(), id, Clock.now()) { return none }
+// Looking first keeps idle stations out of the way of other writers. The change looks again.
+fn take_step(edit lookout: Lookout, id: ConnectionId) -> Text? {
+  saved = database.state()
+  if not lookout.sees_work(saved, saved.stations.on_connection(id), Clock.now()) { return none }
   database.change(rules.no_caller(), (state, tx) => commands.next_step(edit state, id, tx.now))
-}
-
-fn has_work(state: State, id: ConnectionId, now: Moment) -> Bool {
-  dispatch.next_batch(state, state.stations.on_connection(id), now) is not none
 }

@@ -1,0 +1,145 @@
+#!/usr/bin/env python3
+# Tries the built server: a kill in mid-pour, many stations at once, and the largest sizes.
+# The test runner sets PROGRAM and PORT, and starts this in an empty folder.
+import os
+import random
+import socket
+import subprocess
+import time
+from concurrent.futures import ThreadPoolExecutor
+from contextlib import contextmanager
+
+PORT = int(os.environ["PORT"])
+
+
+@contextmanager
+def server(folder):
+    command = [os.environ["PROGRAM"], "--listen", f"127.0.0.1:{PORT}", "--data", folder]
+    process = subprocess.Popen(command, stdout=subprocess.PIPE)
+    try:
+        assert process.stdout.readline().startswith(b"listening")
+        yield process
+    finally:
+        process.kill()
+        process.wait()
+
+
+@contextmanager
+def timed(what):
+    start = time.monotonic()
+    yield
+    print(f"{what}: {time.monotonic() - start:.2f} s", flush=True)
+
+
+class Client:
+    def __init__(self, *setup):
+        self.file = socket.create_connection(("127.0.0.1", PORT), timeout=60).makefile("rw")
+        for line in setup:
+            self.expect(line, "OK")
+
+    def send(self, line):
+        print(line, file=self.file, flush=True)
+
+    def ask(self, line):
+        self.send(line)
+        return self.file.readline().rstrip()
+
+    def expect(self, line, wanted):
+        reply = self.ask(line)
+        assert reply == wanted, f"{line[:80]} gave {reply}"
+
+    def listing(self, line):
+        count = int(self.ask(line).removeprefix("OK "))
+        return [self.file.readline().split() for _ in range(count)]
+
+
+def kill_in_mid_pour():
+    with server("kill"):
+        machine = Client("MATERIAL rose", "STATION m machine 1", "STOCK rose 5000")
+        machine.expect("QUEUE t 2000 1 rose 1000", "OK")
+        machine.expect("NEXT", "POUR t 1 rose 1000")
+
+    with server("kill") as process:
+        machine = Client("STATION m machine 1")
+        machine.expect("NEXT", "WEIGH t 2")
+        machine.expect("WEIGHED t 2 1000", "OK passed 1000")
+        process.terminate()
+        assert process.wait(10) == 0
+
+
+def many_stations():
+    materials = [f"m{i}" for i in range(8)]
+    formula = " ".join(f"{material} {1000 + 300 * i}" for i, material in enumerate(materials))
+    bottles = {f"b{i}": dict.fromkeys(materials, 0) for i in range(40)}
+
+    # Each station has half of the materials, and sometimes overshoots or forgets to report.
+    def run_station(number):
+        chance = random.Random(number)
+        stock = [f"STOCK {material} 9000000" for material in materials[number % 2 :: 2]]
+        station = Client(f"STATION s{number} machine 1", *stock)
+        while station.listing("BATCHES"):
+            match station.ask("NEXT 1").split():
+                case ["POUR", batch, step, material, amount]:
+                    poured = int(amount) * chance.choice([100] * 8 + [50, 105]) // 100
+                    bottles[batch][material] += poured
+                    if chance.random() > 0.1:
+                        assert station.ask(f"DONE {batch} {step} {poured}").startswith("OK")
+                case ["WEIGH", batch, step]:
+                    contents = sum(bottles[batch].values())
+                    assert station.ask(f"WEIGHED {batch} {step} {contents}").startswith("OK")
+                case reply:
+                    assert reply == ["IDLE"], reply
+
+    with server("many"):
+        chemist = Client(*[f"MATERIAL {material}" for material in materials])
+        Client("STATION shelf hand 1", *[f"STOCK {material} 9000" for material in materials])
+        for batch in bottles:
+            chemist.expect(f"QUEUE {batch} 50000 1 {formula}", "OK")
+        with ThreadPoolExecutor(20) as pool:
+            list(pool.map(run_station, range(20)))
+
+        for batch, contents in bottles.items():
+            record = chemist.listing(f"RECORD {batch}")
+            assert record[0] == ["batch", batch, "passed"]
+            assert {line[1]: int(line[2]) for line in record if line[0] == "raw"} == contents
+
+
+def largest_sizes():
+    raw = [f"r{i}".ljust(64, "x") for i in range(251)]
+    formula = " ".join(f"{material} 4000000" for material in raw[:250])
+    with server("large"):
+        chemist = Client(*[f"MATERIAL {material}" for material in raw])
+        bench = Client("STATION bench hand 1", *[f"STOCK {it} 1000000000" for it in raw])
+        with timed("a catalog of 10,000, with blends nested 1,000 deep"):
+            spares = [[f"MATERIAL spare{i}" for i in range(at, 8748, 32)] for at in range(32)]
+            with ThreadPoolExecutor(32) as pool:
+                list(pool.map(lambda lines: Client(*lines), spares))
+            chemist.expect(f"BLEND b0 {formula}", "OK")
+            for level in range(1, 1000):
+                chemist.expect(f"BLEND b{level} b{level - 1} 999999999 {raw[level % 250]} 1", "OK")
+            chemist.expect(f"BLEND too-wide b999 1 {raw[250]} 1", "OK")
+            chemist.expect("MATERIAL extra", "ERR full materials")
+
+        with timed("a queue of 1,000 batches of 250 ingredients"):
+            chemist.expect("QUEUE wide 1000000 1 too-wide 1000000", "ERR full ingredients")
+            chemist.expect("QUEUE deep 1000000000 1 b999 1000000000", "OK")
+            for number in range(999):
+                chemist.expect(f"QUEUE q{number} 1000000000 1 {formula}", "OK")
+            chemist.expect(f"QUEUE extra 1000000000 1 {formula}", "ERR full batches")
+
+        with timed("a tonne in 250 pours, while 200 stations wait with nothing to do"):
+            idle = [Client(f"STATION idle{i} machine 1", f"STOCK {raw[250]} 9") for i in range(200)]
+            for station in idle:
+                station.send("NEXT 600")
+            deadline = time.monotonic() + 60
+            for step in range(1, 251):
+                assert time.monotonic() < deadline, "idle stations are slowing the server down"
+                amount = bench.ask("NEXT").split()[4]
+                reply = bench.ask(f"DONE deep {step} {amount}")
+            assert reply == "OK passed 1000000000", reply
+            assert len(chemist.listing("RECORD deep")) == 2 + 250 + 250
+
+
+for check in [kill_in_mid_pour, many_stations, largest_sizes]:
+    with timed(check.__name__):
+        check()

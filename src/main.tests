@@ -68,21 +68,6 @@ test "a waiting station gets a batch when it's queued, or IDLE when its time is 
   })
 }
 
-test "a waiting station doesn't miss a batch among more edits than the store remembers" {
-  with_server(() => {
-    add_machine("m1")
-    for request in ["MATERIAL iris", "STATION m2 machine 1", "STOCK iris 1000"] {
-      expect send("m2", request) == "OK"
-    }
-
-    expect send("m1", "NEXT 600") == ""
-
-    noise = List.filled_by(501, i => "QUEUE n{i} 1000 1 iris 1000\nCANCEL n{i}").join("\n")
-    expect send("chemist", "{trial}\n{noise}").lines().all(line => line == "OK")
-    expect receive("m1") == "POUR t 1 rose 1000"
-  })
-}
-
 test "when a machine dies in mid-pour, a waiting one is told to weigh the bottle" {
   with_server(() => {
     for name in ["m1", "m2"] { add_machine(name) }

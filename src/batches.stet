@@ -1,5 +1,5 @@
 // One batch, from when it's queued until it ends. Other modules can't write its fields.
-import bytes { Bytes }
+import server/store
 import ./bottles { Bottle, Pour }
 import ./rejection { Rejection }
 import ./stations { Station }
@@ -36,6 +36,7 @@ pub type Batch {
   claim if @status is :passed { @bottle.is_finished() }
   // **Plans.** A batch is only worked on while it can be finished by adding, within the limit.
   claim if @status.is_open { @bottle.can_finish() }
+  claim if @status is :no_room { not @bottle.can_finish() }
   claim if @status is :ready | :passed { @unconfirmed is none }
   claim if @status is :pouring | :weighing { @unconfirmed is not none }
   claim if @unconfirmed is some(delivery) { delivery.pour.ingredient < @bottle.ingredients.size }
@@ -44,7 +45,7 @@ pub type Batch {
     @bottle == old @bottle and (old @unconfirmed is none or @unconfirmed == old @unconfirmed)
   }
 
-pub Batch is Bytes
+pub Batch is store.Row
 
 pub fn Batch.new(serial: Size, take bottle: Bottle) -> Batch {
   require bottle.can_finish()

@@ -1,6 +1,6 @@
 // The arithmetic of one bottle: what's in it, what to pour next, and how to recover from an
 // overshoot. All of it is in whole milligrams.
-import bytes { Bytes }
+import server/store
 import ./units { Amount, hundred_percent, max_weight, Name, Percent, Weight }
 
 pub const max_ingredients = 250
@@ -35,10 +35,11 @@ pub type Bottle {
 }
   claim @ingredients.size <= max_ingredients
   claim every ingredient in @ingredients { ingredient.ordered <= @ordered_size }
+  claim @ordered_size == @ingredients.sum(it => it.ordered)
   // **The limit.** A batch is never sized for more than its bottle holds.
   claim @ordered_size <= @size <= @limit
 
-pub Bottle is Bytes
+pub Bottle is store.Row
 
 // Returns an empty bottle, or none if the amounts don't fit in it. The smallest is poured first,
 // since it's the easiest to overshoot, and an early overshoot needs few top-ups.
@@ -85,6 +86,10 @@ fn Bottle.spare_room(self) -> Int { @limit - @ingredients.sum(it => max(it.poure
 
 // Whether the batch can be finished at its present size, by only adding to it.
 pub fn Bottle.can_finish(self) -> Bool {
+  claim result
+    == (@ingredients.sum(it => lightest_ending(self, it)) <= @limit
+      and every it in @ingredients { is_not_over(self, it, @size) })
+
   @spare_room() >= 0 and @ingredients.all(it => @verdict(it) is not :over)
 }
 
@@ -108,6 +113,16 @@ pub data Pour { ingredient: Size, amount: Amount }
 // Returns the first pour that a station with this precision and stock can make.
 pub fn Bottle.next_pour(self, precision: Amount, stock: Map<Name, Amount>) -> Pour? {
   claim if result is some(pour) { is_safe(self, pour) and suits(self, pour, precision, stock) }
+
+  // **Progress.** A station that weighs single milligrams is never refused a pour that it could
+  // make.
+  claim if precision == 1 and @can_finish() and result is none {
+    every it in @ingredients {
+      is_on_target(self, it)
+        or not stock.has(it.material)
+        or not is_precise_enough(1, @target(it), @tolerance)
+    }
+  }
 
   for index, ingredient in @ingredients {
     in_stock = stock.get(ingredient.material) else continue
@@ -157,6 +172,9 @@ pub fn Bottle.add(edit self, index: Size, weight: Weight) {
 
   claim @size >= old @size and @limit == old @limit and @tolerance == old @tolerance
 
+  // No material is wasted on enlarging a batch that could be finished as it was.
+  claim @size == old @size or not Bottle { ..self, size: old @size }.can_finish()
+
   // **Recovery.** A batch is only left unfinishable if no size up to the limit would save it.
   claim every size: Amount {
     if @can_finish_at(size) { @can_finish() }
@@ -171,7 +189,7 @@ pub fn Bottle.add(edit self, index: Size, weight: Weight) {
 fn Bottle.best_size(self, index: Size) -> Amount {
   require index < @ingredients.size
   proved require every at, it in @ingredients { at == index or @verdict(it) is not :over }
-  claim result == @size or @can_finish_at(result)
+  claim result == @size or (@can_finish_at(result) and not @can_finish())
   claim every size: Amount {
     if @can_finish_at(size) { @can_finish_at(result) }
   }
@@ -194,10 +212,10 @@ fn Bottle.best_size(self, index: Size) -> Amount {
   prove every size: Amount {
     if @can_finish_at(size) { @can_finish_at(just_enough) }
   } by {
-    smaller_size_needs_less_room(self, just_enough, size)
     prove not is_not_over(self, ingredient, @size)
     prove is_not_over(self, ingredient, size)
     prove @size < just_enough <= size
+    smaller_size_needs_less_room(self, just_enough, size)
     prove is_not_over(self, ingredient, just_enough)
     larger_size_adds_no_overshoot(self, just_enough)
     prove every it in @ingredients { is_not_over(self, it, just_enough) }
@@ -226,10 +244,19 @@ spec fn is_not_over(bottle: Bottle, ingredient: Ingredient, size: Int) -> Bool {
   ingredient.poured * 1_000_000 <= target * (1_000_000 + bottle.tolerance.units)
 }
 
+// The least that an ingredient can end at, with nothing taken out, and not be under its tolerance.
+spec fn lightest_ending(bottle: Bottle, ingredient: Ingredient) -> Int {
+  target = ingredient.ordered * bottle.size / bottle.ordered_size
+  max(ingredient.poured, (target * (1_000_000 - bottle.tolerance.units)).ceil_div(1_000_000))
+}
+
 proof fn smaller_size_needs_less_room(bottle: Bottle, smaller: Int, larger: Int) {
-  claim if bottle.size <= smaller <= larger <= bottle.limit {
-    Bottle { ..bottle, size: smaller }.spare_room()
-      >= Bottle { ..bottle, size: larger }.spare_room()
+  require bottle.size <= smaller <= larger <= bottle.limit
+  claim Bottle { ..bottle, size: smaller }.spare_room()
+    >= Bottle { ..bottle, size: larger }.spare_room()
+
+  prove every it in bottle.ingredients {
+    Bottle { ..bottle, size: smaller }.least(it) <= Bottle { ..bottle, size: larger }.least(it)
   }
 }
 

@@ -213,10 +213,8 @@ fn Bottle.best_size(self, index: Size) -> Amount {
     if @can_finish_at(size) { @can_finish_at(just_enough) }
   } by {
     prove not is_not_over(self, ingredient, @size)
-    prove is_not_over(self, ingredient, size)
     prove @size < just_enough <= size
     smaller_size_needs_less_room(self, just_enough, size)
-    prove is_not_over(self, ingredient, just_enough)
     larger_size_adds_no_overshoot(self, just_enough)
     prove every it in @ingredients { is_not_over(self, it, just_enough) }
   }

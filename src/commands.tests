@@ -376,3 +376,36 @@ test "the history lists each step and its report" {
     3 1970-01-01T00:05:00.000Z bench weigh reported 4001
     """
 }
+
+test "a long history comes in pages" {
+  var lab = stocked_lab([trial])
+  for _ in 0..1_001 { _ = lab.send("NEXT") }
+
+  expect lab.send("HISTORY t").starts_with("OK 1000\n1 ")
+  expect lab.send("HISTORY t 1000").starts_with("OK 1\n1001 ")
+  expect lab.send("HISTORY t {Int.max_value()}") == "OK 0"
+}
+
+// ## Odd input
+
+test "every command has an answer for extreme numbers" {
+  extremes: List<Str> = ["0", "1", "50", "1e-4", "1e999", "1000000000", "9223372036854775807"]
+  for first in extremes {
+    for second in extremes {
+      for line in [
+        "BLEND x rose {first} musk-10 {second}",
+        "DILUTION x rose {first} dpg",
+        "STATION bench hand {first}",
+        "QUEUE x {first} {second} rose {first}",
+        "QUEUE x 1000000000 {first} musk-10 {second} rose {second}",
+        "DONE t {first} {second}",
+        "DONE t 2 {second}",
+      ] {
+        var lab = lab_in_mid_pour()
+        for request in [line, "RECORD t", "NEXT", "WEIGHED t 3 {first}", "RECORD t", "NEXT"] {
+          expect lab.send(request).cut(' ').0 is "OK" | "ERR" | "POUR" | "WEIGH" | "IDLE"
+        }
+      }
+    }
+  }
+}

@@ -44,6 +44,7 @@ pub type Batch {
   claim every method except [confirm_pour, confirm_weighing, settle] {
     @bottle == old @bottle and (old @unconfirmed is none or @unconfirmed == old @unconfirmed)
   }
+  claim every method { old @status is not :weighing or @status is not :pouring }
 
 pub Batch is store.Row
 
@@ -94,6 +95,11 @@ pub fn Batch.start_step(
       and @unconfirmed == Delivery { pour, station: station.name }
       and bottles.is_safe(@bottle, pour)
       and bottles.suits(@bottle, pour, station.precision, stock)
+  }
+
+  // A new step has a new number, so no report of an earlier one can settle it.
+  claim if result is some(task) {
+    @steps == old @steps + 1 and (@status is :weighing) == (task is :weigh)
   }
 
   task = try @task_for(station, stock, now)

@@ -19,3 +19,45 @@
 5. After an overshoot, my batch is enlarged and topped up if the bottle has room.
 6. A station is only asked for what it has in stock and is precise enough to weigh.
 7. A weight that the server has accepted is counted once, and is never lost, even in a crash.
+
+## Other rules
+**Formulas**
+- A material's definition never changes, and can only name materials that are already defined.
+- A formula is expanded once, when it's queued. A blend or a dilution stays premixed if the stations
+  that are precise enough for it have enough between them. A dilution is never put in place of a neat
+  material that the chemist asked for.
+- A material that's reached in several ways is one ingredient. Fractions of a milligram are rounded
+  once, by largest remainder, so the ingredients add up to the formula's total.
+- A formula is refused if the stations can't supply one of its ingredients, however small it is.
+  Queueing reserves no stock, so a batch can stall until there's a refill.
+
+**Targets**
+- A target is the ingredient's share of the batch's size, rounded down. It may be missed by the
+  tolerance times the target, also rounded down, and a scale's step has to be no larger than that.
+- The smallest ingredient that a station can pour goes first. A pour is rounded down to the scale's
+  step, and is cut short by low stock, or to leave room for the others in a tight bottle.
+- An ingredient that's within tolerance isn't topped up.
+- An overshoot becomes its ingredient's new target. If there's no room for that, the batch grows just
+  enough to bring it within tolerance. A batch never shrinks, and its size never passes the limit.
+- A reported weight is recorded even if it's more than the bottle or the stock was meant to hold.
+
+**Stations**
+- A bottle has one step under way at a time. A station gets a bottle that it already holds first, and
+  otherwise the oldest batch that it can work on.
+- After a report, the bottle is kept for a minute for that station, if it has another pour for it.
+- A machine has 2 minutes for a step, and a hand station 15. After that any station that's precise
+  enough for the unconfirmed ingredient may be told to weigh the bottle. Disconnecting doesn't shorten
+  the time, and a station that sends `NEXT` without reporting is told to weigh at once.
+- A late report is accepted until a weighing is ordered, or the batch is canceled.
+- A weighing that's lighter than the known contents by up to one step of the scale means that nothing
+  went in. A lighter one ends the batch as `spilled`.
+- Stock is counted down by reported weights, to no less than 0. A pour that's never settled isn't
+  taken off it.
+- A station is never removed, and its stock counts for planning even while it's offline. To retire
+  one, set its stock to 0. Its latest connection replaces any earlier one.
+
+**Sizes**
+- A weight is at most a tonne. There can be 10,000 materials, 1,000 stations and 1,000 open batches,
+  and 250 items in a blend or a formula, before and after it's expanded.
+- Ended batches and their histories are kept for good, and their names can't be used again. They're
+  held in memory, and writes get `ERR down` if that fills.

@@ -1,2 +1,118 @@
 # Fragrance weighing step queue
-A TCP server that delivers perfume formulas to weighing stations, one pour at a time.
+A TCP server that delivers perfume formulas to dosing machines and hand-weighing stations, one pour
+at a time. A station acknowledges each pour with the weight that really went in. After an overshoot
+the server enlarges the batch and asks for top-ups, if the bottle has room. It keeps a record of
+each batch's composition, on disk.
+
+    stet build
+    tmp/main --listen 127.0.0.1:7000 --data data
+
+There's no sign-in or encryption, so listen only where every client is trusted.
+
+## A session
+Connect with a tool such as `nc 127.0.0.1 7000`. Here one connection is both the chemist and a
+station. Type what follows each `>`.
+
+    > MATERIAL rose
+    OK
+    > MATERIAL musk
+    OK
+    > MATERIAL dpg
+    OK
+    > DILUTION musk-10 musk 10 dpg
+    OK
+    > BLEND base rose 3 musk-10 1
+    OK
+    > STATION bench hand 1
+    OK
+    > STOCK rose 50000
+    OK
+    > STOCK musk-10 50000
+    OK
+    > QUEUE trial-1 5000 1 base 4000
+    OK
+    > NEXT
+    POUR trial-1 1 musk-10 1000
+    > DONE trial-1 1 1004
+    OK ready 4000
+    > NEXT
+    POUR trial-1 2 rose 3000
+    > DONE trial-1 2 3300
+    OK ready 4400
+    > NEXT
+    POUR trial-1 3 musk-10 96
+    > NEXT
+    WEIGH trial-1 4
+    > WEIGHED trial-1 4 4399
+    OK passed 4400
+    > RECORD trial-1
+    OK 7
+    batch trial-1 passed
+    bottle ordered 4000 size 4400 contents 4399 limit 5000 tolerance 1
+    ingredient musk-10 target 1100 allowed 11 poured 1099 within
+    ingredient rose target 3300 allowed 33 poured 3300 within
+    raw dpg 989.1 22.4847%
+    raw musk 109.9 2.4983%
+    raw rose 3300 75.0170%
+
+No station had `base`, so it was made from its components. The rose overshot by a tenth, so the
+batch grew by a tenth. The top-up was never confirmed, so the bottle had to be weighed.
+
+## The protocol
+A request is one line of words. A weight is a whole number of milligrams, and a percentage may have
+four decimal places. A name is 1 to 64 of `a-z`, `0-9`, `-`, `_` and `.`. A listing is `OK n` and
+then n lines.
+
+| Anyone may send | To |
+|-|-|
+| `MATERIAL name` | Define a raw material |
+| `BLEND name material parts …` | Define a blend, in whole parts by weight |
+| `DILUTION name material percent solvent` | Define a dilution, by weight |
+| `SHOW material` | List its components and their parts |
+| `QUEUE batch limit tolerance material mg …` | Queue a formula, for a bottle that holds `limit` mg. The tolerance is a percentage, above 0 and up to 50 |
+| `CANCEL batch` | Give a batch up |
+| `BATCHES` | List the open batches and their statuses, oldest first |
+| `RECORD batch` | List its composition so far, which is final once it has ended |
+| `HISTORY batch [after-step]` | List its steps and their reports, 1,000 at a time |
+| `INVENTORY station` | List its stock |
+| `STATION name machine\|hand precision` | Make this connection that station. The precision is its scale's step, in mg |
+
+| A station may send | To |
+|-|-|
+| `STOCK material mg` | Say how much it has now |
+| `NEXT [seconds]` | Get `POUR batch step material mg`, `WEIGH batch step` or `IDLE`, waiting up to 3,600 s for work |
+| `DONE batch step mg` | Report what a `POUR` really added. The reply is `OK status size` |
+| `WEIGHED batch step mg` | Answer a `WEIGH` with the weight of all the contents, less the bottle's tare. The reply is the same |
+
+An open batch is `ready`, `pouring` or `weighing`. It ends as `passed`, `no_room` (it can't be
+corrected within the limit), `spilled` (it weighed less than what had gone in) or `canceled`. Besides
+the lines above, a record may have `unconfirmed material mg station`, and `stalled` if no station has
+the stock or the precision to go on.
+
+A rejected request gets `ERR word …` and changes nothing. src/rejection.stet explains the words.
+The server closes the connection after `ERR unknown`, `ERR long` (a line over 32 KB),
+`ERR full connections` and `ERR down` (it couldn't save), and after an hour of silence. After
+`ERR down` or no reply, reconnect, send `STATION` again if you're one, and repeat the request. A
+repeated report counts once, and a repeated `QUEUE` gets `ERR exists`. NOTES.md has the finer rules.
+
+## How sure it is
+**Proved,** for one batch, from the weights that were reported (src/batches.stet, src/bottles.stet):
+- A batch gives out no pour while an earlier one is unconfirmed. Only that pour's own report settles
+  it, or once a weighing has been ordered, only the latest weighing.
+- Every pour adds material, and takes neither the bottle past its limit nor the ingredient past its
+  target. A batch stays open only while it can be finished without removing anything.
+- A batch is marked as passed only if every ingredient is within tolerance of its target, and the
+  contents are within the limit.
+- A batch that's marked `no_room` can't be finished at its size, and a weight only leaves a bottle
+  like that if no larger size up to the limit would save it. A batch that could be finished as it is
+  isn't enlarged.
+- A pour is a whole number of the scale's steps, on a scale that's precise enough, and is no more
+  than the stock that the batch is told of. Keeping count of the stock is only tested.
+
+**Checked on every change,** which isn't saved otherwise: a pour only follows a step whose weight was
+reported, a report never changes, and nor does a batch that has ended.
+
+**Only tested:** expanding blends and dilutions, the record's figures, which batch a station gets and
+when, that batches do get finished, which size an enlargement picks, the protocol, and that steps
+and reports survive crashes and disk faults and count once. One test runs unreliable stations against
+a model of the real bottles, and test/run.py runs the built server at its limits.

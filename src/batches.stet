@@ -133,6 +133,10 @@ pub data Usage { station: Name, material: Name, weight: Weight }
 pub fn Batch.confirm_pour(edit self, step: Int, weight: Weight) -> Usage {
   claim succeeds == (step == old @steps and old @status is :pouring)
   claim if succeeds { @bottle.contents() == old @bottle.contents() + weight }
+  claim if succeeds {
+    is_settled(old self, self, weight) and is_charged(old self, result, weight)
+  }
+
   claim if fails { self == old self }
 
   if step != @steps or @status is not :pouring { fail Rejection.stale }
@@ -146,6 +150,14 @@ pub fn Batch.confirm_weighing(edit self, step: Int, contents: Weight, precision:
   claim if succeeds { @bottle.contents() == max(contents, old @bottle.contents()) }
   claim if succeeds {
     (@status is :spilled) == (contents + precision < old @bottle.contents())
+  }
+
+  claim if succeeds {
+    gain = max(contents - old @bottle.contents(), 0)
+    match result {
+      some(usage) => is_settled(old self, self, gain) and is_charged(old self, usage, gain)
+      none => @status is :spilled and @bottle == old @bottle and @unconfirmed == old @unconfirmed
+    }
   }
 
   claim if fails { self == old self }
@@ -176,4 +188,23 @@ fn Batch.settle(edit self, weight: Weight) -> Usage {
   }
 
   Usage { station, material: @bottle.ingredients[pour.ingredient].material, weight }
+}
+
+// **Weights.** The weight went to the unconfirmed pour's own ingredient and to no other, and the
+// batch passed if that finished it.
+pub spec fn is_settled(before: Batch, after: Batch, weight: Int) -> Bool {
+  delivery = before.unconfirmed else return false
+  bottles.is_added(before.bottle, after.bottle, delivery.pour.ingredient, weight)
+    and after.unconfirmed is none
+    and after.steps == before.steps
+    and after.status is :ready | :passed | :no_room
+    and (after.status is :passed) == after.bottle.is_finished()
+}
+
+// The weight is charged to the station that poured it, whichever station reported it.
+spec fn is_charged(before: Batch, usage: Usage, weight: Int) -> Bool {
+  delivery = before.unconfirmed else return false
+  usage.station == delivery.station
+    and usage.material == before.bottle.ingredients[delivery.pour.ingredient].material
+    and usage.weight == weight
 }

@@ -163,14 +163,7 @@ pub fn Bottle.add(edit self, index: Size, weight: Weight) {
   require index < @ingredients.size
   proved require @can_finish()
 
-  // **Weights.** The weight is counted once, for its own ingredient.
-  claim @ingredients.size == old @ingredients.size
-  claim every at, was in old @ingredients {
-    @ingredients[at]
-      == if at == index { Ingredient { ..was, poured: was.poured + weight } } else { was }
-  }
-
-  claim @size >= old @size and @limit == old @limit and @tolerance == old @tolerance
+  claim is_added(old self, self, index, weight)
 
   // No material is wasted on enlarging a batch that could be finished as it was.
   claim @size == old @size or not Bottle { ..self, size: old @size }.can_finish()
@@ -182,6 +175,22 @@ pub fn Bottle.add(edit self, index: Size, weight: Weight) {
 
   @ingredients[index].poured += weight
   @size = @best_size(index)
+}
+
+// **Weights.** The weight is counted once, for its own ingredient. The formula, the limit and the
+// tolerance stay as they were.
+pub spec fn is_added(before: Bottle, after: Bottle, index: Int, weight: Int) -> Bool {
+  after.size >= before.size
+    and after.ordered_size == before.ordered_size
+    and after.limit == before.limit
+    and after.tolerance == before.tolerance
+    and after.ingredients.size == before.ingredients.size
+    and every at, was in before.ingredients {
+      now = after.ingredients[at]
+      now.material == was.material
+        and now.ordered == was.ordered
+        and now.poured == was.poured + if at == index { weight } else { 0 }
+    }
 }
 
 // After an overshoot, the best size makes it the ingredient's new target. If the bottle has no room

@@ -45,10 +45,13 @@ pub State is saved_state.Stored {
       was.reported is none and new_step is some(step) and Step { ..step, reported: none } == was
     })
 
-    tx.guard_rule("a step only changes by getting its report, once", history_is_fixed)
+    kept_history =
+      tx.keeps_rule("a step only changes by getting its report, once", history_is_fixed)
+    proved require kept_history
 
     records_are_fixed = after.batches.all_old_rows(before.batches, batch => batch.status.is_open)
-    tx.guard_rule("a batch that has ended never changes", records_are_fixed)
+    kept_records = tx.keeps_rule("a batch that has ended never changes", records_are_fixed)
+    proved require kept_records
   }
 }
 

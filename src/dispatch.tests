@@ -1,45 +1,117 @@
-// Runs unreliable stations against a model of two real bottles. The model knows only what's said in
-// the protocol and what really went in, and checks the rules in NOTES.md from that.
+// Runs unreliable stations against a model of three real bottles. The model knows only what's said
+// in the protocol and what really went in, and checks the rules in NOTES.md from that.
 import ./lab { Lab }
 
 const precisions = [1, 5, 20]
+const percent = 2  // every batch's tolerance
 const opening_stock = 9_000
+
+// No station has the blend, so it's expanded. The dilution is poured premixed.
+const catalog = [
+  "MATERIAL a",
+  "MATERIAL b",
+  "MATERIAL c",
+  "DILUTION b-10 b 10 c",
+  "BLEND base a 1 b-10 2",
+]
+
+const stocked = ["a", "b", "b-10", "c"]
+
+// A pour that has been made, but whose weight the server hasn't accepted.
+type Doubt { station: Int, material: Text, poured: Int }
 
 type RealBottle {
   formula: Map<Text, Int>,
   limit: Int,
-  contents: Map<Text, Int> = Map(),
-  is_in_doubt: Bool = false,  // The server hasn't accepted a weight since the last pour.
+  size: Int,                         // as the server last gave it
+  status: Text = "ready",            // as of the last accepted weight
+  contents: Map<Text, Int> = Map(),  // apart from a pour that's in doubt
+  doubt: Doubt? = none,
+}
+
+fn RealBottle.weight(self) -> Int { @contents.values().sum() + (@doubt?.poured else 0) }
+
+fn RealBottle.poured(self, material: Str) -> Int { @contents.get(material) else 0 }
+
+fn RealBottle.target(self, material: Str, size: Int) -> Int {
+  (@formula.get(material) else 0) * size / @formula.values().sum()
+}
+
+fn is_within(weight: Int, target: Int) -> Bool { (weight - target).abs() * 100 <= target * percent }
+
+// Whether adding to the bottle could make a batch of this size.
+fn RealBottle.can_end_at(self, size: Int) -> Bool {
+  var total = 0
+  for material, _ in @formula {
+    target = @target(material, size)
+    weight = max(@poured(material), (target * (100 - percent)).ceil_div(100))
+    if not is_within(weight, target) { return false }
+    total += weight
+  }
+
+  total <= @limit
+}
+
+fn RealBottle.can_be_saved(self) -> Bool {
+  for size in @size..=@limit {
+    if @can_end_at(size) { return true }
+  }
+
+  false
+}
+
+// Checks the reply to a weight that the server has just counted.
+fn RealBottle.check_outcome(edit self, reply: Str) {
+  ["OK", status, size] = reply.words().list() else panic("the weight is accepted: {reply}")
+  expect (status == "no_room") == not @can_be_saved()
+  expect @size <= number(size) <= @limit
+  @size = number(size)
+  @status = status
+  if status == "no_room" { return }
+
+  is_done = @formula.all((material, _) => is_within(@poured(material), @target(material, @size)))
+  expect @can_end_at(@size) and status == if is_done { "passed" } else { "ready" }
 }
 
 type RealLab {
   server: Lab,
-  bottles: Map<Text, RealBottle>,
-  stock: Map<(Int, Text), Int> = Map(),
-  unsent: List<(Int, Text)> = [],  // reports that stations have yet to send
+  bottles: Map<Text, RealBottle> = Map(),
+  stock: Map<(Int, Text), Int> = Map(),  // what's really there
+  count: Map<(Int, Text), Int> = Map(),  // what was declared, less the accepted weights
+  unsent: List<(Int, Text)> = [],        // reports that stations have yet to send
+  accepted: List<(Int, Text)> = [],
 }
 
 fn RealLab.new(spare_room: Int) -> RealLab {
-  var lab = RealLab { server: Lab(["MATERIAL a", "MATERIAL b", "MATERIAL c"]), bottles: Map() }
+  var lab = RealLab { server: Lab(catalog) }
   for station, precision in precisions {
     expect lab.server.send("STATION s{station} machine {precision}", station) == "OK"
-    for material in ["a", "b", "c"] { lab.refill(station, material) }
+    lab.declare_stock(station, opening_stock)
   }
 
-  lab.queue("x", [("a", 150), ("b", 777), ("c", 2_003)], 2_930 + spare_room)
-  lab.queue("y", [("a", 1_500), ("c", 1_001)], 2_501 + spare_room)
+  lab.queue("x", "a 150 b 777 c 2003", [("a", 150), ("b", 777), ("c", 2_003)], spare_room)
+  lab.queue("y", "a 1500 c 1001", [("a", 1_500), ("c", 1_001)], spare_room)
+  lab.queue(
+    "z",
+    "base 1800 a 411 c 1303",
+    [("a", 1_011), ("b-10", 1_200), ("c", 1_303)],
+    spare_room,
+  )
   lab
 }
 
-fn RealLab.refill(edit self, station: Int, material: Str) {
-  expect @server.send("STOCK {material} {opening_stock}", station) == "OK"
-  @stock[(station, material)] = opening_stock
+fn RealLab.declare_stock(edit self, station: Int, weight: Int) {
+  for material in stocked {
+    expect @server.send("STOCK {material} {weight}", station) == "OK"
+    @stock[(station, material)] = weight
+    @count[(station, material)] = weight
+  }
 }
 
-fn RealLab.queue(edit self, name: Str, take formula: List<(Text, Int)>, limit: Int) {
-  amounts = formula.map(((material, amount)) => "{material} {amount}").join(" ")
-  expect @server.send("QUEUE {name} {limit} 2 {amounts}") == "OK"
-  @bottles[name] = RealBottle { formula: Map.of_pairs(formula), limit }
+fn RealLab.queue(edit self, name: Str, order: Str, take expanded: List<(Text, Int)>, spare: Int) {
+  size = expanded.sum(it => it.1)
+  expect @server.send("QUEUE {name} {size + spare} {percent} {order}") == "OK"
+  @bottles[name] = RealBottle { formula: Map.of_pairs(expanded), limit: size + spare, size }
 }
 
 fn number(word: Str) -> Int { word.to_int() else panic("that's a number") }
@@ -52,50 +124,81 @@ fn RealLab.work(edit self, station: Int, miss: Int) {
       edit bottle = @bottles.get(name) else panic("that batch was queued")
       edit in_stock = @stock.get((station, material)) else panic("that's in stock")
       amount = number(asked)
-      expect not bottle.is_in_doubt
-      expect 0 < amount <= bottle.limit - bottle.contents.values().sum()
+      target = bottle.target(material, bottle.size)
+      expect bottle.doubt is none and bottle.status == "ready"
+      expect 0 < amount <= bottle.limit - bottle.weight()
+      expect bottle.poured(material) + amount <= target
       expect amount <= in_stock and amount % precisions[station] == 0
+      expect precisions[station] * 100 <= target * percent
 
       poured = min(amount + amount * miss / 100, in_stock)
       in_stock -= poured
-      bottle.contents.get_or_insert(material, 0) += poured
-      bottle.is_in_doubt = true
+      bottle.doubt = Doubt { station, material, poured }
       @unsent.push((station, "DONE {name} {step} {poured}"))
     }
     ["WEIGH", name, step] => {
       bottle = @bottles.get(name) else panic("that batch was queued")
-      @unsent.push((station, "WEIGHED {name} {step} {bottle.contents.values().sum()}"))
+      doubt = bottle.doubt else panic("only a bottle that's in doubt is weighed")
+      expect precisions[station] * 100 <= bottle.target(doubt.material, bottle.size) * percent
+      @unsent.push((station, "WEIGHED {name} {step} {bottle.weight()}"))
     }
     else => expect reply == "IDLE"
   }
 }
 
-fn RealLab.send_reports(edit self, times: Int) {
+fn RealLab.send_reports(edit self) {
   for (station, report) in replace(edit @unsent, []).reversed() {
-    for _ in 0..times {
-      reply = @server.send(report, station)
-      if reply == "ERR stale" { continue }
-      expect reply.starts_with("OK")
-      edit bottle = @bottles.get(report.words().list()[1]) else panic("that batch was queued")
-      bottle.is_in_doubt = false
+    reply = @server.send(report, station)
+    if reply == "ERR stale" { continue }
+    edit bottle = @bottles.get(report.words().list()[1]) else panic("that batch was queued")
+    doubt = bottle.doubt.take() else panic("a pour is settled only once")
+    bottle.contents.get_or_insert(doubt.material, 0) += doubt.poured
+    bottle.check_outcome(reply)
+    edit count = @count.get((doubt.station, doubt.material)) else panic("that was declared")
+    count = max(count - doubt.poured, 0)
+    @accepted.push((station, report))
+  }
+}
+
+fn RealLab.repeat_reports(edit self) {
+  for (station, report) in copy @accepted { expect @server.send(report, station).starts_with("OK") }
+}
+
+// Compares the server's count of each station's stock and of each bottle's contents with the
+// model's.
+fn RealLab.check_counts(edit self) {
+  for station in 0..precisions.size {
+    lines = stocked
+      .map(it => "{it} {@count.get((station, it)) else 0}")
+      .filter(it => not it.ends_with(" 0"))
+    expect @server.send("INVENTORY s{station}") == (["OK {lines.size}"] + lines).join("\n")
+  }
+
+  for name, bottle in copy @bottles {
+    record = @server.send("RECORD {name}")
+    for material, _ in bottle.formula {
+      target = bottle.target(material, bottle.size)
+      expect record.contains(
+        "\ningredient {material} target {target} allowed {target * percent / 100}"
+          + " poured {bottle.poured(material)} "
+      )
     }
   }
 }
 
-fn RealLab.check_record(edit self, name: Str) {
+fn RealLab.check_final_record(edit self, name: Str) {
   record = @server.send("RECORD {name}")
   bottle = @bottles.get(name) else panic("that batch was queued")
-  for material, weight in bottle.contents {
-    if weight > 0 { expect record.contains("\nraw {material} {weight} ") }
-  }
+  expect bottle.status is "passed" | "no_room" and record.contains("batch {name} {bottle.status}\n")
 
-  if record.contains("batch {name} no_room") { return }
-  expect record.contains("batch {name} passed")
-  expect bottle.contents.values().sum() <= bottle.limit
-  size = number(record.lines()[2].words().list()[4])
-  for material, ordered in bottle.formula {
-    target = ordered * size / bottle.formula.values().sum()
-    expect ((bottle.contents.get(material) else 0) - target).abs() * 100 <= target * 2
+  diluted = bottle.poured("b-10")
+  for (material, tenths) in [
+    ("a", 10 * bottle.poured("a")),
+    ("b", 10 * bottle.poured("b") + diluted),
+    ("c", 10 * bottle.poured("c") + 9 * diluted),
+  ] {
+    weight = "{tenths / 10}.{tenths % 10}"
+    expect record.contains("\nraw {material} {weight.trim_suffix(".0")} ") == (tenths > 0)
   }
 }
 
@@ -109,29 +212,41 @@ type Event =
   | lose_reports
   | minutes_pass
 
+fn RealLab.undergo(edit self, event: Event) {
+  match event {
+    :pour_and_report(station, miss) => {
+      @work(station, miss)
+      @send_reports()
+    }
+    :pour_in_silence(station, miss) => @work(station, miss)
+    :send_reports_twice => {
+      @send_reports()
+      @repeat_reports()
+    }
+    :lose_reports => @unsent.clear()
+    :minutes_pass => @server.now += 2m
+  }
+
+  @check_counts()
+}
+
+// An accurate station does all that it can, which is a weighing and three pours for each bottle.
+fn RealLab.finish_with(edit self, station: Int) {
+  for _ in 0..4 * @bottles.size {
+    @server.now += 2m  // Another station may be holding a bottle.
+    @work(station, 0)
+    @send_reports()
+  }
+
+  @check_counts()
+}
+
 test "whatever stations do, the rules hold, and each batch ends with a true record" (
   events: [Event],
 ) {
   var lab = RealLab(spare_room: each(0, 400, 3_000))
-  for event in events {
-    match event {
-      :pour_and_report(station, miss) => {
-        lab.work(station, miss)
-        lab.send_reports(1)
-      }
-      :pour_in_silence(station, miss) => lab.work(station, miss)
-      :send_reports_twice => lab.send_reports(2)
-      :lose_reports => lab.unsent.clear()
-      :minutes_pass => lab.server.now += 2m
-    }
-  }
+  for event in events { lab.undergo(event) }
 
-  // One accurate station can finish what's left, with a weighing and three pours for each bottle.
-  for _ in 0..8 {
-    lab.server.now += 2m  // Another station may be holding a bottle.
-    lab.work(0, 0)
-    lab.send_reports(1)
-  }
-
-  for name in ["x", "y"] { lab.check_record(name) }
+  lab.finish_with(0)
+  for name in ["x", "y", "z"] { lab.check_final_record(name) }
 }

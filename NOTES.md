@@ -8,6 +8,9 @@
   otherwise it's expanded. The tolerance applies to what's poured.
 - **Can earlier weights be trusted at a reweighing?** They're taken as exact, so the whole difference
   is put down to the unconfirmed pour, including any error of a coarser scale before it.
+- **Should a pour that's never settled come off its station's stock?** When a batch is canceled or
+  spilled in mid-pour, nobody learns what went in, and the count is left as it was. If the pour was
+  made, that station can be asked for more than it really has until it sends `STOCK`.
 - **Who may connect?** The spec names no accounts, so there's no sign-in. Anyone who can reach the
   port can queue or cancel a batch, or act as any station.
 
@@ -51,8 +54,10 @@
 - A late report is accepted until a weighing is ordered, or the batch is canceled.
 - A weighing that's lighter than the known contents by up to one step of the scale means that nothing
   went in. A lighter one ends the batch as `spilled`.
-- Stock is counted down by reported weights, to no less than 0. A pour that's never settled isn't
-  taken off it.
+- Stock is counted down by reported weights, to no less than 0, even if the station sent `STOCK`
+  between the pour and its report. A pour that's never settled isn't taken off it.
+- While an open batch has an unconfirmed pour, its amount is set aside: `INVENTORY` still counts it,
+  but the station isn't asked for it in another bottle.
 - A station is never removed, and its stock counts for planning even while it's offline. To retire
   one, set its stock to 0. Its latest connection replaces any earlier one.
 

@@ -332,6 +332,27 @@ test "what a weighing finds comes out of the stock of the station that poured it
   )
 }
 
+test "an unconfirmed pour is set aside from its station's stock until it's settled" {
+  for (settle, next) in [
+    ("WEIGHED t 3 1000", "POUR t 4 rose 3000"),
+    ("WEIGHED t 3 4000", "IDLE"),
+    ("CANCEL t", "POUR u 2 rose 1500"),
+  ] {
+    var lab = lab_in_mid_pour()
+    lab.expect_replies([("STOCK rose 3500", "OK"), ("QUEUE u 2000 1 rose 2000", "OK")])
+    lab.now += 15m
+    lab.expect_replies([("STATION other hand 1", "OK"), ("NEXT", "WEIGH t 3")], on: 1)
+    lab.expect_replies([
+      ("NEXT", "POUR u 1 rose 500"),
+      ("DONE u 1 500", "OK ready 2000"),
+      ("NEXT", "IDLE"),
+      ("INVENTORY bench", "OK 2\nmusk-10 49000\nrose 3000"),
+    ])
+    expect lab.send(settle, on: 1).starts_with("OK")
+    expect lab.send("NEXT") == next
+  }
+}
+
 test "a late report is accepted if no weighing has been ordered" {
   var lab = lab_in_mid_pour()
   lab.now += 24h

@@ -23,7 +23,7 @@ pub fn cancel(edit state: State, name: Name) {
 
 // Returns a batch that the station can do something for: one that it holds, or else the oldest.
 pub fn next_batch(state: State, station: Station, now: Moment) -> Name? {
-  stock = state.stations.inventory(station.name)
+  stock = state.free_stock(station.name)
   for row in state.batches.all_with_key(it => it.holder, station.name) {
     if row.value().task_for(station, stock, now) is not none { return row.key() }
   }
@@ -50,7 +50,7 @@ pub data Assignment { batch: Name, step: Int, instruction: Instruction }
 pub fn assign(edit state: State, station: Station, now: Moment) -> Assignment? {
   name = try next_batch(state, station, now)
   var batch = state.batch(name)
-  task = batch.start_step(station, state.stations.inventory(station.name), now)
+  task = batch.start_step(station, state.free_stock(station.name), now)
     else panic("the batch was chosen for having a task")
   instruction: Instruction = match task {
     :pour(pour) => :pour(batch.bottle.ingredients[pour.ingredient].material, pour.amount)
@@ -89,7 +89,10 @@ pub fn acknowledge(edit state: State, station: Station, report: Report, now: Mom
     state.stations.use_stock(used.station, used.material, used.weight)
   }
 
-  batch.stay_if_needed(station, state.stations.inventory(station.name), now)
   state.steps.put(key, Step { ..step, reported: report.weight })
   state.batches.put(report.batch, batch)
+
+  // The batch is saved first, so that the pour that was just settled is no longer set aside.
+  stock = state.free_stock(station.name)
+  _ = state.batches.update(report.batch, settled => settled.stay_if_needed(station, stock, now))
 }

@@ -4,7 +4,7 @@ import ./lab { Lab }
 
 const precisions = [1, 5, 20]
 const percent = 2  // every batch's tolerance
-const opening_stock = 9_000
+const plenty = 20_000
 
 // No station has the blend, so it's expanded. The dilution is poured premixed.
 const catalog = [
@@ -18,7 +18,7 @@ const catalog = [
 const stocked = ["a", "b", "b-10", "c"]
 
 // A pour that has been made, but whose weight the server hasn't accepted.
-type Doubt { station: Int, material: Text, poured: Int }
+type Doubt { station: Int, material: Text, asked: Int, poured: Int }
 
 type RealBottle {
   formula: Map<Text, Int>,
@@ -86,7 +86,7 @@ fn RealLab.new(spare_room: Int) -> RealLab {
   var lab = RealLab { server: Lab(catalog) }
   for station, precision in precisions {
     expect lab.server.send("STATION s{station} machine {precision}", station) == "OK"
-    lab.declare_stock(station, opening_stock)
+    lab.declare_stock(station, plenty)
   }
 
   lab.queue("x", "a 150 b 777 c 2003", [("a", 150), ("b", 777), ("c", 2_003)], spare_room)
@@ -116,11 +116,20 @@ fn RealLab.queue(edit self, name: Str, order: Str, take expanded: List<(Text, In
 
 fn number(word: Str) -> Int { word.to_int() else panic("that's a number") }
 
+// How far a station's unconfirmed pours went past their amounts, which the server can't yet know.
+fn RealLab.unreported_excess(self, station: Int, material: Str) -> Int {
+  @bottles.values()
+    .filter_map(it => it.doubt)
+    .filter(it => it.station == station and it.material == material)
+    .sum(it => max(it.poured - it.asked, 0))
+}
+
 // A station asks for a step and carries it out, missing a pour's amount by this percentage.
 fn RealLab.work(edit self, station: Int, miss: Int) {
   reply = @server.send("NEXT", station)
   match reply.words().list() {
     ["POUR", name, step, material, asked] => {
+      unknown_loss = @unreported_excess(station, material)
       edit bottle = @bottles.get(name) else panic("that batch was queued")
       edit in_stock = @stock.get((station, material)) else panic("that's in stock")
       amount = number(asked)
@@ -128,12 +137,12 @@ fn RealLab.work(edit self, station: Int, miss: Int) {
       expect bottle.doubt is none and bottle.status == "ready"
       expect 0 < amount <= bottle.limit - bottle.weight()
       expect bottle.poured(material) + amount <= target
-      expect amount <= in_stock and amount % precisions[station] == 0
+      expect amount <= in_stock + unknown_loss and amount % precisions[station] == 0
       expect precisions[station] * 100 <= target * percent
 
       poured = min(amount + amount * miss / 100, in_stock)
       in_stock -= poured
-      bottle.doubt = Doubt { station, material, poured }
+      bottle.doubt = Doubt { station, material, asked: amount, poured }
       @unsent.push((station, "DONE {name} {step} {poured}"))
     }
     ["WEIGH", name, step] => {
@@ -205,12 +214,15 @@ fn RealLab.check_final_record(edit self, name: Str) {
 type StationNumber = Int where 0 <= it <= 2
 type Miss = Int where -100 <= it <= 30
 
+type Supply = Int where 0 <= it <= 2_000
+
 type Event =
   | pour_and_report(StationNumber, Miss)
   | pour_in_silence(StationNumber, Miss)
   | send_reports_twice
   | lose_reports
   | minutes_pass
+  | restock(StationNumber, Supply)
 
 fn RealLab.undergo(edit self, event: Event) {
   match event {
@@ -225,6 +237,7 @@ fn RealLab.undergo(edit self, event: Event) {
     }
     :lose_reports => @unsent.clear()
     :minutes_pass => @server.now += 2m
+    :restock(station, weight) => @declare_stock(station, weight)
   }
 
   @check_counts()
@@ -232,6 +245,7 @@ fn RealLab.undergo(edit self, event: Event) {
 
 // An accurate station does all that it can, which is a weighing and three pours for each bottle.
 fn RealLab.finish_with(edit self, station: Int) {
+  @declare_stock(station, plenty)
   for _ in 0..4 * @bottles.size {
     @server.now += 2m  // Another station may be holding a bottle.
     @work(station, 0)
@@ -245,6 +259,9 @@ test "whatever stations do, the rules hold, and each batch ends with a true reco
   events: [Event],
 ) {
   var lab = RealLab(spare_room: each(0, 400, 3_000))
+  opening_stock = each(200, plenty)
+  for station in 0..precisions.size { lab.declare_stock(station, opening_stock) }
+
   for event in events { lab.undergo(event) }
 
   lab.finish_with(0)

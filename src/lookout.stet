@@ -8,8 +8,9 @@ import ./units { Amount, Name }
 pub type Lookout {
   // The position in the batches' edits at the last look, if that found nothing.
   seen: Int? = none,
-  // A waiting station can't restock, so this can only overstate what it has.
+  // A waiting station can't restock, so this holds until one of its unconfirmed pours is settled.
   stock: Map<Name, Amount> = Map(),
+  unconfirmed_pours: Int = 0,
 }
 
 pub fn Lookout.new() -> Lookout { Lookout {} }
@@ -22,13 +23,20 @@ pub fn Lookout.sees_work(edit self, state: State, station: Station, now: Moment)
 }
 
 fn Lookout.sees_any_work(edit self, state: State, station: Station, now: Moment) -> Bool {
-  @stock = state.stations.inventory(station.name)
+  @stock = state.free_stock(station.name)
+  @unconfirmed_pours = count_unconfirmed_pours(state, station)
   dispatch.next_batch(state, station, now) is not none
 }
 
-// A batch only becomes available by being edited, or when a hold on it runs out. Returns none if
-// the edits since the last look aren't known.
+fn count_unconfirmed_pours(state: State, station: Station) -> Int {
+  state.batches.count_by(it => it.pourer, station.name)
+}
+
+// With the same stock, a batch only becomes available by being edited, or when a hold on it runs
+// out. Returns none if the stock may have changed, or the edits since the last look aren't known.
 fn Lookout.sees_new_work(self, state: State, station: Station, now: Moment) -> Bool? {
+  if count_unconfirmed_pours(state, station) != @unconfirmed_pours { return none }
+
   var has_work = false
   are_edits_known = state.batches.edits_since(try @seen, (_, edited) => {
     if edited is some(batch) and batch.task_for(station, @stock, now) is not none {

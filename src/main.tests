@@ -85,6 +85,21 @@ test "when a machine dies in mid-pour, a waiting one is told to weigh the bottle
   })
 }
 
+test "a waiting station gets another batch once its unconfirmed pour is found not to have gone in" {
+  with_server(() => {
+    for name in ["m1", "m2"] { add_machine(name) }
+    for request in [trial, "QUEUE u 2000 1 rose 1000"] { expect send("chemist", request) == "OK" }
+    expect send("m1", "STOCK rose 1000") == "OK"
+    expect send("m1", "NEXT") == "POUR t 1 rose 1000"
+    wait(2m)
+    expect send("m2", "NEXT") == "WEIGH t 2"
+
+    expect send("m1", "NEXT 600") == ""
+    expect send("m2", "WEIGHED t 2 0") == "OK ready 1000"
+    expect receive("m1") == "POUR u 1 rose 1000"
+  })
+}
+
 test "a wait that was hung up on, or whose station has reconnected, takes no pour" {
   with_server(() => {
     for name in ["m1", "m2"] {

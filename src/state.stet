@@ -6,15 +6,20 @@ import ./materials { Catalog }
 import ./stations { Stations }
 import ./rejection { Rejection }
 import ./steps { Step, StepKey }
-import ./units { Name }
+import ./units { Amount, Name }
 
-pub data BatchIndexes { queue: store.Index<Int>, holder: store.Index<Name> }
+pub data BatchIndexes {
+  queue: store.Index<Int>,
+  holder: store.Index<Name>,
+  pourer: store.Index<Name>,
+}
 
 pub BatchIndexes is store.Indexes<Name, Batch> {
   fn add_keys(edit self, _name: Name, batch: Batch) {
     if not batch.status.is_open { return }
     @queue.add_unique(batch.serial)
     if batch.hold is some(hold) { @holder.add(hold.station) }
+    if batch.unconfirmed is some(delivery) { @pourer.add(delivery.station) }
   }
 }
 
@@ -57,6 +62,24 @@ pub State is saved_state.Stored {
 
 pub fn State.batch(self, name: Name) -> Batch {
   @batches.get(name) else fail Rejection.missing(name)
+}
+
+// What a station can be asked for. Its unconfirmed pours are still in its count, but may be in
+// their bottles, so they're set aside until a weight settles them.
+pub fn State.free_stock(self, station: Name) -> Map<Name, Amount> {
+  var stock = @stations.inventory(station)
+  for row in @batches.all_with_key(it => it.pourer, station) {
+    batch = row.value()
+    pour = batch.unconfirmed?.pour else panic("only an unconfirmed pour has a pourer")
+    material = batch.bottle.ingredients[pour.ingredient].material
+    if Amount.of((stock.get(material) else 0) - pour.amount) is some(left) {
+      stock[material] = left
+    } else {
+      _ = stock.swap_remove(material)
+    }
+  }
+
+  stock
 }
 
 // The batches that haven't ended, oldest first.

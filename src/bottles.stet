@@ -126,17 +126,34 @@ pub fn Bottle.next_pour(self, precision: Amount, stock: Map<Name, Amount>) -> Po
 
   for index, ingredient in @ingredients {
     in_stock = stock.get(ingredient.material) else continue
-    if @verdict(ingredient) is not :short { continue }
+    if in_stock < precision or @verdict(ingredient) is not :short { continue }
     target = @target(ingredient)
     if not is_precise_enough(precision, target, @tolerance) { continue }
 
     // In a tight bottle, aim below the target, to leave room for the other ingredients.
     aim = min(target, @least(ingredient) + @spare_room())
-    steps = min(aim - ingredient.poured, in_stock) / precision
-    if steps > 0 { return Pour { ingredient: index, amount: steps * precision } }
+    if aim - ingredient.poured < precision { continue }
+
+    // This scale may have to pour the others too, and in whole steps they take more room.
+    most = @need_in_steps(ingredient, precision) + max(@spare_room_in_steps(precision), 0)
+    steps = min(min(aim - ingredient.poured, most), in_stock) / precision
+    return Pour { ingredient: index, amount: steps * precision }
   }
 
   none
+}
+
+// The least that brings an ingredient within tolerance, in whole steps if this scale can weigh it.
+fn Bottle.need_in_steps(self, ingredient: Ingredient, precision: Amount) -> Int {
+  require ingredient.ordered <= @ordered_size
+
+  shortfall = max(@least(ingredient) - ingredient.poured, 0)
+  if not is_precise_enough(precision, @target(ingredient), @tolerance) { return shortfall }
+  shortfall.ceil_div(precision) * precision
+}
+
+fn Bottle.spare_room_in_steps(self, precision: Amount) -> Int {
+  @limit - @ingredients.sum(it => it.poured + @need_in_steps(it, precision))
 }
 
 // **Safe pours.** A pour adds material, and passes neither the limit nor the ingredient's share.

@@ -49,6 +49,14 @@ test "in a tight bottle, a later pour aims low to make up for an earlier one" {
   expect not bottle.is_finished() and not bottle.can_finish()
 }
 
+test "in a tight bottle, a coarse scale leaves room for the whole steps that the others need" {
+  var bottle = bottle_of([200, 200, 211], 611, 5)
+  bottle.add(0, 204)
+  expect bottle.asks(precision: 8) == (1, 192)
+  bottle.add(1, 192)
+  expect bottle.asks(precision: 8) == (2, 208)
+}
+
 test "an overshoot becomes the new target, and the other ingredients are topped up" {
   var bottle = bottle_of([1_000, 3_000], 4_400)
   bottle.add(0, 1_000)
@@ -115,5 +123,48 @@ test "a batch is given up exactly when a search of every size can't save it" (
     poured[index] += weight
     expect bottle.can_finish() == could_be_saved(ordered, poured, size_before, limit, percent)
     if not bottle.can_finish() { return }
+  }
+}
+
+// The slow model: adds steps of this scale to each ingredient until it's within tolerance.
+fn Bottle.could_end_in_steps(self, precision: Int, percent: Int) -> Bool {
+  var total = 0
+  for ingredient in @ingredients {
+    target = ingredient.ordered * @size / @ordered_size
+    var weight = Int(ingredient.poured)
+    while (weight - target).abs() * 100 > target * percent {
+      if weight > target or precision * 100 > target * percent { return false }
+      weight += precision
+    }
+
+    total += weight
+  }
+
+  total <= @limit
+}
+
+// Makes each pour exactly as it's asked for, until this scale is asked for no more.
+fn Bottle.pour_all(edit self, precision: Amount) {
+  while @asks(precision) is some((index, amount)) { @add(index, amount) }
+}
+
+type Portion = Int where 200 <= it <= 900
+type Precision = Int where 1 <= it <= 10
+
+test "after an overshoot, any scale that could finish the bottle does, however tight it is" (
+  a: Portion,
+  b: Portion,
+  c: Portion,
+  overshot: Position,
+  excess: Small,
+  precision: Precision,
+) {
+  total = a + b + c
+  for limit in total..total * 5 / 4 by 7 {
+    var bottle = bottle_of([a, b, c], limit, 5)
+    bottle.add(overshot, bottle.ingredients[overshot].ordered + excess)
+    could_finish = bottle.could_end_in_steps(precision, 5)
+    if bottle.can_finish() { bottle.pour_all(precision) }
+    expect bottle.is_finished() == could_finish
   }
 }

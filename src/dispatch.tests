@@ -60,6 +60,23 @@ fn RealBottle.can_be_saved(self) -> Bool {
   false
 }
 
+// Whether this scale could finish the bottle by itself, in whole steps.
+fn RealBottle.can_end_in_steps(self, precision: Int) -> Bool {
+  var total = 0
+  for material, _ in @formula {
+    target = @target(material, @size)
+    var weight = @poured(material)
+    while not is_within(weight, target) {
+      if weight > target or precision * 100 > target * percent { return false }
+      weight += precision
+    }
+
+    total += weight
+  }
+
+  total <= @limit
+}
+
 // Checks the reply to a weight that the server has just counted.
 fn RealBottle.check_outcome(edit self, reply: Str) {
   ["OK", status, size] = reply.words().list() else panic("the weight is accepted: {reply}")
@@ -243,27 +260,37 @@ fn RealLab.undergo(edit self, event: Event) {
   @check_counts()
 }
 
-// An accurate station does all that it can, which is a weighing and three pours for each bottle.
+// An accurate station does all that it can, which is a weighing and three pours for each bottle. It
+// has to finish every bottle that its scale could.
 fn RealLab.finish_with(edit self, station: Int) {
   @declare_stock(station, plenty)
+  var to_finish = Set<Text>()
   for _ in 0..4 * @bottles.size {
+    for name, bottle in @bottles {
+      if bottle.doubt is none and bottle.can_end_in_steps(precisions[station]) {
+        to_finish.add(name)
+      }
+    }
+
     @server.now += 2m  // Another station may be holding a bottle.
     @work(station, 0)
     @send_reports()
   }
 
+  expect to_finish.all(name => @bottles.get(name)?.status == "passed")
   @check_counts()
 }
 
 test "whatever stations do, the rules hold, and each batch ends with a true record" (
   events: [Event],
 ) {
-  var lab = RealLab(spare_room: each(0, 400, 3_000))
+  var lab = RealLab(spare_room: each(0, 60, 400, 3_000))
   opening_stock = each(200, plenty)
   for station in 0..precisions.size { lab.declare_stock(station, opening_stock) }
 
   for event in events { lab.undergo(event) }
 
-  lab.finish_with(0)
+  // The coarsest goes first, and only the 1 mg scale is sure to finish what's left.
+  for station in reverse 0..precisions.size { lab.finish_with(station) }
   for name in ["x", "y", "z"] { lab.check_final_record(name) }
 }

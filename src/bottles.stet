@@ -1,5 +1,7 @@
 // The arithmetic of one bottle: what's in it, what to pour next, and how to recover from an
 // overshoot. All of it is in whole milligrams.
+part topping_up
+
 import server/store
 import ./units { Amount, hundred_percent, max_weight, Name, Percent, Weight }
 
@@ -124,6 +126,20 @@ pub fn Bottle.next_pour(self, precision: Amount, stock: Map<Name, Amount>) -> Po
     }
   }
 
+  // On any scale, a pour is only refused if not one step of it could be made.
+  claim if @can_finish() and result is none {
+    every it in @ingredients {
+      is_on_target(self, it) or not can_take_a_step(self, it, precision, stock)
+    }
+  }
+
+  // A scale that could finish the bottle by itself never pours so much that it no longer can.
+  claim if can_finish_in_steps(self, precision) and result is some(pour) {
+    leaves_room(self, pour, precision)
+  } by {
+    need_is_in_steps(self, precision)
+  }
+
   for index, ingredient in @ingredients {
     in_stock = stock.get(ingredient.material) else continue
     if in_stock < precision or @verdict(ingredient) is not :short { continue }
@@ -171,6 +187,21 @@ pub spec fn suits(bottle: Bottle, pour: Pour, precision: Amount, stock: Map<Name
   pour.amount <= (stock.get(ingredient.material) else 0)
     and pour.amount % precision == 0
     and precision * 1_000_000 <= target * bottle.tolerance.units
+}
+
+// The station could weigh out one step of this ingredient, and the others would still have room.
+spec fn can_take_a_step(
+  bottle: Bottle,
+  ingredient: Ingredient,
+  precision: Amount,
+  stock: Map<Name, Amount>,
+) -> Bool {
+  target = ingredient.ordered * bottle.size / bottle.ordered_size
+  others =
+    bottle.ingredients.sum(it => lightest_ending(bottle, it)) - lightest_ending(bottle, ingredient)
+  precision <= (stock.get(ingredient.material) else 0)
+    and precision * 1_000_000 <= target * bottle.tolerance.units
+    and others + ingredient.poured + precision <= bottle.limit
 }
 
 // ## Overshoots

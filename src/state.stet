@@ -1,4 +1,6 @@
 // The stored data, and the rules that every change to it has to follow.
+part free_stock
+
 import server/saved_state
 import server/store
 import ./batches { Batch }
@@ -62,24 +64,6 @@ pub State is saved_state.Stored {
 
 pub fn State.batch(self, name: Name) -> Batch {
   @batches.get(name) else fail Rejection.missing(name)
-}
-
-// What a station can be asked for. Its unconfirmed pours are still in its count, but may be in
-// their bottles, so they're set aside until a weight settles them.
-pub fn State.free_stock(self, station: Name) -> Map<Name, Amount> {
-  var stock = @stations.inventory(station)
-  for row in @batches.all_with_key(it => it.pourer, station) {
-    batch = row.value()
-    pour = batch.unconfirmed?.pour else panic("only an unconfirmed pour has a pourer")
-    material = batch.bottle.ingredients[pour.ingredient].material
-    if Amount.of((stock.get(material) else 0) - pour.amount) is some(left) {
-      stock[material] = left
-    } else {
-      _ = stock.swap_remove(material)
-    }
-  }
-
-  stock
 }
 
 // The batches that haven't ended, oldest first.

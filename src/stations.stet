@@ -79,7 +79,26 @@ pub fn Stations.on_connection(self, connection: ConnectionId) -> Station {
 
 // ## Stock
 
+// The count of one material at one station.
+pub spec fn Stations.stock_of(self, station: Name, material: Name) -> Int {
+  @stock.row((station, material))?.amount else 0
+}
+
+// **Counting stock.** One count has become this, and no other has changed.
+pub spec fn Stations.has_one_new_count(
+  self,
+  before: Stations,
+  station: Name,
+  material: Name,
+  count: Int,
+) -> Bool {
+  @stock_of(station, material) == count
+    and @stock.differs_only_at(before.stock, (station, material))
+}
+
 pub fn Stations.set_stock(edit self, station: Name, material: Name, weight: Weight) {
+  claim @has_one_new_count(old self, station, material, weight)
+
   if Amount.of(weight) is some(amount) {
     @stock.put((station, material), Holding { amount })
   } else {
@@ -89,15 +108,35 @@ pub fn Stations.set_stock(edit self, station: Name, material: Name, weight: Weig
 
 // A station can turn out to have had more than it declared, and then has none left.
 pub fn Stations.use_stock(edit self, station: Name, material: Name, weight: Weight) {
+  claim @has_one_new_count(
+    old self,
+    station,
+    material,
+    max((old self).stock_of(station, material) - weight, 0),
+  )
+
   holding = @stock.get((station, material)) else return
   @set_stock(station, material, max(holding.amount - weight, 0))
 }
 
 // Returns how much a station has of each material that it stocks, in order of name.
 pub fn Stations.inventory(self, station: Name) -> Map<Name, Amount> {
+  claim if succeeds {
+    every material: Name {
+      (result.get(material) else 0) == @stock_of(station, material)
+    }
+  }
+
   if not @registrations.has(station) { fail Rejection.missing(station) }
   var inventory = Map<Name, Amount>()
-  for row in @stock.all().under(station) { inventory[row.key().1] = row.value().amount }
+  for row in @stock.all().under(station) {
+    invariant every material: Name {
+      (inventory.get(material) else 0)
+        == if _rest.rows_left().has((station, material)) { 0 } else { @stock_of(station, material) }
+    }
+
+    inventory[row.key().1] = row.value().amount
+  }
 
   inventory
 }

@@ -5,6 +5,7 @@ import server/saved_state
 import server/store
 import ./batches { Batch }
 import ./materials { Catalog }
+import ./queue_rules
 import ./stations { Stations }
 import ./rejection { Rejection }
 import ./steps { Step, StepKey }
@@ -59,6 +60,12 @@ pub State is saved_state.Stored {
     records_are_fixed = after.batches.all_old_rows(before.batches, batch => batch.status.is_open)
     kept_records = tx.keeps_rule("a batch that has ended never changes", records_are_fixed)
     proved require kept_records
+
+    // Only the tests that break a rule on purpose skip the proofs.
+    if not tx.skips_proof {
+      proved require if queue_rules.is_valid(before) { queue_rules.is_valid(after) }
+      proved require if queue_rules.is_valid(before) { pours_follow_reports }
+    }
   }
 }
 

@@ -97,6 +97,15 @@ pub fn Batch.start_step(
       and bottles.suits(@bottle, pour, station.precision, stock)
   }
 
+  claim if result is some(:weigh) {
+    old @unconfirmed is some(delivery)
+      and bottles.is_precise_enough(
+        station.precision,
+        @bottle.target(@bottle.ingredients[delivery.pour.ingredient]),
+        @bottle.tolerance,
+      )
+  }
+
   // A new step has a new number, so no report of an earlier one can settle it.
   claim if result is some(task) {
     @steps == old @steps + 1 and (@status is :weighing) == (task is :weigh)

@@ -1,6 +1,7 @@
 // The queue of batches: which step each station gets next, and what its report does.
 import ./batches { Batch, Usage }
 import ./planning { Formula }
+import ./queue_rules
 import ./rejection { Rejection }
 import ./state { State }
 import ./stations { Station }
@@ -48,6 +49,15 @@ pub data Assignment { batch: Name, step: Int, instruction: Instruction }
 
 // Gives a station its next step, or returns none if there's nothing that it can do.
 pub fn assign(edit state: State, station: Station, now: Moment) -> Assignment? {
+  proved require state.stations.precision_of(station.name) == station.precision
+  claim if succeeds { queue_rules.new_steps_are_safe(old state, state) }
+
+  // What's set aside for the station's other bottles isn't asked for again.
+  claim if succeeds and result is some(Assignment { instruction: :pour(material, amount), .. }) {
+    amount + (old state).set_aside(station.name, material)
+      <= (old state).stations.stock_of(station.name, material)
+  }
+
   name = try next_batch(state, station, now)
   var batch = state.batch(name)
   task = batch.start_step(station, state.free_stock(station.name), now)

@@ -51,6 +51,8 @@ pub fn State.free_stock(self, station: Name) -> Map<Name, Amount> {
 // The total of a station's unconfirmed pours of a material, in batches that are still open. That
 // the index finds every one of them is only tested.
 pub spec fn State.set_aside(self, station: Name, material: Name) -> Int {
+  claim result >= 0
+
   total_in_doubt(@batches.rows_with(it => it.pourer, station), material)
 }
 

@@ -1,9 +1,10 @@
 // What's proved of the saved queue. `State.rules` holds every change to all of this, so it also
 // covers commands that are added later. The server runs none of it.
 import ./batches { Batch }
+import ./bottles
 import ./state { State }
 import ./steps { Instruction, Step, StepKey }
-import ./units { Name }
+import ./units { Amount, Name }
 
 // ## Valid states
 
@@ -51,3 +52,35 @@ pub spec fn is_unconfirmed_pour(batch: Batch, station: Name, instruction: Instru
 }
 
 pub proof fn new_state_is_valid() { claim is_valid(State {}) }
+
+// ## Giving out steps
+
+// Each step that a change adds to the history is one that its station may be given.
+pub spec fn new_steps_are_safe(before: State, after: State) -> Bool {
+  every key: StepKey {
+    if before.steps.row(key) is none and after.steps.row(key) is some(step) {
+      step.reported is none and is_safe_step(before, after, key.0, step)
+    }
+  }
+}
+
+// **Safe pours.** A pour goes into a bottle with no unconfirmed pour, and is safe for that bottle.
+// The station has that much, and its scale suits both a pour and a weighing.
+pub spec fn is_safe_step(before: State, after: State, name: Name, step: Step) -> Bool {
+  was = before.batches.row(name) else return false
+  now = after.batches.row(name) else return false
+  pour = now.unconfirmed?.pour else return false
+  ingredient = was.bottle.ingredients.get(pour.ingredient) else return false
+  precision = before.stations.precision_of(step.station) else return false
+  target = ingredient.ordered * was.bottle.size / was.bottle.ordered_size
+  if precision * 1_000_000 > target * was.bottle.tolerance.units { return false }
+  match step.instruction {
+    :weigh => was.unconfirmed is not none
+    :pour(material, amount) => was.unconfirmed is none
+      and is_unconfirmed_pour(now, step.station, step.instruction)
+      and material == ingredient.material
+      and bottles.is_safe(was.bottle, pour)
+      and amount % precision == 0
+      and amount <= before.stations.stock_of(step.station, material)
+  }
+}

@@ -65,6 +65,7 @@ pub State is saved_state.Stored {
     if not tx.skips_proof {
       proved require if queue_rules.is_valid(before) { queue_rules.is_valid(after) }
       proved require if queue_rules.is_valid(before) { pours_follow_reports }
+      proved require queue_rules.new_steps_are_safe(before, after)
     }
   }
 }

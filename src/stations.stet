@@ -70,8 +70,14 @@ fn station_of(name: Name, registration: Registration) -> Station {
   Station { name, kind: registration.kind, precision: registration.precision }
 }
 
+pub spec fn Stations.precision_of(self, station: Name) -> Amount? {
+  @registrations.row(station)?.precision
+}
+
 // Returns the station that a connection speaks for.
 pub fn Stations.on_connection(self, connection: ConnectionId) -> Station {
+  claim if succeeds { @precision_of(result.name) == result.precision }
+
   (name, registration) =
     @registrations.find(it => it.connection, Int(connection)) else fail Rejection.unregistered
   station_of(name, registration)

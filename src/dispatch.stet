@@ -80,6 +80,20 @@ pub data Report { weighed: Weighed, batch: Name, step: Int, weight: Weight }
 
 // A report that's sent again does nothing, so a station can safely retry.
 pub fn acknowledge(edit state: State, station: Station, report: Report, now: Moment) {
+  proved require state.stations.precision_of(station.name) == station.precision
+  claim if succeeds { queue_rules.weights_are_counted(old state, state) }
+
+  // The weight that's saved is the one that was sent, and sending it again changes nothing.
+  claim if succeeds {
+    state.steps.row((report.batch, report.step))?.reported == report.weight
+  }
+
+  claim if (old state).steps.row((report.batch, report.step))?.reported is not none {
+    identical(state, old state)
+  }
+
+  claim if queue_rules.is_valid(old state) { succeeds == is_acceptable(old state, station, report) }
+
   var batch = state.batch(report.batch)
   key = (report.batch, report.step)
   step = state.steps.get(key) else fail Rejection.step
@@ -105,4 +119,15 @@ pub fn acknowledge(edit state: State, station: Station, report: Report, now: Mom
   // The batch is saved first, so that the pour that was just settled is no longer set aside.
   stock = state.free_stock(station.name)
   _ = state.batches.update(report.batch, settled => settled.stay_if_needed(station, stock, now))
+}
+
+// A report is accepted from the station that was given the step, if it's of that step's kind and
+// either the batch is still waiting for it or it repeats the one that was accepted.
+spec fn is_acceptable(state: State, station: Station, report: Report) -> Bool {
+  batch = state.batches.row(report.batch) else return false
+  step = state.steps.row((report.batch, report.step)) else return false
+  is_awaited = report.step == batch.steps and batch.status is :pouring | :weighing
+  step.station == station.name
+    and (step.instruction is :weigh) == (report.weighed is :bottle)
+    and (is_awaited or step.reported == report.weight)
 }

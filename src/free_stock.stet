@@ -4,6 +4,7 @@ part of state
 // What a station can be asked for. Its unconfirmed pours are still in its count, but may be in
 // their bottles, so they're set aside until a weight settles them.
 pub fn State.free_stock(self, station: Name) -> Map<Name, Amount> {
+  claim succeeds == (@stations.precision_of(station) is not none)
   claim if succeeds {
     every material: Name {
       (result.get(material) else 0)

@@ -84,3 +84,47 @@ pub spec fn is_safe_step(before: State, after: State, name: Name, step: Step) ->
       and amount <= before.stations.stock_of(step.station, material)
   }
 }
+
+// ## Taking reports
+
+// **Counted once.** A step gets its report only while it's the latest. That's the one thing that
+// changes a bottle or settles a pour, and a batch starts out empty and is never removed.
+pub spec fn weights_are_counted(before: State, after: State) -> Bool {
+  (every key: StepKey {
+    if gets_report(before, after, key) { before.batches.row(key.0)?.steps == key.1 }
+  }) and every name: Name { follows_reports(before, after, name) }
+}
+
+spec fn gets_report(before: State, after: State, key: StepKey) -> Bool {
+  before.steps.row(key)?.reported is none and after.steps.row(key)?.reported is not none
+}
+
+spec fn follows_reports(before: State, after: State, name: Name) -> Bool {
+  now = after.batches.row(name) else return before.batches.row(name) is none
+  was = before.batches.row(name) else return now.bottle.contents() == 0 and now.unconfirmed is none
+  if gets_report(before, after, (name, was.steps)) {
+    return after.steps.row((name, was.steps)) is some(step)
+      and is_counted(before, after, was, now, step)
+  }
+
+  now.bottle == was.bottle and (was.unconfirmed is none or now.unconfirmed == was.unconfirmed)
+}
+
+// What the step's report says went in is added to the unconfirmed pour's ingredient, and is taken
+// off the stock of the station that poured it. After a spill, neither changes.
+spec fn is_counted(before: State, after: State, was: Batch, now: Batch, step: Step) -> Bool {
+  reported = step.reported else return false
+  delivery = was.unconfirmed else return false
+  precision = before.stations.precision_of(step.station) else return false
+  gain = if step.instruction is :weigh { reported - was.bottle.contents() } else { reported }
+  if gain < -precision {
+    return now.status is :spilled
+      and now.bottle == was.bottle
+      and after.stations.has_same_counts(before.stations)
+  }
+
+  material = was.bottle.ingredients[delivery.pour.ingredient].material
+  left = max(before.stations.stock_of(delivery.station, material) - max(gain, 0), 0)
+  batches.is_settled(was, now, max(gain, 0))
+    and after.stations.has_one_new_count(before.stations, delivery.station, material, left)
+}

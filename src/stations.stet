@@ -90,6 +90,10 @@ pub spec fn Stations.stock_of(self, station: Name, material: Name) -> Int {
   @stock.row((station, material))?.amount else 0
 }
 
+pub spec fn Stations.has_same_counts(self, before: Stations) -> Bool {
+  identical(@stock, before.stock)
+}
+
 // **Counting stock.** One count has become this, and no other has changed.
 pub spec fn Stations.has_one_new_count(
   self,
@@ -127,6 +131,7 @@ pub fn Stations.use_stock(edit self, station: Name, material: Name, weight: Weig
 
 // Returns how much a station has of each material that it stocks, in order of name.
 pub fn Stations.inventory(self, station: Name) -> Map<Name, Amount> {
+  claim succeeds == (@precision_of(station) is not none)
   claim if succeeds {
     every material: Name {
       (result.get(material) else 0) == @stock_of(station, material)

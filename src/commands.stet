@@ -3,9 +3,28 @@ import ./dispatch { Assignment }
 import ./protocol { Command }
 import ./state { State }
 import ./stations { ConnectionId }
+import ./steps { StepKey }
+import ./units { Name }
 
 // Returns the reply.
 pub fn run(edit state: State, command: Command, connection: ConnectionId, now: Moment) -> Text {
+  // **Stock.** Apart from a report, only a station's own STOCK changes its count.
+  claim if succeeds {
+    match command {
+      :set_stock(material, weight) => any station: Name {
+        state.stations.speaks_for(connection, station)
+          and state.stations.has_one_new_count((old state).stations, station, material, weight)
+      }
+      :acknowledge(_) => true
+      else => state.stations.has_same_counts((old state).stations)
+    }
+  }
+
+  // A report that gets OK is in the history.
+  claim if succeeds and command is :acknowledge(report) {
+    state.steps.row((report.batch, report.step))?.reported == report.weight
+  }
+
   match command {
     :define(material, recipe) => state.catalog.define(material, recipe)
     :register(station) => state.stations.register(station, connection)
@@ -30,10 +49,31 @@ pub const no_step_reply = "IDLE"
 
 // Gives a station its next step and returns the reply, or none if there's nothing that it can do.
 pub fn next_step(edit state: State, connection: ConnectionId, now: Moment) -> Text? {
+  claim if succeeds { state.stations.has_same_counts((old state).stations) }
+  claim if succeeds and result is none { identical(state, old state) }
+  claim if succeeds and result is some(line) {
+    any key: StepKey {
+      (old state).steps.row(key) is none and announces(state, connection, key, line)
+    }
+  }
+
   station = state.stations.on_connection(connection)
   Assignment { batch, step, instruction } = try dispatch.assign(edit state, station, now)
-  match instruction {
+  line = match instruction {
     :pour(material, amount) => "POUR {batch} {step} {material} {amount}"
     :weigh => "WEIGH {batch} {step}"
+  }
+
+  prove announces(state, connection, (batch, step), line)
+  line
+}
+
+// **What a station is told.** The line is this step of the history, which was given to the station
+// that the connection speaks for.
+spec fn announces(state: State, connection: ConnectionId, key: StepKey, line: Str) -> Bool {
+  step = state.steps.row(key) else return false
+  state.stations.speaks_for(connection, step.station) and match step.instruction {
+    :pour(material, amount) => line == "POUR {key.0} {key.1} {material} {amount}"
+    :weigh => line == "WEIGH {key.0} {key.1}"
   }
 }

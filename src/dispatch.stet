@@ -52,6 +52,13 @@ pub fn assign(edit state: State, station: Station, now: Moment) -> Assignment? {
   proved require state.stations.precision_of(station.name) == station.precision
   claim if succeeds { queue_rules.new_steps_are_safe(old state, state) }
 
+  claim if succeeds and result is none { identical(state, old state) }
+  claim if succeeds and result is some(Assignment { batch, step, instruction }) {
+    (old state).steps.row((batch, step)) is none
+      and state.steps.row((batch, step))
+        == Step { station: station.name, instruction, given_at: now }
+  }
+
   // What's set aside for the station's other bottles isn't asked for again.
   claim if succeeds and result is some(Assignment { instruction: :pour(material, amount), .. }) {
     amount + (old state).set_aside(station.name, material)

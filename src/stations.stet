@@ -74,9 +74,14 @@ pub spec fn Stations.precision_of(self, station: Name) -> Amount? {
   @registrations.row(station)?.precision
 }
 
+pub spec fn Stations.speaks_for(self, connection: ConnectionId, station: Name) -> Bool {
+  @registrations.row(station)?.connection == connection
+}
+
 // Returns the station that a connection speaks for.
 pub fn Stations.on_connection(self, connection: ConnectionId) -> Station {
   claim if succeeds { @precision_of(result.name) == result.precision }
+  claim if succeeds { @speaks_for(connection, result.name) }
 
   (name, registration) =
     @registrations.find(it => it.connection, Int(connection)) else fail Rejection.unregistered

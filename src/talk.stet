@@ -5,12 +5,13 @@ import net
 import tasks
 import server/listener
 import server/rules
+import server/saved_state
 import ./commands
 import ./lookout { Lookout }
 import ./protocol
 import ./queries
 import ./rejection { Rejection }
-import ./state { database }
+import ./state { database, State }
 import ./stations { ConnectionId }
 
 const max_line_size = 32 << 10
@@ -27,6 +28,11 @@ pub const options: listener.Options = listener.Options {
 }
 
 pub fn handle_connection(edit connection: listener.Connection) {
+  // Whatever is sent is the latest request's reply, or else an error.
+  claim before listener.Connection.send(_, bytes) {
+    bytes.starts_with("ERR ") or (last respond returned reply and bytes == "{reply}\n".bytes)
+  }
+
   id = ConnectionId(Random.below(Int.max_value()))
   loop {
     connection.mark_idle()
@@ -57,6 +63,16 @@ pub fn send_goodbye(socket: net.Conn, reason: listener.EndReason) {
 }
 
 fn respond(edit connection: listener.Connection, id: ConnectionId, line: [u8]) -> Text {
+  claim if succeeds and protocol.parse(line) returns :next(_) {
+    result == commands.no_step_reply
+      or any wait_for_step(_, _, _) returned given { given == result }
+  }
+
+  // A command only gets its reply once it has been saved.
+  claim if succeeds and protocol.parse(line) returns :command(_) {
+    any saved_state.Database<State>.change<Text>(_, _) returned saved { saved == result }
+  }
+
   match protocol.parse(line) {
     :query(query) => queries.run(database.state(), query)
     :command(command) => database.change(
@@ -69,6 +85,15 @@ fn respond(edit connection: listener.Connection, id: ConnectionId, line: [u8]) -
 
 // Returns none if the time runs out, the station hangs up or the server is stopping.
 fn wait_for_step(edit connection: listener.Connection, id: ConnectionId, wait: Duration) -> Text? {
+  // A station is only told of a step once the change that gave it out has been saved.
+  claim if succeeds and result is some(line) {
+    any saved_state.Database<State>.change<Text?>(_, _) returned saved { saved == line }
+  }
+
+  claim if succeeds and result is some(line) {
+    any commands.next_step(_, _, _) returned given { given == line }
+  }
+
   deadline = Clock.monotonic() + wait
   var lookout = Lookout()
   loop {

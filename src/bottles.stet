@@ -47,12 +47,28 @@ pub Bottle is store.Row
 // since it's the easiest to overshoot, and an early overshoot needs few top-ups.
 pub fn Bottle.plan(amounts: [(Name, Amount)], limit: Amount, tolerance: Tolerance) -> Bottle? {
   require 1 <= amounts.size <= max_ingredients
+  claim if result is some(bottle) {
+    bottle.is_new(amounts.sum(it => it.1), limit, tolerance)
+      and is_permutation(bottle.ingredients, amounts.map(it => Ingredient {
+        material: it.0,
+        ordered: it.1,
+      }))
+  }
 
   var ingredients = amounts.map(((material, ordered)) => Ingredient { material, ordered })
   ingredients.sort_by(it => (it.ordered, it.material[..]))
   size = ingredients.sum(it => it.ordered)
   if size > limit { return none }
   Bottle { ingredients, ordered_size: size, size, limit, tolerance }
+}
+
+// An empty bottle, whose ingredients are to add up to this total.
+pub spec fn Bottle.is_new(self, total: Int, limit: Amount, tolerance: Tolerance) -> Bool {
+  @contents() == 0
+    and @ordered_size == total
+    and @size == total
+    and @limit == limit
+    and @tolerance == tolerance
 }
 
 pub fn Bottle.contents(self) -> Int { @ingredients.sum(it => it.poured) }

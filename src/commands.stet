@@ -1,5 +1,6 @@
 // The commands that write. Each edits a draft of the State, which is discarded if it's rejected.
 import ./dispatch { Assignment }
+import ./planning
 import ./protocol { Command }
 import ./state { State }
 import ./stations { ConnectionId }
@@ -18,6 +19,10 @@ pub fn run(edit state: State, command: Command, connection: ConnectionId, now: M
       :acknowledge(_) => true
       else => state.stations.has_same_counts((old state).stations)
     }
+  }
+
+  claim if succeeds and command is :enqueue(name, formula) {
+    state.batches.row(name) is some(batch) and planning.is_bottle_for(batch.bottle, formula)
   }
 
   // A report that gets OK is in the history.

@@ -69,28 +69,49 @@ pub fn Catalog.expand(
   weights: [(Name, Int)],
   keeps_whole: fn(Name, FineWeight) -> Bool,
 ) -> Map<Name, FineWeight> {
+  claim if succeeds { total_units(result) == 1_000_000 * weights.sum(it => it.1) }
+
   var pending = Pending {}, expanded = Map<Name, FineWeight>()
-  for (name, weight) in weights { pending.add(self, name, FineWeight(1) * weight) }
+  for done, (name, weight) in weights {
+    invariant total_units(pending.weights) == 1_000_000 * weights[..done].sum(it => it.1)
+
+    pending.add(self, name, FineWeight(1) * weight)
+  }
 
   while pending.take_latest() is some((name, weight)) {
+    invariant total_units(pending.weights) + total_units(expanded)
+      == 1_000_000 * weights.sum(it => it.1)
+
     recipe = @recipe(name)
     if recipe.is_empty() or keeps_whole(name, weight) {
-      expanded[name] = weight
+      expanded.get_or_insert(name, 0) += weight
       continue
     }
 
     shares =
       weight.split_by_weights(recipe.map(it => Int(it.parts))) else panic("parts are positive")
-    for index, component in recipe { pending.add(self, component.material, shares[index]) }
+    spec total_before = total_units(pending.weights)
+    for index, component in recipe {
+      invariant total_units(pending.weights) == total_before + shares[..index].sum(it => it.units)
+
+      pending.add(self, component.material, shares[index])
+    }
   }
 
   expanded
 }
 
+spec fn total_units(weights: Map<Name, FineWeight>) -> Int { weights.values().sum(it => it.units) }
+
 // The materials that an expansion has reached, but not yet decided on.
 type Pending { weights: Map<Name, FineWeight> = Map(), by_serial: Heap<(Size, Name)> = Heap() }
+  claim @weights.size == @by_serial.size
 
 fn Pending.add(edit self, catalog: Catalog, name: Name, weight: FineWeight) {
+  claim if succeeds {
+    total_units(@weights) == total_units(old @weights) + weight.units
+  }
+
   if not @weights.has(name) {
     @by_serial.push((catalog.material(name).serial, name), is_later)
   }
@@ -99,6 +120,9 @@ fn Pending.add(edit self, catalog: Catalog, name: Name, weight: FineWeight) {
 }
 
 fn Pending.take_latest(edit self) -> (Name, FineWeight)? {
+  claim total_units(@weights) == total_units(old @weights) - (result?.1.units else 0)
+  claim if result is none { @weights.is_empty() }
+
   (_, name) = try @by_serial.pop(is_later)
   weight = @weights.swap_remove(name) else panic("every name in the heap has a weight")
   (name, weight)

@@ -13,6 +13,8 @@ type Milligrams = Decimal(0)
 // A blend or a dilution is poured premixed if the stations can supply it, and is otherwise made
 // from its components. The amounts are rounded only once, so that they add up to the formula's.
 pub fn plan(formula: Formula, catalog: Catalog, stations: Stations) -> Bottle {
+  claim if succeeds { is_bottle_for(result, formula) }
+
   total = Weight.of(formula.amounts.sum(it => it.1)) else fail Rejection.overflow
   if total > formula.limit { fail Rejection.overflow }
 
@@ -26,6 +28,8 @@ pub fn plan(formula: Formula, catalog: Catalog, stations: Stations) -> Bottle {
     else panic("a formula weighs something")
   var amounts = List<(Name, Amount)>()
   for index, material in expanded.keys() {
+    invariant amounts.sum(it => it.1) == shares[..index].sum(it => it.units)
+
     weight = shares[index].units
     if not stations.can_supply(material, weight, formula.tolerance) {
       fail Rejection.unpourable(material, weight)
@@ -35,4 +39,10 @@ pub fn plan(formula: Formula, catalog: Catalog, stations: Stations) -> Bottle {
   }
 
   Bottle.plan(amounts, formula.limit, formula.tolerance) else panic("the total is within the limit")
+}
+
+// **Formulas.** The bottle has the formula's limit and tolerance, and its ingredients add up to the
+// formula's total.
+pub spec fn is_bottle_for(bottle: Bottle, formula: Formula) -> Bool {
+  bottle.is_new(formula.amounts.sum(it => it.1), formula.limit, formula.tolerance)
 }

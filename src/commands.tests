@@ -70,6 +70,14 @@ test "a connection speaks for one station, until another connection registers it
   expect lab.send("INVENTORY b") == "OK 1\nrose 5"
 }
 
+test "there can be a thousand stations, and then only those can register" {
+  var lab = Lab([])
+  for number in 0..1_000 { expect lab.send("STATION s{number} hand 1") == "OK" }
+
+  expect lab.send("STATION extra hand 1") == "ERR full stations"
+  expect lab.send("STATION s0 machine 5") == "OK"
+}
+
 // ## Queueing
 
 // Connection 0 is a hand station, precise to 1 mg, with plenty of rose and musk-10.
@@ -372,6 +380,13 @@ test "a canceled batch gets no more steps, and its record keeps the unconfirmed 
   ])
   record = lab.send("RECORD t").lines().map(it => Text(it))
   expect record.has("batch t canceled") and record.has("unconfirmed rose 3000 bench")
+}
+
+test "a pour that's never settled isn't taken off the stock" {
+  var lab = lab_in_mid_pour()
+  expect lab.send("NEXT") == "WEIGH t 3"
+  expect lab.send(each("CANCEL t", "WEIGHED t 3 0")).starts_with("OK")
+  lab.expect_replies([("BATCHES", "OK 0"), ("INVENTORY bench", "OK 2\nmusk-10 49000\nrose 50000")])
 }
 
 test "a batch that has passed can't be canceled" {

@@ -197,3 +197,26 @@ test "whatever fails, an accepted weight is kept, and one that's sent again coun
     expect send("again", "NEXT") == "POUR t 2 rose 600"
   })
 }
+
+test "whatever fails, a weighing counts once, in the bottle and in the pourer's stock" {
+  with_server(() => {
+    for name in ["m1", "m2"] { add_machine(name) }
+    expect send("chemist", trial) == "OK"
+    expect send("m1", "NEXT") == "POUR t 1 rose 1000"
+    wait(2m)
+    expect send("m2", "NEXT") == "WEIGH t 2"
+    reply = simulate(() => send("m2", "WEIGHED t 2 400"))
+
+    power_loss()
+    start([])
+    expect send("again", "STATION m2 machine 1") == "OK"
+    is_counted = send("again", "RECORD t").contains("poured 400 short")
+    expect is_counted or not reply.starts_with("OK")
+    expect send("again", "INVENTORY m1") == "OK 1\nrose {if is_counted { 9_600 } else { 10_000 }}"
+
+    expect send("again", "WEIGHED t 2 400") == "OK ready 1000"
+    expect send("again", "INVENTORY m1") == "OK 1\nrose 9600"
+    expect send("again", "INVENTORY m2") == "OK 1\nrose 10000"
+    expect send("again", "NEXT") == "POUR t 3 rose 600"
+  })
+}

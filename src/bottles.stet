@@ -169,6 +169,14 @@ pub fn Bottle.next_pour(self, precision: Amount, stock: Map<Name, Amount>) -> Po
     // This scale may have to pour the others too, and in whole steps they take more room.
     most = @need_in_steps(ingredient, precision) + max(@spare_room_in_steps(precision), 0)
     steps = min(min(aim - ingredient.poured, most), in_stock) / precision
+
+    // The pour is within its aim, and the spare room allows for all that's already in the bottle.
+    prove 0 < steps * precision <= aim - ingredient.poured
+    prove @contents() + @least(ingredient) - ingredient.poured + @spare_room() <= @limit by {
+      prove @ingredients.sum(it => max(it.poured, @least(it)) - it.poured)
+        >= @least(ingredient) - ingredient.poured
+    }
+
     return Pour { ingredient: index, amount: steps * precision }
   }
 
@@ -288,6 +296,8 @@ fn Bottle.best_size(self, index: Size) -> Amount {
     prove not is_not_over(self, ingredient, @size)
     prove @size < just_enough <= size
     smaller_size_needs_less_room(self, just_enough, size)
+
+    // The other ingredients weren't over, and their targets only grow.
     larger_size_adds_no_overshoot(self, just_enough)
     prove every it in @ingredients { is_not_over(self, it, just_enough) }
   }

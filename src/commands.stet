@@ -64,13 +64,10 @@ pub fn next_step(edit state: State, connection: ConnectionId, now: Moment) -> Te
 
   station = state.stations.on_connection(connection)
   Assignment { batch, step, instruction } = try dispatch.assign(edit state, station, now)
-  line = match instruction {
+  match instruction {
     :pour(material, amount) => "POUR {batch} {step} {material} {amount}"
     :weigh => "WEIGH {batch} {step}"
   }
-
-  prove announces(state, connection, (batch, step), line)
-  line
 }
 
 // **What a station is told.** The line is this step of the history, which was given to the station

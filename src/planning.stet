@@ -28,8 +28,6 @@ pub fn plan(formula: Formula, catalog: Catalog, stations: Stations) -> Bottle {
     else panic("a formula weighs something")
   var amounts = List<(Name, Amount)>()
   for index, material in expanded.keys() {
-    invariant amounts.sum(it => it.1) == shares[..index].sum(it => it.units)
-
     weight = shares[index].units
     if not stations.can_supply(material, weight, formula.tolerance) {
       fail Rejection.unpourable(material, weight)

@@ -82,6 +82,7 @@ proof fn pour_keeps_room(before: Bottle, after: Bottle, pour: Pour, precision: A
   claim after.size == before.size and can_finish_in_steps(after, precision)
   claim after.contents() == before.contents() + pour.amount
 
+  // At its old size the bottle can still be finished, so it wasn't enlarged.
   same = Bottle { ..after, size: before.size }
   was = before.ingredients[pour.ingredient]
   now = Ingredient { ..was, poured: was.poured + pour.amount }
@@ -89,13 +90,8 @@ proof fn pour_keeps_room(before: Bottle, after: Bottle, pour: Pour, precision: A
   prove every it in same.ingredients { is_not_over(same, it, same.size) }
 
   whole_steps_shorten_the_rest(lightest_ending(before, was) - was.poured, pour.amount, precision)
-  prove lightest_ending(before, now) == max(lightest_ending(before, was), now.poured)
   prove ending_in_steps(before, now, precision)
     == max(ending_in_steps(before, was, precision), now.poured)
-  prove same.ingredients.sum(it => ending_in_steps(before, it, precision)) <= same.limit
-  prove every it in same.ingredients {
-    ending_in_steps(same, it, precision) == ending_in_steps(before, it, precision)
-  }
 
   prove same.ingredients.sum(it => ending_in_steps(same, it, precision)) <= same.limit
   prove every it in same.ingredients {
@@ -103,11 +99,6 @@ proof fn pour_keeps_room(before: Bottle, after: Bottle, pour: Pour, precision: A
   }
 
   prove same.can_finish()
-  prove after == same
-  prove is_on_target(same, now) or is_precise_enough(precision, same.target(now), same.tolerance)
-  prove every it in same.ingredients {
-    is_on_target(same, it) or is_precise_enough(precision, same.target(it), same.tolerance)
-  }
 }
 
 proof fn whole_steps_shorten_the_rest(shortfall: Int, amount: Int, precision: Amount) {

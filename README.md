@@ -96,23 +96,53 @@ The server closes the connection after `ERR unknown`, `ERR long` (a line over 32
 repeated report counts once, and a repeated `QUEUE` gets `ERR exists`. NOTES.md has the finer rules.
 
 ## How sure it is
-**Proved,** for one batch, from the weights that were reported (src/batches.stet, src/bottles.stet):
+The proofs go by the weights and the stock that stations report. They take the store's word for its
+tables and its disk, and that the saved history was written by this code. They don't cover reading a
+request's words, or rule out a panic, which ends that connection.
+
+**Proved of the saved queue,** for every command (src/queue_rules.stet, src/batches.stet):
 - A batch gives out no pour while an earlier one is unconfirmed. Only that pour's own report settles
   it, or once a weighing has been ordered, only the latest weighing.
 - Every pour adds material, and takes neither the bottle past its limit nor the ingredient past its
   target. A batch stays open only while it can be finished without removing anything.
 - A batch is marked as passed only if every ingredient is within tolerance of its target, and the
-  contents are within the limit.
+  contents are within the limit. It's marked as soon as a weight makes that so.
+- A pour is a whole number of its station's steps, and no more than that station's count of stock.
+  The scale is precise enough for the ingredient, for a weighing as well as for a pour.
+- A bottle starts empty, and only a step's first report changes it. What went in is added to the
+  unconfirmed pour's own ingredient, and taken off the stock of the station that poured it. The report
+  changes no other ingredient's weight, and no other count.
+- In the history, a pour only follows a step whose weight was reported. A report never changes, and
+  nor does a batch that has ended. These three are also checked on every change, before it's saved.
+
+**Proved of requests and replies** (src/commands.stet, src/dispatch.stet, src/talk.stet):
+- A `POUR` or `WEIGH` line is a new step for that connection's station, with the material and the
+  amount that the batch decided on. It's sent only once it has been saved, and so is a write's `OK`.
+- A station's report is accepted if the batch is waiting for it, and is saved with the weight that
+  was given. Sent again, it's accepted and changes nothing. That the request gets as far as this
+  decision is only tested, as is accepting any other request.
+- Apart from a report, only a station's own `STOCK` changes its count. It isn't asked for what has
+  been set aside for its unconfirmed pours. Finding all of those pours is only tested.
+- A queued batch has its formula's limit and tolerance, and its ingredients add up to the formula's
+  total. Breaking premixes down loses no weight. Each ingredient's share of that is only tested.
+
+**Proved of one bottle** (src/bottles.stet, src/topping_up.stet):
 - A batch that's marked `no_room` can't be finished at its size, and a weight only leaves a bottle
   like that if no larger size up to the limit would save it. A batch that could be finished as it is
   isn't enlarged.
-- A pour is a whole number of the scale's steps, on a scale that's precise enough, and is no more
-  than the stock that the batch is told of. Keeping count of the stock is only tested.
+- A bottle that needs more is refused a pour only if the station can't weigh out even one step of a
+  short ingredient, or that step would leave no room for the others.
+- If whole steps of one scale could finish a bottle at its present size, then a station with that
+  scale does finish it, so long as it stays stocked and pours just what it's asked for. That doesn't
+  cover a bottle that's shared by different scales. Nor does an enlargement take the scales into
+  account, so a very tight bottle can still have to wait for a fine one.
 
-**Checked on every change,** which isn't saved otherwise: a pour only follows a step whose weight was
-reported, a report never changes, and nor does a batch that has ended.
-
-**Only tested:** expanding blends and dilutions, the record's figures, which batch a station gets and
-when, that batches do get finished, which size an enlargement picks, the protocol, and that steps
-and reports survive crashes and disk faults and count once. One test runs unreliable stations against
-a model of the real bottles, and test/run.py runs the built server at its limits.
+**Only tested:**
+- Which premixes are expanded, that each ingredient is within a milligram of its exact share, and the
+  record's `raw` lines. src/records.tests compares them with exact fractions, for drawn catalogs of
+  up to six premixes.
+- Which batch a station gets and when, which size an enlargement picks, and the text of every reply
+  but `POUR` and `WEIGH`. src/dispatch.tests runs unreliable stations, with three scales and scarce
+  stock, against a model of the real bottles.
+- That steps and reports survive crashes and disk faults, and that racing stations get one step
+  between them (src/main.tests). test/run.py runs the built server at its limits.

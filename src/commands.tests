@@ -367,6 +367,27 @@ test "a late report is accepted if no weighing has been ordered" {
   lab.expect_replies([("STATION bench hand 1", "OK"), ("DONE t 2 3000", "OK passed 4000")], on: 1)
 }
 
+test "a station that has changed to a scale that's too coarse can't settle a pour" {
+  // On a 1 g scale, the empty bottle would look as if it still had its musk-10.
+  var emptied = lab_in_mid_pour()
+  emptied.expect_replies([
+    ("NEXT", "WEIGH t 3"),
+    ("STATION bench hand 1000", "OK"),
+    ("WEIGHED t 3 0", "ERR coarse"),
+    ("STATION bench hand 1", "OK"),
+    ("WEIGHED t 3 0", "OK spilled 4000"),
+  ])
+
+  var poured = lab_in_mid_pour()
+  poured.expect_replies([
+    ("STATION bench hand 31", "OK"),
+    ("DONE t 2 3007", "ERR coarse"),
+    ("DONE t 1 1000", "OK pouring 4000"),
+    ("STATION bench hand 30", "OK"),
+    ("DONE t 2 3000", "OK passed 4000"),
+  ])
+}
+
 // ## Canceling, and the history
 
 test "a canceled batch gets no more steps, and its record keeps the unconfirmed pour" {

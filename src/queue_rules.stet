@@ -111,11 +111,14 @@ spec fn follows_reports(before: State, after: State, name: Name) -> Bool {
 }
 
 // What the step's report says went in is added to the unconfirmed pour's ingredient, and is taken
-// off the stock of the station that poured it. After a spill, neither changes.
+// off the stock of the station that poured it. After a spill, neither changes. The scale that the
+// station has when it reports is precise enough for that ingredient.
 spec fn is_counted(before: State, after: State, was: Batch, now: Batch, step: Step) -> Bool {
   reported = step.reported else return false
   delivery = was.unconfirmed else return false
   precision = before.stations.precision_of(step.station) else return false
+  if not suits_unconfirmed_pour(was, precision) { return false }
+
   gain = if step.instruction is :weigh { reported - was.bottle.contents() } else { reported }
   if gain < -precision {
     return now.status is :spilled
@@ -127,4 +130,12 @@ spec fn is_counted(before: State, after: State, was: Batch, now: Batch, step: St
   left = max(before.stations.stock_of(delivery.station, material) - max(gain, 0), 0)
   batches.is_settled(was, now, max(gain, 0))
     and after.stations.has_one_new_count(before.stations, delivery.station, material, left)
+}
+
+// One step of the scale is within the tolerance of the ingredient that's in doubt.
+pub spec fn suits_unconfirmed_pour(batch: Batch, precision: Amount) -> Bool {
+  pour = batch.unconfirmed?.pour else return false
+  ingredient = batch.bottle.ingredients.get(pour.ingredient) else return false
+  target = ingredient.ordered * batch.bottle.size / batch.bottle.ordered_size
+  precision * 1_000_000 <= target * batch.bottle.tolerance.units
 }

@@ -53,6 +53,8 @@
   enough for the unconfirmed ingredient may be told to weigh the bottle. Disconnecting doesn't shorten
   the time, and a station that sends `NEXT` without reporting is told to weigh at once.
 - A late report is accepted until a weighing is ordered, or the batch is canceled.
+- A report gets `ERR coarse` while its station is registered with a scale that's too coarse for the
+  unconfirmed ingredient. The step stays open.
 - A weighing that's lighter than the known contents by up to one step of the scale means that nothing
   went in. A lighter one ends the batch as `spilled`.
 - Stock is counted down by reported weights, to no less than 0, even if the station sent `STOCK`

@@ -108,7 +108,8 @@ request's words, or rule out a panic, which ends that connection.
 - A batch is marked as passed only if every ingredient is within tolerance of its target, and the
   contents are within the limit. It's marked as soon as a weight makes that so.
 - A pour is a whole number of its station's steps, and no more than that station's count of stock.
-  The scale is precise enough for the ingredient, for a weighing as well as for a pour.
+  The scale is precise enough for the ingredient, for a weighing as well as for a pour, both when
+  the step is given and when its weight is counted.
 - A bottle starts empty, and only a step's first report changes it. What went in is added to the
   unconfirmed pour's own ingredient, and taken off the stock of the station that poured it. The report
   changes no other ingredient's weight, and no other count.
@@ -118,9 +119,9 @@ request's words, or rule out a panic, which ends that connection.
 **Proved of requests and replies** (src/commands.stet, src/dispatch.stet, src/talk.stet):
 - A `POUR` or `WEIGH` line is a new step for that connection's station, with the material and the
   amount that the batch decided on. It's sent only once it has been saved, and so is a write's `OK`.
-- A station's report is accepted if the batch is waiting for it, and is saved with the weight that
-  was given. Sent again, it's accepted and changes nothing. That the request gets as far as this
-  decision is only tested, as is accepting any other request.
+- A station's report is accepted if the batch is waiting for it and the scale is still precise
+  enough. It's saved with the weight that was given. Sent again, it's accepted and changes nothing.
+  That the request gets as far as this decision is only tested, as is accepting any other request.
 - Apart from a report, only a station's own `STOCK` changes its count. It isn't asked for what has
   been set aside for its unconfirmed pours. Finding all of those pours is only tested.
 - A queued batch has its formula's limit and tolerance, and its ingredients add up to the formula's

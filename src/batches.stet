@@ -71,16 +71,17 @@ pub fn Batch.task_for(self, station: Station, stock: Map<Name, Amount>, now: Mom
   if @hold is some(hold) and hold.station != station.name and now < hold.until { return none }
   match @status {
     :ready => :pour(try @bottle.next_pour(station.precision, stock))
-    :pouring | :weighing => if @can_be_weighed_by(station) { :weigh } else { none }
+    :pouring | :weighing => if @can_be_settled_with(station.precision) { :weigh } else { none }
     :passed | :no_room | :spilled | :canceled => none
   }
 }
 
-// The weighing decides how much of one ingredient went in, so it has to be as precise as a pour.
-fn Batch.can_be_weighed_by(self, station: Station) -> Bool {
+// A report decides how much of one ingredient went in, so a weighing has to be as precise as a
+// pour.
+fn Batch.can_be_settled_with(self, precision: Amount) -> Bool {
   delivery = @unconfirmed else return false
   target = @bottle.target(@bottle.ingredients[delivery.pour.ingredient])
-  bottles.is_precise_enough(station.precision, target, @bottle.tolerance)
+  bottles.is_precise_enough(precision, target, @bottle.tolerance)
 }
 
 // Gives a station its task, if there is one, as the batch's next step.
@@ -139,8 +140,11 @@ pub data Usage { station: Name, material: Name, weight: Weight }
 
 // Takes the weight that went in as the acknowledgment of a pour. It's accepted however late it is,
 // unless a weighing has been ordered since.
-pub fn Batch.confirm_pour(edit self, step: Int, weight: Weight) -> Usage {
-  claim succeeds == (step == old @steps and old @status is :pouring)
+pub fn Batch.confirm_pour(edit self, step: Int, weight: Weight, precision: Amount) -> Usage {
+  claim succeeds
+    == (step == old @steps
+      and old @status is :pouring
+      and (old self).can_be_settled_with(precision))
   claim if succeeds { @bottle.contents() == old @bottle.contents() + weight }
   claim if succeeds {
     is_settled(old self, self, weight) and is_charged(old self, result, weight)
@@ -148,14 +152,17 @@ pub fn Batch.confirm_pour(edit self, step: Int, weight: Weight) -> Usage {
 
   claim if fails { self == old self }
 
-  if step != @steps or @status is not :pouring { fail Rejection.stale }
+  @check_report(step, :pouring, precision)
   @settle(weight)
 }
 
 // Takes the weight of all that's in the bottle, and puts any gain down to the unconfirmed pour. A
 // loss of up to one step of the scale means that nothing went in. Returns none after a larger loss.
 pub fn Batch.confirm_weighing(edit self, step: Int, contents: Weight, precision: Amount) -> Usage? {
-  claim succeeds == (step == old @steps and old @status is :weighing)
+  claim succeeds
+    == (step == old @steps
+      and old @status is :weighing
+      and (old self).can_be_settled_with(precision))
   claim if succeeds { @bottle.contents() == max(contents, old @bottle.contents()) }
   claim if succeeds {
     (@status is :spilled) == (contents + precision < old @bottle.contents())
@@ -171,7 +178,7 @@ pub fn Batch.confirm_weighing(edit self, step: Int, contents: Weight, precision:
 
   claim if fails { self == old self }
 
-  if step != @steps or @status is not :weighing { fail Rejection.stale }
+  @check_report(step, :weighing, precision)
   gain = contents - @bottle.contents()
   if gain < -precision {
     @status = :spilled
@@ -179,6 +186,12 @@ pub fn Batch.confirm_weighing(edit self, step: Int, contents: Weight, precision:
   }
 
   @settle(max(gain, 0))
+}
+
+// The scale is checked again, since a station can change it after being given a step.
+fn Batch.check_report(self, step: Int, awaited: Status, precision: Amount) {
+  if step != @steps or @status != awaited { fail Rejection.stale }
+  if not @can_be_settled_with(precision) { fail Rejection.coarse }
 }
 
 // Records how much of the unconfirmed pour went in.

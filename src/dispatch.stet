@@ -112,7 +112,7 @@ pub fn acknowledge(edit state: State, station: Station, report: Report, now: Mom
   }
 
   usage: Usage? = match report.weighed {
-    :pour => batch.confirm_pour(report.step, report.weight)
+    :pour => batch.confirm_pour(report.step, report.weight, station.precision)
     :bottle => batch.confirm_weighing(report.step, report.weight, station.precision)
   }
 
@@ -129,11 +129,14 @@ pub fn acknowledge(edit state: State, station: Station, report: Report, now: Mom
 }
 
 // A report is accepted from the station that was given the step, if it's of that step's kind and
-// either the batch is still waiting for it or it repeats the one that was accepted.
+// either it repeats the one that was accepted, or the batch is still waiting for it and the
+// station's scale is still precise enough.
 spec fn is_acceptable(state: State, station: Station, report: Report) -> Bool {
   batch = state.batches.row(report.batch) else return false
   step = state.steps.row((report.batch, report.step)) else return false
-  is_awaited = report.step == batch.steps and batch.status is :pouring | :weighing
+  is_awaited = report.step == batch.steps
+    and batch.status is :pouring | :weighing
+    and queue_rules.suits_unconfirmed_pour(batch, station.precision)
   step.station == station.name
     and (step.instruction is :weigh) == (report.weighed is :bottle)
     and (is_awaited or step.reported == report.weight)

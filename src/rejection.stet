@@ -13,6 +13,7 @@ pub type Rejection =
   | unpourable(Name, Weight)  // Stations that are precise enough don't have this in stock.
   | step  // This station wasn't given such a step.
   | stale  // The batch is no longer waiting for that step.
+  | coarse  // The station has changed to a scale that's too coarse for that step.
   | conflict(Weight)  // The step was already acknowledged, with this other weight.
   | ended  // The batch has already passed or failed.
 
@@ -31,6 +32,7 @@ pub fn Rejection.reply(self) -> Text {
     :ended => "ERR ended"
     :step => "ERR step"
     :stale => "ERR stale"
+    :coarse => "ERR coarse"
     :conflict(weight) => "ERR conflict {weight}"
   }
 }

@@ -76,6 +76,14 @@ test "with less room, the batch grows just enough to bring the overshoot within 
   expect smaller.size == 4_000 and not smaller.can_finish()
 }
 
+test "an enlargement leaves room for a coarse scale's whole steps" {
+  var bottle = bottle_of([100, 1_000, 5_000, 10_000], 32_361)
+  for (index, weight) in [(1, 1_999), (3, 20_189), (0, 201)] { bottle.add(index, weight) }
+
+  bottle.pour_all(precision: 90)
+  expect bottle.is_finished()
+}
+
 test "the largest weights don't overflow" {
   for index in 0..2 {
     var bottle = bottle_of([2, max_weight - 2], max_weight, 50)

@@ -266,6 +266,19 @@ test "a top-up that only fits in fine steps waits for a fine station" {
   lab.expect_replies([("STATION bench hand 1", "OK"), ("NEXT", "POUR t 3 musk-10 7")])
 }
 
+test "in a tight bottle, a fine station leaves room for a coarse one's top-up" {
+  var lab = stocked_lab(["STATION doser machine 10", "STOCK dpg 9000"])
+  lab.expect_replies(
+    [("STATION bench hand 1", "OK"), ("QUEUE t 7575 1 dpg 1000 musk-10 3100 rose 3400", "OK")],
+    on: 1,
+  )
+  lab.expect_replies([("NEXT", "POUR t 1 dpg 1000"), ("DONE t 1 990", "OK ready 7500")])
+  lab.expect_replies([("NEXT", "POUR t 2 musk-10 3100"), ("DONE t 2 3158", "OK ready 7566")], on: 1)
+  rose = lab.send("NEXT", on: 1)
+  expect lab.send("DONE t 3 {rose.trim_prefix("POUR t 3 rose ")}", on: 1) == "OK ready 7566"
+  lab.expect_replies([("NEXT", "POUR t 4 dpg 10"), ("DONE t 4 10", "OK passed 7566")])
+}
+
 // ## Unconfirmed pours
 
 // The bottle has 1,000 mg in it, and the bench has been asked for 3,000 mg of rose.

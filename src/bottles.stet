@@ -149,11 +149,13 @@ pub fn Bottle.next_pour(self, precision: Amount, stock: Map<Name, Amount>) -> Po
     }
   }
 
-  // A scale that could finish the bottle by itself never pours so much that it no longer can.
-  claim if can_finish_in_steps(self, precision) and result is some(pour) {
-    leaves_room(self, pour, precision)
-  } by {
-    need_is_in_steps(self, precision)
+  // Whichever scales the other ingredients need, a pour never takes the room for their whole steps.
+  claim every scales: Scales {
+    if result is some(pour)
+        and can_finish_in_steps(self, scales)
+        and step_for(@ingredients[pour.ingredient], scales) == precision {
+      leaves_room(self, pour, scales)
+    }
   }
 
   for index, ingredient in @ingredients {
@@ -243,6 +245,15 @@ pub fn Bottle.add(edit self, index: Size, weight: Weight) {
   // **Recovery.** A batch is only left unfinishable if no size up to the limit would save it.
   claim every size: Amount {
     if @can_finish_at(size) { @can_finish() }
+  }
+
+  // It isn't made too large for its scales' whole steps, if any other size would fit them.
+  claim every scales: Scales, size: Amount {
+    if old @size <= size <= @limit
+        and fits_in_steps(Bottle { ..self, size }, scales)
+        and has_precise_scales(self, scales) {
+      fits_in_steps(self, scales)
+    }
   }
 
   @ingredients[index].poured += weight

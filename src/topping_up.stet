@@ -1,85 +1,109 @@
-// The proof that top-ups finish a batch, on any scale. The server runs none of this.
+// The proof that top-ups finish a batch, on any scales. The server runs none of this.
 part of bottles
 
-// **Topping up.** If whole steps of a scale could finish the bottle, then a station that stays
-// stocked and pours just what it's asked for does finish it, with no further enlargement.
-pub fn exact_pours_finish(
-  take bottle: Bottle,
-  precision: Amount,
-  stock: Map<Name, Amount>,
-) -> Bool {
-  proved require can_finish_in_steps(bottle, precision)
-  proved require is_stocked(bottle, precision, stock)
+// The step of the scale that pours each material, which is 1 mg if it isn't given.
+pub type Scales = Map<Name, Amount>
+
+// A station's precision and stock.
+pub data Pourer { precision: Amount, stock: Map<Name, Amount> }
+
+// **Topping up.** If whole steps of each ingredient's scale could finish the bottle, then stations
+// that stay stocked and pour just what they're asked for do finish it, with no further enlargement.
+pub fn exact_pours_finish(take bottle: Bottle, scales: Scales, pourers: [Pourer]) -> Bool {
+  proved require can_finish_in_steps(bottle, scales)
+  proved require is_stocked(bottle, scales, pourers)
   claim result
   claim terminates
 
   size = bottle.size
   loop {
-    invariant can_finish_in_steps(bottle, precision) and is_stocked(bottle, precision, stock)
+    invariant can_finish_in_steps(bottle, scales) and is_stocked(bottle, scales, pourers)
     invariant bottle.size == size
     decreases bottle.limit - bottle.contents()
 
-    pour = bottle.next_pour(precision, stock) else break
+    pour = first_pour(bottle, scales, pourers) else break
     spec before = bottle
     bottle.add(pour.ingredient, pour.amount)
-    proof pour_keeps_room(before, bottle, pour, precision)
+    proof pour_keeps_room(before, bottle, pour, scales)
   }
 
-  proof unfinished_bottle_can_take_a_step(bottle, precision, stock)
   bottle.is_finished() and bottle.size == size
 }
 
-spec fn can_finish_in_steps(bottle: Bottle, precision: Amount) -> Bool {
-  bottle.can_finish()
-    and bottle.ingredients.sum(it => ending_in_steps(bottle, it, precision)) <= bottle.limit
-    and every it in bottle.ingredients {
-      is_on_target(bottle, it) or is_precise_enough(precision, bottle.target(it), bottle.tolerance)
+fn first_pour(bottle: Bottle, scales: Scales, pourers: [Pourer]) -> Pour? {
+  proved require can_finish_in_steps(bottle, scales) and is_stocked(bottle, scales, pourers)
+  claim if result is some(pour) { is_safe(bottle, pour) and leaves_room(bottle, pour, scales) }
+  claim if result is none {
+    every it in bottle.ingredients { is_on_target(bottle, it) }
+  }
+
+  for done, pourer in pourers {
+    invariant every it in bottle.ingredients {
+      is_on_target(bottle, it) or every asked in pourers[..done] { not can_pour(asked, it) }
     }
+
+    if bottle.next_pour(pourer.precision, pourer.stock) is some(pour) { return pour }
+    proof unfinished_bottle_can_take_a_step(bottle, scales, pourer)
+  }
+
+  none
+}
+
+spec fn step_for(ingredient: Ingredient, scales: Scales) -> Amount {
+  scales.get(ingredient.material) else 1
+}
+
+spec fn can_finish_in_steps(bottle: Bottle, scales: Scales) -> Bool {
+  fits_in_steps(bottle, scales) and has_precise_scales(bottle, scales)
+}
+
+spec fn fits_in_steps(bottle: Bottle, scales: Scales) -> Bool {
+  bottle.can_finish()
+    and bottle.ingredients.sum(it => ending_in_steps(bottle, it, scales)) <= bottle.limit
+}
+
+spec fn has_precise_scales(bottle: Bottle, scales: Scales) -> Bool {
+  every it in bottle.ingredients {
+    is_on_target(bottle, it)
+      or is_precise_enough(step_for(it, scales), bottle.target(it), bottle.tolerance)
+  }
 }
 
 // The least that whole steps can bring an ingredient to, and not leave it under its tolerance.
-spec fn ending_in_steps(bottle: Bottle, ingredient: Ingredient, precision: Amount) -> Int {
+spec fn ending_in_steps(bottle: Bottle, ingredient: Ingredient, scales: Scales) -> Int {
+  step = step_for(ingredient, scales)
   shortfall = lightest_ending(bottle, ingredient) - ingredient.poured
-  ingredient.poured + shortfall.ceil_div(precision) * precision
+  ingredient.poured + shortfall.ceil_div(step) * step
 }
 
-spec fn is_stocked(bottle: Bottle, precision: Amount, stock: Map<Name, Amount>) -> Bool {
-  every it in bottle.ingredients { precision <= (stock.get(it.material) else 0) }
+// Each ingredient is at one station or more, and those that have it have its scale.
+spec fn is_stocked(bottle: Bottle, scales: Scales, pourers: [Pourer]) -> Bool {
+  every it in bottle.ingredients {
+    (any pourer in pourers { can_pour(pourer, it) }) and every pourer in pourers {
+      if can_pour(pourer, it) { pourer.precision == step_for(it, scales) }
+    }
+  }
+}
+
+spec fn can_pour(pourer: Pourer, ingredient: Ingredient) -> Bool {
+  pourer.precision <= (pourer.stock.get(ingredient.material) else 0)
 }
 
 // The pour is in whole steps, stays within its target, and leaves room for the others' whole steps.
-spec fn leaves_room(bottle: Bottle, pour: Pour, precision: Amount) -> Bool {
+spec fn leaves_room(bottle: Bottle, pour: Pour, scales: Scales) -> Bool {
   ingredient = bottle.ingredients.get(pour.ingredient) else return false
-  others = bottle.ingredients.sum(it => ending_in_steps(bottle, it, precision))
-    - ending_in_steps(bottle, ingredient, precision)
-  pour.amount % precision == 0
+  others = bottle.ingredients.sum(it => ending_in_steps(bottle, it, scales))
+    - ending_in_steps(bottle, ingredient, scales)
+  pour.amount % step_for(ingredient, scales) == 0
     and ingredient.poured + pour.amount <= bottle.target(ingredient)
     and others + ingredient.poured + pour.amount <= bottle.limit
 }
 
-proof fn need_is_in_steps(bottle: Bottle, precision: Amount) {
-  require can_finish_in_steps(bottle, precision)
-  claim every it in bottle.ingredients {
-    it.poured + bottle.need_in_steps(it, precision) == ending_in_steps(bottle, it, precision)
-  }
-
-  claim bottle.spare_room_in_steps(precision)
-    == bottle.limit - bottle.ingredients.sum(it => ending_in_steps(bottle, it, precision))
-
-  prove every it in bottle.ingredients {
-    max(it.poured, bottle.least(it)) == lightest_ending(bottle, it)
-  }
-
-  prove every it in bottle.ingredients {
-    it.poured + bottle.need_in_steps(it, precision) == ending_in_steps(bottle, it, precision)
-  }
-}
-
-proof fn pour_keeps_room(before: Bottle, after: Bottle, pour: Pour, precision: Amount) {
-  require can_finish_in_steps(before, precision) and leaves_room(before, pour, precision)
+proof fn pour_keeps_room(before: Bottle, after: Bottle, pour: Pour, scales: Scales) {
+  require can_finish_in_steps(before, scales) and leaves_room(before, pour, scales)
   require is_added(before, after, pour.ingredient, pour.amount)
   require after.size == before.size or not Bottle { ..after, size: before.size }.can_finish()
-  claim after.size == before.size and can_finish_in_steps(after, precision)
+  claim after.size == before.size and can_finish_in_steps(after, scales)
   claim after.contents() == before.contents() + pour.amount
 
   // At its old size the bottle can still be finished, so it wasn't enlarged.
@@ -89,13 +113,14 @@ proof fn pour_keeps_room(before: Bottle, after: Bottle, pour: Pour, precision: A
   prove same.ingredients == before.ingredients.with_item_at(pour.ingredient, now)
   prove every it in same.ingredients { is_not_over(same, it, same.size) }
 
-  whole_steps_shorten_the_rest(lightest_ending(before, was) - was.poured, pour.amount, precision)
-  prove ending_in_steps(before, now, precision)
-    == max(ending_in_steps(before, was, precision), now.poured)
+  shortfall = lightest_ending(before, was) - was.poured
+  whole_steps_shorten_the_rest(shortfall, pour.amount, step_for(was, scales))
+  prove ending_in_steps(before, now, scales)
+    == max(ending_in_steps(before, was, scales), now.poured)
 
-  prove same.ingredients.sum(it => ending_in_steps(same, it, precision)) <= same.limit
+  prove same.ingredients.sum(it => ending_in_steps(same, it, scales)) <= same.limit
   prove every it in same.ingredients {
-    lightest_ending(same, it) <= ending_in_steps(same, it, precision)
+    lightest_ending(same, it) <= ending_in_steps(same, it, scales)
   }
 
   prove same.can_finish()
@@ -107,13 +132,20 @@ proof fn whole_steps_shorten_the_rest(shortfall: Int, amount: Int, precision: Am
     == max(shortfall.ceil_div(precision) * precision, amount)
 }
 
-proof fn unfinished_bottle_can_take_a_step(
-  bottle: Bottle,
-  precision: Amount,
-  stock: Map<Name, Amount>,
-) {
-  require can_finish_in_steps(bottle, precision) and is_stocked(bottle, precision, stock)
+proof fn unfinished_bottle_can_take_a_step(bottle: Bottle, scales: Scales, pourer: Pourer) {
+  require can_finish_in_steps(bottle, scales)
   claim every it in bottle.ingredients {
-    is_on_target(bottle, it) or can_take_a_step(bottle, it, precision, stock)
+    if can_pour(pourer, it) and pourer.precision == step_for(it, scales) {
+      is_on_target(bottle, it) or can_take_a_step(bottle, it, pourer.precision, pourer.stock)
+    }
+  }
+
+  prove every it in bottle.ingredients {
+    lightest_ending(bottle, it) <= ending_in_steps(bottle, it, scales)
+  }
+
+  prove every it in bottle.ingredients {
+    is_on_target(bottle, it)
+      or it.poured + step_for(it, scales) <= ending_in_steps(bottle, it, scales)
   }
 }

@@ -38,11 +38,13 @@
 - A target is the ingredient's share of the batch's size, rounded down. It may be missed by the
   tolerance times the target, also rounded down, and a scale's step has to be no larger than that.
 - The smallest ingredient that a station can pour goes first. A pour is rounded down to the scale's
-  step, and is cut short by low stock, or in a tight bottle to leave room for the others in whole
-  steps of the same scale. A top-up that only fits in finer steps waits for a finer station.
+  step, and is cut short by low stock. In a tight bottle it's also cut, as far as its tolerance
+  allows, to leave room for the other short ingredients' whole targets. A top-up that only fits in
+  finer steps waits for a finer station.
 - An ingredient that's within tolerance isn't topped up.
-- An overshoot becomes its ingredient's new target. If there's no room for that, the batch grows just
-  enough to bring it within tolerance. A batch never shrinks, and its size never passes the limit.
+- An overshoot becomes its ingredient's new target. If there's no room for the others' whole targets
+  then, the batch grows just enough to bring it within tolerance. A batch never shrinks, and its size
+  never passes the limit.
 - A reported weight is recorded even if it's more than the bottle or the stock was meant to hold.
 
 **Stations**

@@ -133,10 +133,10 @@ request's words, or rule out a panic, which ends that connection.
   isn't enlarged.
 - A bottle that needs more is refused a pour only if the station can't weigh out even one step of a
   short ingredient, or that step would leave no room for the others.
-- If whole steps of one scale could finish a bottle at its present size, then a station with that
-  scale does finish it, so long as it stays stocked and pours just what it's asked for. That doesn't
-  cover a bottle that's shared by different scales. Nor does an enlargement take the scales into
-  account, so a very tight bottle can still have to wait for a fine one.
+- If whole steps of each ingredient's scale could finish a bottle, then the stations do finish it, so
+  long as they stay stocked and pour just what they're asked for. An enlargement never spoils that.
+  Ingredients may have different scales, but this doesn't cover one ingredient that's stocked at two
+  different scales. There, a very tight bottle can still stall.
 
 **Only tested:**
 - Which premixes are expanded, that each ingredient is within a milligram of its exact share, and the

@@ -102,6 +102,16 @@ pub fn Bottle.verdict(self, ingredient: Ingredient) -> Verdict {
 // The room that would be left if every short ingredient were brought just within tolerance.
 fn Bottle.spare_room(self) -> Int { @limit - @ingredients.sum(it => max(it.poured, @least(it))) }
 
+// The room that would be left if every short ingredient were brought up to its target. Any scale
+// that's precise enough can do with that, since one of its steps is within the tolerance.
+fn Bottle.room_beyond_targets(self) -> Int { @limit - @ingredients.sum(it => @full_weight(it)) }
+
+fn Bottle.full_weight(self, ingredient: Ingredient) -> Int {
+  require ingredient.ordered <= @ordered_size
+
+  if @verdict(ingredient) is :short { @target(ingredient) } else { ingredient.poured }
+}
+
 // Whether the batch can be finished at its present size, by only adding to it.
 pub fn Bottle.can_finish(self) -> Bool {
   claim result
@@ -156,6 +166,8 @@ pub fn Bottle.next_pour(self, precision: Amount, stock: Map<Name, Amount>) -> Po
         and step_for(@ingredients[pour.ingredient], scales) == precision {
       leaves_room(self, pour, scales)
     }
+  } by {
+    if result is some(chosen) { modest_pour_leaves_room(self, chosen, scales) }
   }
 
   for index, ingredient in @ingredients {
@@ -168,8 +180,11 @@ pub fn Bottle.next_pour(self, precision: Amount, stock: Map<Name, Amount>) -> Po
     aim = min(target, @least(ingredient) + @spare_room())
     if aim - ingredient.poured < precision { continue }
 
-    // This scale may have to pour the others too, and in whole steps they take more room.
-    most = @need_in_steps(ingredient, precision) + max(@spare_room_in_steps(precision), 0)
+    // The others may need coarse scales, so leave room for their whole targets if that's possible.
+    most = max(
+      @need_in_steps(ingredient, precision),
+      target - ingredient.poured + @room_beyond_targets(),
+    )
     steps = min(min(aim - ingredient.poured, most), in_stock) / precision
 
     // The pour is within its aim, and the spare room allows for all that's already in the bottle.
@@ -185,17 +200,11 @@ pub fn Bottle.next_pour(self, precision: Amount, stock: Map<Name, Amount>) -> Po
   none
 }
 
-// The least that brings an ingredient within tolerance, in whole steps if this scale can weigh it.
+// The least that brings a short ingredient within tolerance, in whole steps of this scale.
 fn Bottle.need_in_steps(self, ingredient: Ingredient, precision: Amount) -> Int {
   require ingredient.ordered <= @ordered_size
 
-  shortfall = max(@least(ingredient) - ingredient.poured, 0)
-  if not is_precise_enough(precision, @target(ingredient), @tolerance) { return shortfall }
-  shortfall.ceil_div(precision) * precision
-}
-
-fn Bottle.spare_room_in_steps(self, precision: Amount) -> Int {
-  @limit - @ingredients.sum(it => it.poured + @need_in_steps(it, precision))
+  (@least(ingredient) - ingredient.poured).ceil_div(precision) * precision
 }
 
 // **Safe pours.** A pour adds material, and passes neither the limit nor the ingredient's share.
@@ -254,6 +263,14 @@ pub fn Bottle.add(edit self, index: Size, weight: Weight) {
         and has_precise_scales(self, scales) {
       fits_in_steps(self, scales)
     }
+  } by {
+    prove @can_finish()
+    if @size <= size {
+      smaller_size_needs_fewer_steps(self, Bottle { ..self, size }, scales)
+    } else {
+      prove @room_beyond_targets() >= 0
+      whole_steps_fit_within_targets(self, scales)
+    }
   }
 
   @ingredients[index].poured += weight
@@ -277,13 +294,20 @@ pub spec fn is_added(before: Bottle, after: Bottle, index: Int, weight: Int) -> 
 }
 
 // After an overshoot, the best size makes it the ingredient's new target. If the bottle has no room
-// for that, the smallest size that brings it within tolerance needs the least room of any.
+// for the others' whole targets then, the smallest size that brings it within tolerance needs the
+// least room of any.
 fn Bottle.best_size(self, index: Size) -> Amount {
   require index < @ingredients.size
   proved require every at, it in @ingredients { at == index or @verdict(it) is not :over }
   claim result == @size or (@can_finish_at(result) and not @can_finish())
   claim every size: Amount {
     if @can_finish_at(size) { @can_finish_at(result) }
+  }
+
+  claim every size: Amount {
+    if @can_finish_at(size) and size < result {
+      Bottle { ..self, size: result }.room_beyond_targets() >= 0
+    }
   }
 
   ingredient = @ingredients[index]
@@ -298,7 +322,10 @@ fn Bottle.best_size(self, index: Size) -> Amount {
   }
 
   in_proportion = (ingredient.poured * @ordered_size).ceil_div(ingredient.ordered)
-  if @can_finish_at(in_proportion) { return in_proportion }
+  if @can_finish_at(in_proportion)
+      and Bottle { ..self, size: in_proportion }.room_beyond_targets() >= 0 {
+    return in_proportion
+  }
 
   just_enough = @smallest_size_for(ingredient)
   prove every size: Amount {

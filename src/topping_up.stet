@@ -99,6 +99,61 @@ spec fn leaves_room(bottle: Bottle, pour: Pour, scales: Scales) -> Bool {
     and others + ingredient.poured + pour.amount <= bottle.limit
 }
 
+proof fn whole_steps_fit_within_targets(bottle: Bottle, scales: Scales) {
+  require bottle.can_finish() and has_precise_scales(bottle, scales)
+  claim every it in bottle.ingredients {
+    ending_in_steps(bottle, it, scales) <= bottle.full_weight(it)
+  }
+
+  claim bottle.ingredients.sum(it => ending_in_steps(bottle, it, scales))
+    <= bottle.limit - bottle.room_beyond_targets()
+
+  prove every it in bottle.ingredients {
+    max(it.poured, bottle.least(it)) == lightest_ending(bottle, it)
+  }
+
+  prove every it in bottle.ingredients {
+    ending_in_steps(bottle, it, scales) <= bottle.full_weight(it)
+  }
+}
+
+// An ingredient can always have its own whole steps, and whatever the others' targets leave.
+proof fn modest_pour_leaves_room(bottle: Bottle, pour: Pour, scales: Scales) {
+  require can_finish_in_steps(bottle, scales) and pour.ingredient < bottle.ingredients.size
+
+  spec ingredient = bottle.ingredients[pour.ingredient]
+  spec step = step_for(ingredient, scales)
+  spec rest = bottle.target(ingredient) - ingredient.poured
+
+  require bottle.verdict(ingredient) is :short and pour.amount % step == 0 and pour.amount <= rest
+  require pour.amount
+    <= max(bottle.need_in_steps(ingredient, step), rest + bottle.room_beyond_targets())
+
+  claim leaves_room(bottle, pour, scales)
+
+  whole_steps_fit_within_targets(bottle, scales)
+  prove bottle.least(ingredient) == lightest_ending(bottle, ingredient)
+  prove ingredient.poured + bottle.need_in_steps(ingredient, step)
+    == ending_in_steps(bottle, ingredient, scales)
+  prove bottle.ingredients.sum(it => bottle.full_weight(it) - ending_in_steps(bottle, it, scales))
+    >= bottle.full_weight(ingredient) - ending_in_steps(bottle, ingredient, scales)
+}
+
+proof fn smaller_size_needs_fewer_steps(smaller: Bottle, larger: Bottle, scales: Scales) {
+  require smaller.size <= larger.size and smaller.ingredients == larger.ingredients
+  require smaller.ordered_size == larger.ordered_size and smaller.tolerance == larger.tolerance
+  claim smaller.ingredients.sum(it => ending_in_steps(smaller, it, scales))
+    <= larger.ingredients.sum(it => ending_in_steps(larger, it, scales))
+
+  prove every it in smaller.ingredients {
+    lightest_ending(smaller, it) <= lightest_ending(larger, it)
+  }
+
+  prove every it in smaller.ingredients {
+    ending_in_steps(smaller, it, scales) <= ending_in_steps(larger, it, scales)
+  }
+}
+
 proof fn pour_keeps_room(before: Bottle, after: Bottle, pour: Pour, scales: Scales) {
   require can_finish_in_steps(before, scales) and leaves_room(before, pour, scales)
   require is_added(before, after, pour.ingredient, pour.amount)

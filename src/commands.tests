@@ -307,6 +307,20 @@ test "a station that lost track of a pour weighs the bottle, which decides what 
   }
 }
 
+test "a station that lost track of a pour weighs that bottle before it goes back to another" {
+  var lab = stocked_lab([trial, "QUEUE u 2000 1 musk-10 1000"])
+  lab.expect_replies([
+    ("NEXT", "POUR t 1 musk-10 1000"),
+    ("DONE t 1 1000", "OK ready 4000"),
+    ("STOCK rose 0", "OK"),
+    ("NEXT", "POUR u 1 musk-10 1000"),
+    ("STOCK rose 5000", "OK"),
+    ("NEXT", "WEIGH u 2"),
+    ("WEIGHED u 2 1000", "OK passed 1000"),
+    ("NEXT", "POUR t 2 rose 3000"),
+  ])
+}
+
 test "once a weighing is ordered, only its own report settles the pour" {
   var lab = lab_in_mid_pour()
   lab.expect_replies([

@@ -27,6 +27,7 @@ type RealBottle {
   status: Text = "ready",            // as of the last accepted weight
   contents: Map<Text, Int> = Map(),  // apart from a pour that's in doubt
   doubt: Doubt? = none,
+  awaited: Int? = none,  // the station whose report would settle it
 }
 
 fn RealBottle.weight(self) -> Int { @contents.values().sum() + (@doubt?.poured else 0) }
@@ -117,8 +118,8 @@ fn RealLab.new(spare_room: Int) -> RealLab {
   lab
 }
 
-fn RealLab.declare_stock(edit self, station: Int, weight: Int) {
-  for material in stocked {
+fn RealLab.declare_stock(edit self, station: Int, weight: Int, materials: [Str] = stocked) {
+  for material in materials {
     expect @server.send("STOCK {material} {weight}", station) == "OK"
     @stock[(station, material)] = weight
     @count[(station, material)] = weight
@@ -144,6 +145,10 @@ fn RealLab.unreported_excess(self, station: Int, material: Str) -> Int {
 // A station asks for a step and carries it out, missing a pour's amount by this percentage.
 fn RealLab.work(edit self, station: Int, miss: Int) {
   reply = @server.send("NEXT", station)
+  for name, bottle in @bottles {
+    if bottle.awaited == station { expect reply.starts_with("WEIGH {name} ") }
+  }
+
   match reply.words().list() {
     ["POUR", name, step, material, asked] => {
       unknown_loss = @unreported_excess(station, material)
@@ -160,10 +165,12 @@ fn RealLab.work(edit self, station: Int, miss: Int) {
       poured = min(amount + amount * miss / 100, in_stock)
       in_stock -= poured
       bottle.doubt = Doubt { station, material, asked: amount, poured }
+      bottle.awaited = station
       @unsent.push((station, "DONE {name} {step} {poured}"))
     }
     ["WEIGH", name, step] => {
-      bottle = @bottles.get(name) else panic("that batch was queued")
+      edit bottle = @bottles.get(name) else panic("that batch was queued")
+      bottle.awaited = station
       doubt = bottle.doubt else panic("only a bottle that's in doubt is weighed")
       expect precisions[station] * 100 <= bottle.target(doubt.material, bottle.size) * percent
       @unsent.push((station, "WEIGHED {name} {step} {bottle.weight()}"))
@@ -179,6 +186,7 @@ fn RealLab.send_reports(edit self) {
     edit bottle = @bottles.get(report.words().list()[1]) else panic("that batch was queued")
     doubt = bottle.doubt.take() else panic("a pour is settled only once")
     bottle.contents.get_or_insert(doubt.material, 0) += doubt.poured
+    bottle.awaited = none
     bottle.check_outcome(reply)
     edit count = @count.get((doubt.station, doubt.material)) else panic("that was declared")
     count = max(count - doubt.poured, 0)
@@ -232,6 +240,7 @@ type StationNumber = Int where 0 <= it <= 2
 type Miss = Int where -100 <= it <= 30
 
 type Supply = Int where 0 <= it <= 2_000
+type MaterialNumber = Int where 0 <= it <= 3
 
 type Event =
   | pour_and_report(StationNumber, Miss)
@@ -240,6 +249,7 @@ type Event =
   | lose_reports
   | minutes_pass
   | restock(StationNumber, Supply)
+  | run_out_of_all_but(StationNumber, MaterialNumber)
 
 fn RealLab.undergo(edit self, event: Event) {
   match event {
@@ -255,6 +265,8 @@ fn RealLab.undergo(edit self, event: Event) {
     :lose_reports => @unsent.clear()
     :minutes_pass => @server.now += 2m
     :restock(station, weight) => @declare_stock(station, weight)
+    :run_out_of_all_but(station, kept) =>
+      @declare_stock(station, 0, stocked.filter(it => it != stocked[kept]))
   }
 
   @check_counts()
@@ -293,4 +305,22 @@ test "whatever stations do, the rules hold, and each batch ends with a true reco
   // The coarsest goes first, and only the 1 mg scale is sure to finish what's left.
   for station in reverse 0..precisions.size { lab.finish_with(station) }
   for name in ["x", "y", "z"] { lab.check_final_record(name) }
+}
+
+// With so few kinds of event, a station often has to leave one bottle for another.
+type Shift = pour_and_report | pour_in_silence | run_low | refill
+
+test "however its stock changes, a station that hasn't reported is told to weigh that bottle" (
+  shifts: [Shift],
+) {
+  var lab = RealLab(spare_room: 3_000)
+  kept = each(0..stocked.size)
+  for shift in shifts {
+    lab.undergo(match shift {
+      :pour_and_report => :pour_and_report(0, 0)
+      :pour_in_silence => :pour_in_silence(0, 0)
+      :run_low => :run_out_of_all_but(0, kept)
+      :refill => :restock(0, 2_000)
+    })
+  }
 }

@@ -22,9 +22,14 @@ pub fn cancel(edit state: State, name: Name) {
   if not state.batches.update(name, batch => batch.cancel()) { fail Rejection.missing(name) }
 }
 
-// Returns a batch that the station can do something for: one that it holds, or else the oldest.
+// Returns a batch that the station can do something for: one whose step it hasn't reported, another
+// that it holds, or else the oldest.
 pub fn next_batch(state: State, station: Station, now: Moment) -> Name? {
   stock = state.free_stock(station.name)
+  for row in state.batches.all_with_key(it => it.holder, station.name) {
+    if row.value().task_for(station, stock, now) is some(:weigh) { return row.key() }
+  }
+
   for row in state.batches.all_with_key(it => it.holder, station.name) {
     if row.value().task_for(station, stock, now) is not none { return row.key() }
   }

@@ -53,6 +53,13 @@ test "fractions of a milligram are added up before they're rounded" {
   expect planned(raw_stock, [("base", 4_000)]) == "musk 133, dpg 1200, rose 2667"
 }
 
+test "a premix is expanded if rounding makes it more than the stations can supply" {
+  // The premix comes to 1,000.33 mg, and gets the odd milligram. 990 mg would only do for 1,000.
+  setup = raw_stock + ["BLEND thirds musk-10 1 rose 1 dpg 1", "STOCK musk-10 990"]
+  expect planned(setup, [("thirds", 3_000)]) == "dpg 1000, musk-10 1000, rose 1000"
+  expect planned(setup, [("thirds", 3_001)]) == "musk 100, rose 1000, dpg 1901"
+}
+
 test "a formula is refused if it can't be made, and a trace is never dropped" {
   expect planned(raw_stock, [("musk", 99)]) == "ERR unpourable musk 99"
   expect planned(raw_stock, [("musk-10", 4), ("dpg", 1_000)]) == "ERR unpourable musk 0"

@@ -50,6 +50,10 @@ pub fn Catalog.check_defined(self, name: Name) {
   if not @materials.has(name) { fail Rejection.missing(name) }
 }
 
+pub fn Catalog.is_premix(self, name: Name) -> Bool {
+  @materials.get(name) is some(material) and not material.recipe.is_empty()
+}
+
 pub fn Catalog.recipe(self, name: Name) -> Recipe { @material(name).recipe }
 
 fn Catalog.material(self, name: Name) -> Material {

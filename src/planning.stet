@@ -15,6 +15,9 @@ type Milligrams = Decimal(0)
 pub fn plan(formula: Formula, catalog: Catalog, stations: Stations) -> Bottle {
   claim if succeeds { is_bottle_for(result, formula) }
 
+  // A formula is never refused for want of something that could be made from its components.
+  claim if fails Rejection.unpourable(material, _) { not catalog.is_premix(material) }
+
   total = Weight.of(formula.amounts.sum(it => it.1)) else fail Rejection.overflow
   if total > formula.limit { fail Rejection.overflow }
 

@@ -116,7 +116,8 @@ request's words, or rule out a panic, which ends that connection.
 - In the history, a pour only follows a step whose weight was reported. A report never changes, and
   nor does a batch that has ended. These three are also checked on every change, before it's saved.
 
-**Proved of requests and replies** (src/commands.stet, src/dispatch.stet, src/talk.stet):
+**Proved of requests and replies** (src/commands.stet, src/dispatch.stet, src/planning.stet,
+src/talk.stet):
 - A `POUR` or `WEIGH` line is a new step for that connection's station, with the material and the
   amount that the batch decided on. It's sent only once it has been saved, and so is a write's `OK`.
 - A station's report is accepted if the batch is waiting for it and the scale is still precise
@@ -126,6 +127,7 @@ request's words, or rule out a panic, which ends that connection.
   been set aside for its unconfirmed pours. Finding all of those pours is only tested.
 - A queued batch has its formula's limit and tolerance, and its ingredients add up to the formula's
   total. Breaking premixes down loses no weight. Each ingredient's share of that is only tested.
+- `ERR unpourable` only ever names a raw material, and never a premix that could be expanded.
 
 **Proved of one bottle** (src/bottles.stet, src/topping_up.stet):
 - A batch that's marked `no_room` can't be finished at its size, and a weight only leaves a bottle

@@ -1,6 +1,6 @@
 // Turns a chemist's formula into ingredients that the stations can pour.
 import ./bottles { Bottle, Tolerance }
-import ./materials { Catalog }
+import ./materials { Catalog, FineWeight }
 import ./rejection { Rejection }
 import ./stations { Stations }
 import ./units { Amount, Name, Weight }
@@ -21,25 +21,54 @@ pub fn plan(formula: Formula, catalog: Catalog, stations: Stations) -> Bottle {
   total = Weight.of(formula.amounts.sum(it => it.1)) else fail Rejection.overflow
   if total > formula.limit { fail Rejection.overflow }
 
-  expanded = catalog.expand(
-    formula.amounts.map(((material, amount)) => (material, Int(amount))),
-    (material, exact) => stations.can_supply(material, exact.to_int(:half_up), formula.tolerance),
-  )
-  if expanded.size > bottles.max_ingredients { fail Rejection.full("ingredients") }
+  // Rounding can leave a premix with a share that the stations just fail to supply. The formula is
+  // then worked out again, with that premix expanded too.
+  var lacking = Set<Name>()
+  loop {
+    shares = share_out(formula, total, catalog, (material, exact) => {
+      not lacking.has(material)
+        and stations.can_supply(material, exact.to_int(:half_up), formula.tolerance)
+    })
 
-  shares = Milligrams.units(total).split_by_weights(expanded.values().map(it => it.units))
-    else panic("a formula weighs something")
-  var amounts = List<(Name, Amount)>()
-  for index, material in expanded.keys() {
-    weight = shares[index].units
-    if not stations.can_supply(material, weight, formula.tolerance) {
+    unpourable = shares.filter(it => not stations.can_supply(it.0, it.1, formula.tolerance))
+    premixes = unpourable.map(it => it.0).filter(it => catalog.is_premix(it))
+    if not premixes.is_empty() {
+      lacking.extend(premixes)
+      continue
+    }
+
+    if unpourable.first() is some((material, weight)) {
       fail Rejection.unpourable(material, weight)
     }
 
-    amounts.push((material, weight))
+    amounts = shares.map(((material, weight)) => (material, Amount(weight)))
+    return Bottle.plan(amounts, formula.limit, formula.tolerance)
+      else panic("the total is within the limit")
   }
+}
 
-  Bottle.plan(amounts, formula.limit, formula.tolerance) else panic("the total is within the limit")
+// Expands a formula, and divides its total among the ingredients in whole milligrams.
+fn share_out(
+  formula: Formula,
+  total: Weight,
+  catalog: Catalog,
+  keeps_whole: fn(Name, FineWeight) -> Bool,
+) -> List<(Name, Weight)> {
+  claim if succeeds { result.sum(it => it.1) == total }
+  claim if fails Rejection(rejection) { rejection is not :unpourable(_, _) }
+
+  expanded = catalog.expand(
+    formula.amounts.map(((material, amount)) => (material, Int(amount))),
+    keeps_whole,
+  )
+  if expanded.size > bottles.max_ingredients { fail Rejection.full("ingredients") }
+
+  weights = Milligrams.units(total).split_by_weights(expanded.values().map(it => it.units))
+    else panic("a formula weighs something")
+  var shares = List<(Name, Weight)>()
+  for index, material in expanded.keys() { shares.push((material, weights[index].units)) }
+
+  shares
 }
 
 // **Formulas.** The bottle has the formula's limit and tolerance, and its ingredients add up to the

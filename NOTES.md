@@ -7,10 +7,21 @@
 - **Is a premixed blend one ingredient, or several?** It's one if a station can pour it premixed, and
   otherwise it's expanded. The tolerance applies to what's poured.
 - **Can earlier weights be trusted at a reweighing?** They're taken as exact, so the whole difference
-  is put down to the unconfirmed pour, including any error of a coarser scale before it.
+  is put down to the unconfirmed pour, including any error of a coarser scale before it. **That can
+  pass a bad batch.** Say a 50 mg scale reads 10,020 mg as 10,000, and then a 100 mg pour is lost. The
+  weighing finds 20 mg of it, 80 more are poured, and the batch passes at 1% while it's 20% short.
+  Had the 10,000 really been 9,980, a sound batch would end as `spilled`. The alternative is to weigh
+  the bottle whenever it moves to a finer scale, which costs a step each time.
 - **Should a pour that's never settled come off its station's stock?** When a batch is canceled or
-  spilled in mid-pour, nobody learns what went in, and the count is left as it was. If the pour was
-  made, that station can be asked for more than it really has until it sends `STOCK`.
+  spilled in mid-pour, the count is left as it was, and the station's `DONE` gets `ERR stale`. If the
+  pour was made, that station can be asked for more than it really has until it sends `STOCK`. The
+  alternative is to take that `DONE` for the stock alone, or to take off what was asked for.
+- **May a batch's size pass the limit, if its contents wouldn't?** Here it may not. So a formula of
+  1,000, 2,000 and 3,000 mg at 1%, in a 6,485 mg bottle, is `no_room` once the first comes to 1,091.
+  It would fit at a size of 6,486, with the other two poured at the low end of their tolerance.
+- **Should a coarse scale stand back for a finer one?** Here whichever asks first gets the pour. If
+  both stock an ingredient and the bottle is within a few steps of full, the coarse one's whole steps
+  can take the room that another ingredient needed, and the batch stalls.
 - **Who may connect?** The spec names no accounts, so there's no sign-in. Anyone who can reach the
   port can queue or cancel a batch, or act as any station.
 

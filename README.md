@@ -96,9 +96,10 @@ The server closes the connection after `ERR unknown`, `ERR long` (a line over 32
 repeated report counts once, and a repeated `QUEUE` gets `ERR exists`. NOTES.md has the finer rules.
 
 ## How sure it is
-The proofs go by the weights and the stock that stations report. They take the store's word for its
-tables and its disk, and that the saved history was written by this code. They don't cover reading a
-request's words, or rule out a panic, which ends that connection.
+The proofs go by the weights and the stock that stations report, so a scale's own error can still
+pass a bad batch, as NOTES.md's questions show. They take the store's word for its tables and its
+disk, and that the saved history was written by this code. They don't cover reading a request's
+words, or rule out a panic, which ends that connection.
 
 **Proved of the saved queue,** for every command (src/queue_rules.stet, src/batches.stet):
 - A batch gives out no pour while an earlier one is unconfirmed. Only that pour's own report settles

@@ -264,7 +264,6 @@ pub fn Bottle.add(edit self, index: Size, weight: Weight) {
       fits_in_steps(self, scales)
     }
   } by {
-    prove @can_finish()
     if @size <= size {
       smaller_size_needs_fewer_steps(self, Bottle { ..self, size }, scales)
     } else {
@@ -331,7 +330,6 @@ fn Bottle.best_size(self, index: Size) -> Amount {
   prove every size: Amount {
     if @can_finish_at(size) { @can_finish_at(just_enough) }
   } by {
-    prove not is_not_over(self, ingredient, @size)
     prove @size < just_enough <= size
     smaller_size_needs_less_room(self, just_enough, size)
 

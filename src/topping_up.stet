@@ -146,10 +146,6 @@ proof fn smaller_size_needs_fewer_steps(smaller: Bottle, larger: Bottle, scales:
     <= larger.ingredients.sum(it => ending_in_steps(larger, it, scales))
 
   prove every it in smaller.ingredients {
-    lightest_ending(smaller, it) <= lightest_ending(larger, it)
-  }
-
-  prove every it in smaller.ingredients {
     ending_in_steps(smaller, it, scales) <= ending_in_steps(larger, it, scales)
   }
 }
@@ -170,8 +166,6 @@ proof fn pour_keeps_room(before: Bottle, after: Bottle, pour: Pour, scales: Scal
 
   shortfall = lightest_ending(before, was) - was.poured
   whole_steps_shorten_the_rest(shortfall, pour.amount, step_for(was, scales))
-  prove ending_in_steps(before, now, scales)
-    == max(ending_in_steps(before, was, scales), now.poured)
 
   prove same.ingredients.sum(it => ending_in_steps(same, it, scales)) <= same.limit
   prove every it in same.ingredients {

@@ -136,17 +136,17 @@ src/talk.stet):
   isn't enlarged.
 - A bottle that needs more is refused a pour only if the station can't weigh out even one step of a
   short ingredient, or that step would leave no room for the others.
-- If whole steps of each ingredient's scale could finish a bottle, then the stations do finish it, so
-  long as they stay stocked and pour just what they're asked for. An enlargement never spoils that.
-  Ingredients may have different scales, but this doesn't cover one ingredient that's stocked at two
-  different scales. There, a very tight bottle can still stall.
+- An enlargement picks a size that fits in whole steps of each ingredient's scale, if any size up to
+  the limit does. The stations finish a bottle that fits like that, so long as they stay stocked and
+  pour just what they're asked for. This doesn't cover an ingredient that's stocked at two different
+  scales, where a very tight bottle can still stall.
 
 **Only tested:**
 - Which premixes are expanded, that each ingredient is within a milligram of its exact share, and the
   record's `raw` lines. src/records.tests compares them with exact fractions, for drawn catalogs of
   up to six premixes.
-- Which batch a station gets and when, which size an enlargement picks, and the text of every reply
-  but `POUR` and `WEIGH`. src/dispatch.tests runs unreliable stations, with three scales and scarce
-  stock, against a model of the real bottles.
+- Which batch a station gets and when, which of the sizes that fit an enlargement picks, and the text
+  of every reply but `POUR` and `WEIGH`. src/dispatch.tests runs unreliable stations, with three
+  scales and scarce stock, against a model of the real bottles.
 - That steps and reports survive crashes and disk faults, and that racing stations get one step
   between them (src/main.tests). test/run.py runs the built server at its limits.

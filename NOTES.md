@@ -1,11 +1,6 @@
 # Notes
 
 ## Open questions about the spec
-- **What is the tolerance measured against?** Here, each ingredient's own target at the batch's
-  current size, in whole milligrams. So the ratio of two ingredients can be off by about twice the
-  tolerance, if one is high and the other low.
-- **Is a premixed blend one ingredient, or several?** It's one if a station can pour it premixed, and
-  otherwise it's expanded. The tolerance applies to what's poured.
 - **Can earlier weights be trusted at a reweighing?** They're taken as exact, so the whole difference
   is put down to the unconfirmed pour, including any error of a coarser scale before it. **That can
   pass a bad batch.** Say a 50 mg scale reads 10,020 mg as 10,000, and then a 100 mg pour is lost. The
@@ -16,14 +11,6 @@
   spilled in mid-pour, the count is left as it was, and the station's `DONE` gets `ERR stale`. If the
   pour was made, that station can be asked for more than it really has until it sends `STOCK`. The
   alternative is to take that `DONE` for the stock alone, or to take off what was asked for.
-- **May a batch's size pass the limit, if its contents wouldn't?** Here it may not. So a formula of
-  1,000, 2,000 and 3,000 mg at 1%, in a 6,485 mg bottle, is `no_room` once the first comes to 1,091.
-  It would fit at a size of 6,486, with the other two poured at the low end of their tolerance.
-- **Should a coarse scale stand back for a finer one?** Here whichever asks first gets the pour. If
-  both stock an ingredient and the bottle is within a few steps of full, the coarse one's whole steps
-  can take the room that another ingredient needed, and the batch stalls.
-- **Who may connect?** The spec names no accounts, so there's no sign-in. Anyone who can reach the
-  port can queue or cancel a batch, or act as any station.
 
 ## Rules that must always hold
 1. A pour that wasn't confirmed is never repeated until the bottle has been weighed again.
@@ -40,6 +27,7 @@
 - A formula is expanded once, when it's queued. A blend or a dilution stays premixed if the stations
   that are precise enough for it have enough between them. A dilution is never put in place of a neat
   material that the chemist asked for.
+- A premix that's poured whole is one ingredient, so the tolerance applies to it and not to its parts.
 - A material that's reached in several ways is one ingredient. Fractions of a milligram are rounded
   once, by largest remainder, so the ingredients add up to the formula's total.
 - A formula is refused if the stations can't supply one of its ingredients, however small it is.
@@ -48,6 +36,8 @@
 **Targets**
 - A target is the ingredient's share of the batch's size, rounded down. It may be missed by the
   tolerance times the target, also rounded down, and a scale's step has to be no larger than that.
+- The tolerance is measured against each ingredient's own target, at the batch's current size. So the
+  ratio of two ingredients can be off by about twice the tolerance.
 - The smallest ingredient that a station can pour goes first. A pour is rounded down to the scale's
   step, and is cut short by low stock. In a tight bottle it's also cut, as far as its tolerance
   allows, to leave room for the other short ingredients' whole targets. A top-up that only fits in
@@ -55,12 +45,14 @@
 - An ingredient that's within tolerance isn't topped up.
 - An overshoot becomes its ingredient's new target. If there's no room for the others' whole targets
   then, the batch grows just enough to bring it within tolerance. A batch never shrinks, and its size
-  never passes the limit.
+  never passes the limit, even if its contents would fit.
 - A reported weight is recorded even if it's more than the bottle or the stock was meant to hold.
 
 **Stations**
 - A bottle has one step under way at a time. A station gets a bottle that it already holds first, and
   otherwise the oldest batch that it can work on.
+- Whichever scale asks first gets the pour. A coarse one doesn't stand back for a finer one, even in a
+  bottle so tight that its whole steps can stall the batch.
 - After a report, the bottle is kept for a minute for that station, if it has another pour for it.
 - A machine has 2 minutes for a step, and a hand station 15. After that any station that's precise
   enough for the unconfirmed ingredient may be told to weigh the bottle. Disconnecting doesn't shorten
@@ -76,6 +68,7 @@
   but the station isn't asked for it in another bottle.
 - A station is never removed, and its stock counts for planning even while it's offline. To retire
   one, set its stock to 0. Its latest connection replaces any earlier one.
+- There's no sign-in. Anyone who can reach the port can queue or cancel a batch, or act as any station.
 
 **Sizes**
 - A weight is at most a tonne. There can be 10,000 materials, 1,000 stations and 1,000 open batches,

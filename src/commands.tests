@@ -371,7 +371,7 @@ test "an unconfirmed pour is set aside from its station's stock until it's settl
   for (settle, next) in [
     ("WEIGHED t 3 1000", "POUR t 4 rose 3000"),
     ("WEIGHED t 3 4000", "IDLE"),
-    ("CANCEL t", "POUR u 2 rose 1500"),
+    ("CANCEL t", "IDLE"),
   ] {
     var lab = lab_in_mid_pour()
     lab.expect_replies([("STOCK rose 3500", "OK"), ("QUEUE u 2000 1 rose 2000", "OK")])
@@ -430,11 +430,42 @@ test "a canceled batch gets no more steps, and its record keeps the unconfirmed 
   expect record.has("batch t canceled") and record.has("unconfirmed rose 3000 bench")
 }
 
-test "a pour that's never settled isn't taken off the stock" {
+test "a station isn't asked again for what it poured into a canceled batch" {
+  var lab = stocked_lab(["STOCK rose 1000", "QUEUE t 2000 1 rose 1000", "QUEUE u 2000 1 rose 1000"])
+  lab.expect_replies([
+    ("NEXT", "POUR t 1 rose 1000"),
+    ("CANCEL t", "OK"),
+    ("NEXT", "IDLE"),
+    ("INVENTORY bench", "OK 1\nmusk-10 50000"),
+    ("STOCK rose 1000", "OK"),
+    ("NEXT", "POUR u 1 rose 1000"),
+  ])
+}
+
+test "a pour that's never settled comes off its own station's stock, once" {
   var lab = lab_in_mid_pour()
-  expect lab.send("NEXT") == "WEIGH t 3"
-  expect lab.send(each("CANCEL t", "WEIGHED t 3 0")).starts_with("OK")
-  lab.expect_replies([("BATCHES", "OK 0"), ("INVENTORY bench", "OK 2\nmusk-10 49000\nrose 50000")])
+  lab.now += 15m
+  lab.expect_replies(
+    [("STATION other hand 1", "OK"), ("STOCK rose 7000", "OK"), ("NEXT", "WEIGH t 3")],
+    on: 1,
+  )
+  ending = each(("CANCEL t", "OK"), ("WEIGHED t 3 0", "OK spilled 4000"))
+  lab.expect_replies([ending, ending], on: 1)
+  lab.expect_replies([
+    ("DONE t 2 3000", "ERR stale"),
+    ("BATCHES", "OK 0"),
+    ("INVENTORY bench", "OK 2\nmusk-10 49000\nrose 47000"),
+    ("INVENTORY other", "OK 1\nrose 7000"),
+  ])
+}
+
+test "a pour that's never settled takes a count to no less than 0" {
+  var lab = lab_in_mid_pour()
+  lab.expect_replies([
+    ("STOCK rose 2999", "OK"),
+    ("CANCEL t", "OK"),
+    ("INVENTORY bench", "OK 1\nmusk-10 49000"),
+  ])
 }
 
 test "a batch that has passed can't be canceled" {

@@ -2,6 +2,7 @@
 import ./dispatch { Assignment }
 import ./planning
 import ./protocol { Command }
+import ./queue_rules
 import ./state { State }
 import ./stations { ConnectionId }
 import ./steps { StepKey }
@@ -9,7 +10,8 @@ import ./units { Name }
 
 // Returns the reply.
 pub fn run(edit state: State, command: Command, connection: ConnectionId, now: Moment) -> Text {
-  // **Stock.** Apart from a report, only a station's own STOCK changes its count.
+  // **Stock.** Apart from a report or a cancel in mid-pour, only a station's own STOCK changes its
+  // count.
   claim if succeeds {
     match command {
       :set_stock(material, weight) => any station: Name {
@@ -17,6 +19,7 @@ pub fn run(edit state: State, command: Command, connection: ConnectionId, now: M
           and state.stations.has_one_new_count((old state).stations, station, material, weight)
       }
       :acknowledge(_) => true
+      :cancel(batch) if queue_rules.abandons_pour(old state, state, batch) => true
       else => state.stations.has_same_counts((old state).stations)
     }
   }

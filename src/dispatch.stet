@@ -19,6 +19,8 @@ pub fn enqueue(edit state: State, name: Name, formula: Formula) {
 }
 
 pub fn cancel(edit state: State, name: Name) {
+  claim if succeeds { queue_rules.abandoned_pours_are_charged(old state, state) }
+
   if not state.batches.update(name, batch => batch.cancel()) { fail Rejection.missing(name) }
 }
 
@@ -94,6 +96,7 @@ pub data Report { weighed: Weighed, batch: Name, step: Int, weight: Weight }
 pub fn acknowledge(edit state: State, station: Station, report: Report, now: Moment) {
   proved require state.stations.precision_of(station.name) == station.precision
   claim if succeeds { queue_rules.weights_are_counted(old state, state) }
+  claim if succeeds { queue_rules.abandoned_pours_are_charged(old state, state) }
 
   // The weight that's saved is the one that was sent, and sending it again changes nothing.
   claim if succeeds {

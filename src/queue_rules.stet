@@ -111,8 +111,8 @@ spec fn follows_reports(before: State, after: State, name: Name) -> Bool {
 }
 
 // What the step's report says went in is added to the unconfirmed pour's ingredient, and is taken
-// off the stock of the station that poured it. After a spill, neither changes. The scale that the
-// station has when it reports is precise enough for that ingredient.
+// off the stock of the station that poured it. A spill leaves the pour unconfirmed. The scale that
+// the station has when it reports is precise enough for that ingredient.
 spec fn is_counted(before: State, after: State, was: Batch, now: Batch, step: Step) -> Bool {
   reported = step.reported else return false
   delivery = was.unconfirmed else return false
@@ -123,7 +123,7 @@ spec fn is_counted(before: State, after: State, was: Batch, now: Batch, step: St
   if gain < -precision {
     return now.status is :spilled
       and now.bottle == was.bottle
-      and after.stations.has_same_counts(before.stations)
+      and now.unconfirmed == was.unconfirmed
   }
 
   material = was.bottle.ingredients[delivery.pour.ingredient].material
@@ -138,4 +138,28 @@ pub spec fn suits_unconfirmed_pour(batch: Batch, precision: Amount) -> Bool {
   ingredient = batch.bottle.ingredients.get(pour.ingredient) else return false
   target = ingredient.ordered * batch.bottle.size / batch.bottle.ordered_size
   precision * 1_000_000 <= target * batch.bottle.tolerance.units
+}
+
+// ## Ending in mid-pour
+
+// **Abandoned pours.** However a batch ends, a pour that no weight has settled may have been made.
+// So the change that ends it takes all that was asked for off the station that was to pour it.
+pub spec fn abandoned_pours_are_charged(before: State, after: State) -> Bool {
+  every name: Name {
+    if abandons_pour(before, after, name) { is_charged_in_full(before, after, name) }
+  }
+}
+
+pub spec fn abandons_pour(before: State, after: State, name: Name) -> Bool {
+  was = before.batches.row(name) else return false
+  now = after.batches.row(name) else return false
+  was.status.is_open and not now.status.is_open and now.unconfirmed is not none
+}
+
+spec fn is_charged_in_full(before: State, after: State, name: Name) -> Bool {
+  was = before.batches.row(name) else return false
+  delivery = was.unconfirmed else return false
+  material = was.bottle.ingredients[delivery.pour.ingredient].material
+  left = max(before.stations.stock_of(delivery.station, material) - delivery.pour.amount, 0)
+  after.stations.has_one_new_count(before.stations, delivery.station, material, left)
 }

@@ -7,10 +7,6 @@
   weighing finds 20 mg of it, 80 more are poured, and the batch passes at 1% while it's 20% short.
   Had the 10,000 really been 9,980, a sound batch would end as `spilled`. The alternative is to weigh
   the bottle whenever it moves to a finer scale, which costs a step each time.
-- **Should a pour that's never settled come off its station's stock?** When a batch is canceled or
-  spilled in mid-pour, the count is left as it was, and the station's `DONE` gets `ERR stale`. If the
-  pour was made, that station can be asked for more than it really has until it sends `STOCK`. The
-  alternative is to take that `DONE` for the stock alone, or to take off what was asked for.
 
 ## Rules that must always hold
 1. A pour that wasn't confirmed is never repeated until the bottle has been weighed again.
@@ -20,6 +16,7 @@
 5. After an overshoot, my batch is enlarged and topped up if the bottle has room.
 6. A station is only asked for what it has in stock and is precise enough to weigh.
 7. A weight that the server has accepted is counted once, and is never lost, even in a crash.
+8. Every pour of a batch that ends comes off its station's stock exactly once.
 
 ## Other rules
 **Formulas**
@@ -63,7 +60,10 @@
 - A weighing that's lighter than the known contents by up to one step of the scale means that nothing
   went in. A lighter one ends the batch as `spilled`.
 - Stock is counted down by reported weights, to no less than 0, even if the station sent `STOCK`
-  between the pour and its report. A pour that's never settled isn't taken off it.
+  between the pour and its report.
+- When a batch is canceled or spilled with a pour unconfirmed, the amount that was asked for comes off
+  the station that was to pour it, in the same way. A late `DONE` gets `ERR stale`, and `STOCK`
+  corrects the count. Nothing comes off for a batch that ended before the program had this rule.
 - While an open batch has an unconfirmed pour, its amount is set aside: `INVENTORY` still counts it,
   but the station isn't asked for it in another bottle.
 - A station is never removed, and its stock counts for planning even while it's offline. To retire

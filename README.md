@@ -114,6 +114,8 @@ words, or rule out a panic, which ends that connection.
 - A bottle starts empty, and only a step's first report changes it. What went in is added to the
   unconfirmed pour's own ingredient, and taken off the stock of the station that poured it. The report
   changes no other ingredient's weight, and no other count.
+- When a batch is canceled or spilled with a pour unconfirmed, the amount that was asked for comes off
+  the stock of the station that was to pour it, to no less than 0. Canceling again takes nothing off.
 - In the history, a pour only follows a step whose weight was reported. A report never changes, and
   nor does a batch that has ended. These three are also checked on every change, before it's saved.
 
@@ -124,8 +126,9 @@ src/talk.stet):
 - A station's report is accepted if the batch is waiting for it and the scale is still precise
   enough. It's saved with the weight that was given. Sent again, it's accepted and changes nothing.
   That the request gets as far as this decision is only tested, as is accepting any other request.
-- Apart from a report, only a station's own `STOCK` changes its count. It isn't asked for what has
-  been set aside for its unconfirmed pours. Finding all of those pours is only tested.
+- Apart from a report or a cancel in mid-pour, only a station's own `STOCK` changes its count. It
+  isn't asked for what has been set aside for its unconfirmed pours. Finding all of those pours is
+  only tested.
 - A queued batch has its formula's limit and tolerance, and its ingredients add up to the formula's
   total. Breaking premixes down loses no weight. Each ingredient's share of that is only tested.
 - `ERR unpourable` only ever names a raw material, and never a premix that could be expanded.

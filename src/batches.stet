@@ -54,11 +54,19 @@ pub fn Batch.new(serial: Size, take bottle: Bottle) -> Batch {
   Batch { serial, bottle }
 }
 
-// An unconfirmed pour stays on the record, since it may be in the bottle.
-pub fn Batch.cancel(edit self) {
-  if @status is :canceled { return }
+// Returns what to take off a station's stock, if a pour was under way.
+pub fn Batch.cancel(edit self) -> Usage? {
+  if @status is :canceled { return none }
   if not @status.is_open { fail Rejection.ended }
   @status = :canceled
+  @presumed_usage()
+}
+
+// A pour that will never be settled may be in the bottle. So it stays on the record, and its
+// station is taken to have used all that it was asked for.
+fn Batch.presumed_usage(self) -> Usage? {
+  Delivery { pour, station } = try @unconfirmed
+  Usage { station, material: @bottle.ingredients[pour.ingredient].material, weight: pour.amount }
 }
 
 // ## Giving out steps
@@ -157,7 +165,7 @@ pub fn Batch.confirm_pour(edit self, step: Int, weight: Weight, precision: Amoun
 }
 
 // Takes the weight of all that's in the bottle, and puts any gain down to the unconfirmed pour. A
-// loss of up to one step of the scale means that nothing went in. Returns none after a larger loss.
+// loss of up to one step of the scale means that nothing went in, and a larger one is a spill.
 pub fn Batch.confirm_weighing(edit self, step: Int, contents: Weight, precision: Amount) -> Usage? {
   claim succeeds
     == (step == old @steps
@@ -170,10 +178,15 @@ pub fn Batch.confirm_weighing(edit self, step: Int, contents: Weight, precision:
 
   claim if succeeds {
     gain = max(contents - old @bottle.contents(), 0)
-    match result {
-      some(usage) => is_settled(old self, self, gain) and is_charged(old self, usage, gain)
-      none => @status is :spilled and @bottle == old @bottle and @unconfirmed == old @unconfirmed
-    }
+    result is some(usage)
+      and if @status is :spilled {
+        @bottle == old @bottle
+          and @unconfirmed == old @unconfirmed
+          and @unconfirmed is some(delivery)
+          and is_charged(old self, usage, delivery.pour.amount)
+      } else {
+        is_settled(old self, self, gain) and is_charged(old self, usage, gain)
+      }
   }
 
   claim if fails { self == old self }
@@ -182,7 +195,7 @@ pub fn Batch.confirm_weighing(edit self, step: Int, contents: Weight, precision:
   gain = contents - @bottle.contents()
   if gain < -precision {
     @status = :spilled
-    return none
+    return @presumed_usage()
   }
 
   @settle(max(gain, 0))

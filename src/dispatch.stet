@@ -21,7 +21,12 @@ pub fn enqueue(edit state: State, name: Name, formula: Formula) {
 pub fn cancel(edit state: State, name: Name) {
   claim if succeeds { queue_rules.abandoned_pours_are_charged(old state, state) }
 
-  if not state.batches.update(name, batch => batch.cancel()) { fail Rejection.missing(name) }
+  var batch = state.batch(name)
+  if batch.cancel() is some(Usage { station, material, weight }) {
+    state.stations.use_stock(station, material, weight)
+  }
+
+  state.batches.put(name, batch)
 }
 
 // Returns a batch that the station can do something for: one whose step it hasn't reported, another

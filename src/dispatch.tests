@@ -24,7 +24,7 @@ type RealBottle {
   formula: Map<Text, Int>,
   limit: Int,
   size: Int,                         // as the server last gave it
-  status: Text = "ready",            // as of the last accepted weight
+  status: Text = "ready",            // as of the last accepted weight or cancel
   contents: Map<Text, Int> = Map(),  // apart from a pour that's in doubt
   doubt: Doubt? = none,
   awaited: Int? = none,  // the station whose report would settle it
@@ -94,9 +94,10 @@ fn RealBottle.check_outcome(edit self, reply: Str) {
 type RealLab {
   server: Lab,
   bottles: Map<Text, RealBottle> = Map(),
-  stock: Map<(Int, Text), Int> = Map(),  // what's really there
-  count: Map<(Int, Text), Int> = Map(),  // what was declared, less the accepted weights
-  unsent: List<(Int, Text)> = [],        // reports that stations have yet to send
+  stock: Map<(Int, Text), Int> = Map(),      // what's really there
+  count: Map<(Int, Text), Int> = Map(),      // what was declared, less what each pour was charged
+  uncharged: Map<(Int, Text), Int> = Map(),  // what pours have taken beyond that
+  unsent: List<(Int, Text)> = [],            // reports that stations have yet to send
   accepted: List<(Int, Text)> = [],
 }
 
@@ -123,6 +124,7 @@ fn RealLab.declare_stock(edit self, station: Int, weight: Int, materials: [Str] 
     expect @server.send("STOCK {material} {weight}", station) == "OK"
     @stock[(station, material)] = weight
     @count[(station, material)] = weight
+    @uncharged[(station, material)] = 0
   }
 }
 
@@ -134,12 +136,13 @@ fn RealLab.queue(edit self, name: Str, order: Str, take expanded: List<(Text, In
 
 fn number(word: Str) -> Int { word.to_int() else panic("that's a number") }
 
-// How far a station's unconfirmed pours went past their amounts, which the server can't yet know.
+// How far a station's pours went past what's set aside or charged, which the server can't know.
 fn RealLab.unreported_excess(self, station: Int, material: Str) -> Int {
-  @bottles.values()
+  in_doubt = @bottles.values()
     .filter_map(it => it.doubt)
     .filter(it => it.station == station and it.material == material)
     .sum(it => max(it.poured - it.asked, 0))
+  in_doubt + (@uncharged.get((station, material)) else 0)
 }
 
 // A station asks for a step and carries it out, missing a pour's amount by this percentage.
@@ -188,10 +191,31 @@ fn RealLab.send_reports(edit self) {
     bottle.contents.get_or_insert(doubt.material, 0) += doubt.poured
     bottle.awaited = none
     bottle.check_outcome(reply)
-    edit count = @count.get((doubt.station, doubt.material)) else panic("that was declared")
-    count = max(count - doubt.poured, 0)
+    @charge(doubt, doubt.poured)
     @accepted.push((station, report))
   }
+}
+
+fn RealLab.charge(edit self, doubt: Doubt, weight: Int) {
+  key = (doubt.station, doubt.material)
+  edit count = @count.get(key) else panic("that was declared")
+  count = max(count - weight, 0)
+  @uncharged.get_or_insert(key, 0) += max(doubt.poured - weight, 0)
+}
+
+// Ends a batch, with no weight for a pour that's in doubt.
+fn RealLab.abandon(edit self, name: Str, status: Str) {
+  edit bottle = @bottles.get(name) else panic("that batch was queued")
+  bottle.status = status
+  bottle.awaited = none
+  if bottle.doubt.take() is some(doubt) { @charge(doubt, doubt.asked) }
+}
+
+fn RealLab.cancel(edit self, name: Str) {
+  can_cancel = @bottles.get(name)?.status is some("ready" | "canceled")
+  expect @server.send("CANCEL {name}") == if can_cancel { "OK" } else { "ERR ended" }
+  if can_cancel { @abandon(name, "canceled") }
+  @check_counts()
 }
 
 fn RealLab.repeat_reports(edit self) {
@@ -305,6 +329,16 @@ test "whatever stations do, the rules hold, and each batch ends with a true reco
   // The coarsest goes first, and only the 1 mg scale is sure to finish what's left.
   for station in reverse 0..precisions.size { lab.finish_with(station) }
   for name in ["x", "y", "z"] { lab.check_final_record(name) }
+}
+
+test "whenever a batch is canceled, each of its pours comes off the stock once" (events: [Event]) {
+  var lab = RealLab(spare_room: 400)
+  name = each("x", "y", "z")
+  for _ in 0..2 {
+    for event in events { lab.undergo(event) }
+
+    lab.cancel(name)
+  }
 }
 
 // With so few kinds of event, a station often has to leave one bottle for another.

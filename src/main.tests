@@ -153,6 +153,21 @@ test "when a late report races a reweighing, just one of them wins" {
   })
 }
 
+test "when a report races a cancel, the pour comes off the stock once" {
+  with_server(() => {
+    add_machine("m1")
+    expect send("chemist", trial) == "OK"
+    expect send("m1", "NEXT") == "POUR t 1 rose 1000"
+    (report, cancel) = simulate(
+      only: [],
+      () => tasks.all(() => send("m1", "DONE t 1 400"), () => send("chemist", "CANCEL t")),
+    )
+    outcome = (report, cancel, send("chemist", "INVENTORY m1"))
+    expect outcome == ("OK ready 1000", "OK", "OK 1\nrose 9600")
+      or outcome == ("ERR stale", "OK", "OK 1\nrose 9000")
+  })
+}
+
 // ## Failures
 
 test "a pour that can't be saved is never sent" {
@@ -218,5 +233,17 @@ test "whatever fails, a weighing counts once, in the bottle and in the pourer's 
     expect send("again", "INVENTORY m1") == "OK 1\nrose 9600"
     expect send("again", "INVENTORY m2") == "OK 1\nrose 10000"
     expect send("again", "NEXT") == "POUR t 3 rose 600"
+  })
+}
+
+test "whatever fails, a cancel that's sent again takes its pour off the stock once" {
+  with_server(() => {
+    add_machine("m1")
+    expect send("chemist", trial) == "OK"
+    expect send("m1", "NEXT") == "POUR t 1 rose 1000"
+    _ = simulate(() => send("chemist", "CANCEL t"))
+
+    expect send("again", "CANCEL t") == "OK"
+    expect send("again", "INVENTORY m1") == "OK 1\nrose 9000"
   })
 }

@@ -415,6 +415,64 @@ test "a station that has changed to a scale that's too coarse can't settle a pou
   ])
 }
 
+// ## Moving to a finer scale
+
+// Connection 0 is a 1 mg bench with the rose, and connection 1 is a 50 mg machine with the dpg.
+fn two_scale_lab(limit: Int = 15_000) -> Lab {
+  var lab = Lab(["MATERIAL dpg", "MATERIAL rose", "STATION bench hand 1", "STOCK rose 1000"])
+  for line in [
+    "STATION big machine 50",
+    "STOCK dpg 100000",
+    "QUEUE t {limit} 1 dpg 10000 rose 100",
+  ] {
+    expect lab.send(line, on: 1) == "OK"
+  }
+
+  lab
+}
+
+// The machine has reported 10,000 mg of dpg, and the bench has been told to check the bottle.
+fn lab_in_mid_check(limit: Int = 15_000) -> Lab {
+  var lab = two_scale_lab(limit)
+  lab.expect_replies([("NEXT", "POUR t 1 dpg 10000"), ("DONE t 1 10000", "OK ready 10100")], on: 1)
+  expect lab.send("NEXT") == "WEIGH t 2"
+  lab
+}
+
+test "what a coarse scale missed isn't counted as part of a lost pour" {
+  var lab = lab_in_mid_check()
+  lab.expect_replies([
+    ("WEIGHED t 2 10020", "OK ready 10100"),
+    ("NEXT", "POUR t 3 rose 100"),
+    ("NEXT", "WEIGH t 4"),
+    ("WEIGHED t 4 10020", "OK ready 10100"),
+    ("NEXT", "POUR t 5 rose 100"),
+    ("DONE t 5 100", "OK passed 10100"),
+    ("INVENTORY bench", "OK 1\nrose 900"),
+  ])
+  expect lab.send("RECORD t") == """
+    OK 7
+    batch t passed
+    bottle ordered 10100 size 10100 contents 10100 limit 15000 tolerance 1
+    ingredient rose target 100 allowed 1 poured 100 within
+    ingredient dpg target 10000 allowed 100 poured 10000 within
+    offset 20
+    raw dpg 10000 99.0099%
+    raw rose 100 0.9901%
+    """
+}
+
+test "a coarse scale that read high doesn't make a lost pour look short or spilled" {
+  var lab = lab_in_mid_check()
+  lab.expect_replies([
+    ("WEIGHED t 2 9980", "OK ready 10100"),
+    ("NEXT", "POUR t 3 rose 100"),
+    ("NEXT", "WEIGH t 4"),
+    each(("WEIGHED t 4 10080", "OK passed 10100"), ("WEIGHED t 4 9980", "OK ready 10100")),
+  ])
+  expect lab.send("RECORD t").lines().has("offset -20")
+}
+
 // ## Canceling, and the history
 
 test "a canceled batch gets no more steps, and its record keeps the unconfirmed pour" {

@@ -1,0 +1,103 @@
+// Makes a batch on scales that round to their steps, and compares its record with what really went
+// in. Nothing here knows when the server has a bottle weighed, or how it uses the weight.
+import ./lab { Lab }
+
+const precisions = [1, 10, 50]
+
+// At 1%, each material's target is just large enough for the scale in the same position.
+const materials = ["rose", "musk", "dpg"]
+
+type Workshop {
+  server: Lab,
+  contents: Map<Text, Int> = Map(),  // what's really in the bottle
+  errors: [Int; 3] = [0; 3],         // the total that each scale has been wrong by
+  in_doubt: (Text, Int)? = none,     // a pour that hasn't been reported, and its real weight
+}
+
+fn Workshop.new() -> Workshop {
+  var server = Lab(["MATERIAL rose", "MATERIAL musk", "MATERIAL dpg"])
+  for station, precision in precisions {
+    expect server.send("STATION s{station} machine {precision}", station) == "OK"
+    for material in materials[station..] {
+      expect server.send("STOCK {material} 1000000", station) == "OK"
+    }
+  }
+
+  expect server.send("QUEUE t 100000 1 rose 100 musk 1000 dpg 5000") == "OK"
+  Workshop { server }
+}
+
+fn number(word: Str) -> Int { word.to_int() else panic("that's a number") }
+
+// Returns what the record allows an ingredient to miss by, and what it says was poured.
+fn Workshop.recorded(edit self, material: Str) -> (Int, Int) {
+  record = @server.send("RECORD t")
+  for line in record.lines() {
+    words = line.words().list()
+    if line.starts_with("ingredient {material} ") { return (number(words[5]), number(words[7])) }
+  }
+
+  panic("that's an ingredient")
+}
+
+fn Workshop.read_scale(edit self, station: Int, weight: Int) -> Int {
+  step = precisions[station]
+  reading = (weight + step / 2) / step * step
+  @errors[station] += (reading - weight).abs()
+  reading
+}
+
+// Sends the report that settles a pour. Only the scales that are precise enough for its ingredient
+// may be to blame if the wrong weight is counted, or if the bottle seems to have been spilled.
+fn Workshop.settle(edit self, station: Int, report: Str) {
+  (material, real_weight) = @in_doubt.take() else panic("there's a pour to settle")
+  (allowed, before) = @recorded(material)
+  var excusable = 0
+  for scale, precision in precisions {
+    if precision <= allowed { excusable += @errors[scale] }
+  }
+
+  reply = @server.send(report, station)
+  expect reply.starts_with("OK")
+  if reply.starts_with("OK spilled") {
+    expect real_weight + precisions[station] < excusable
+  } else {
+    expect (@recorded(material).1 - before - real_weight).abs() <= excusable
+  }
+}
+
+type StationNumber = Int where 0 <= it <= 2
+type Miss = Int where -25 <= it <= 25
+type Fate = reported | unreported | never_made
+
+// A station takes the bottle and carries out one step, missing a pour's amount by this many mg.
+fn Workshop.work(edit self, station: Int, miss: Int, fate: Fate) {
+  @server.now += 2m
+  reply = @server.send("NEXT", station)
+  match reply.words().list() {
+    ["POUR", _, step, material, amount] => {
+      weight = if fate is :never_made { 0 } else { max(number(amount) + miss, 0) }
+      @contents.get_or_insert(material, 0) += weight
+      @in_doubt = (material, weight)
+      if fate is :reported {
+        @settle(station, "DONE t {step} {@read_scale(station, weight)}")
+      }
+    }
+    ["WEIGH", _, step] => {
+      report = "WEIGHED t {step} {@read_scale(station, @contents.values().sum())}"
+      if @in_doubt is none {
+        expect @server.send(report, station).starts_with("OK ready")
+      } else {
+        @settle(station, report)
+      }
+    }
+    else => expect reply == "IDLE"
+  }
+}
+
+test "the error of a scale that's too coarse for an ingredient is never put down to it" (
+  turns: [(StationNumber, Miss, Fate)],
+) {
+  var workshop = Workshop()
+  for (station, miss, fate) in turns { workshop.work(station, miss, fate) }
+}

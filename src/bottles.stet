@@ -13,6 +13,8 @@ pub type Tolerance = Percent where 0 < it <= 50
 // A station's report is recorded even if it's more than the bottle was meant to hold.
 pub type Poured = Int where 0 <= it <= 2 * max_weight
 
+pub type Offset = Int where -max_weight <= it <= max_weight
+
 // `ordered` is the ingredient's target before any enlargement.
 pub data Ingredient { material: Name, ordered: Amount, poured: Poured = 0 }
 
@@ -34,12 +36,14 @@ pub type Bottle {
   pub readonly size: Amount,  // what the batch is now meant to weigh
   pub readonly limit: Amount,
   pub readonly tolerance: Tolerance,
+  pub readonly offset: Offset = 0,  // what its latest check found, less the contents at the time
 }
   claim @ingredients.size <= max_ingredients
   claim every ingredient in @ingredients { ingredient.ordered <= @ordered_size }
   claim @ordered_size == @ingredients.sum(it => it.ordered)
   // **The limit.** A batch is never sized for more than its bottle holds.
   claim @ordered_size <= @size <= @limit
+  claim @ingredients.sum(it => it.poured) + @offset >= 0
 
 pub Bottle is store.Row
 
@@ -65,6 +69,7 @@ pub fn Bottle.plan(amounts: [(Name, Amount)], limit: Amount, tolerance: Toleranc
 // An empty bottle, whose ingredients are to add up to this total.
 pub spec fn Bottle.is_new(self, total: Int, limit: Amount, tolerance: Tolerance) -> Bool {
   @contents() == 0
+    and @offset == 0
     and @ordered_size == total
     and @size == total
     and @limit == limit
@@ -72,6 +77,35 @@ pub spec fn Bottle.is_new(self, total: Int, limit: Amount, tolerance: Tolerance)
 }
 
 pub fn Bottle.contents(self) -> Int { @ingredients.sum(it => it.poured) }
+
+// ## The offset
+
+// What a weighing should find, if nothing has gone in or come out unreported.
+pub fn Bottle.expected_weight(self) -> Int { @contents() + @offset }
+
+// The most that the recorded contents may come to. Extra weight takes up room, but missing weight
+// gives none.
+fn Bottle.capacity(self) -> Int {
+  claim result == min(@limit, @limit - @offset)
+
+  @limit - max(@offset, 0)
+}
+
+// Takes this as what the contents really weigh, without putting the difference down to any
+// ingredient.
+pub fn Bottle.set_checked_weight(edit self, weight: Weight) {
+  proved require @can_finish()
+  claim self == Bottle { ..old self, offset: @offset } and @expected_weight() == weight
+
+  // If that leaves too little room, no enlargement would help.
+  claim every size: Amount {
+    if @can_finish_at(size) { @can_finish() }
+  } by {
+    smaller_size_needs_less_room(self, @size, size)
+  }
+
+  @offset = weight - @contents()
+}
 
 // ## Targets
 
@@ -100,11 +134,15 @@ pub fn Bottle.verdict(self, ingredient: Ingredient) -> Verdict {
 }
 
 // The room that would be left if every short ingredient were brought just within tolerance.
-fn Bottle.spare_room(self) -> Int { @limit - @ingredients.sum(it => max(it.poured, @least(it))) }
+fn Bottle.spare_room(self) -> Int {
+  @capacity() - @ingredients.sum(it => max(it.poured, @least(it)))
+}
 
 // The room that would be left if every short ingredient were brought up to its target. Any scale
 // that's precise enough can do with that, since one of its steps is within the tolerance.
-fn Bottle.room_beyond_targets(self) -> Int { @limit - @ingredients.sum(it => @full_weight(it)) }
+fn Bottle.room_beyond_targets(self) -> Int {
+  @capacity() - @ingredients.sum(it => @full_weight(it))
+}
 
 fn Bottle.full_weight(self, ingredient: Ingredient) -> Int {
   require ingredient.ordered <= @ordered_size
@@ -115,7 +153,7 @@ fn Bottle.full_weight(self, ingredient: Ingredient) -> Int {
 // Whether the batch can be finished at its present size, by only adding to it.
 pub fn Bottle.can_finish(self) -> Bool {
   claim result
-    == (@ingredients.sum(it => lightest_ending(self, it)) <= @limit
+    == (@ingredients.sum(it => lightest_ending(self, it)) <= @capacity()
       and every it in @ingredients { is_not_over(self, it, @size) })
 
   @spare_room() >= 0 and @ingredients.all(it => @verdict(it) is not :over)
@@ -123,9 +161,10 @@ pub fn Bottle.can_finish(self) -> Bool {
 
 pub fn Bottle.is_finished(self) -> Bool {
   // **Passing.** Each ingredient is within tolerance of its share of the batch, rounded down.
-  claim result == (@contents() <= @limit and every it in @ingredients { is_on_target(self, it) })
+  claim result
+    == (@contents() <= @capacity() and every it in @ingredients { is_on_target(self, it) })
 
-  @contents() <= @limit and @ingredients.all(it => @verdict(it) is :within)
+  @contents() <= @capacity() and @ingredients.all(it => @verdict(it) is :within)
 }
 
 pub spec fn is_on_target(bottle: Bottle, ingredient: Ingredient) -> Bool {
@@ -189,7 +228,7 @@ pub fn Bottle.next_pour(self, precision: Amount, stock: Map<Name, Amount>) -> Po
 
     // The pour is within its aim, and the spare room allows for all that's already in the bottle.
     prove 0 < steps * precision <= aim - ingredient.poured
-    prove @contents() + @least(ingredient) - ingredient.poured + @spare_room() <= @limit by {
+    prove @contents() + @least(ingredient) - ingredient.poured + @spare_room() <= @capacity() by {
       prove @ingredients.sum(it => max(it.poured, @least(it)) - it.poured)
         >= @least(ingredient) - ingredient.poured
     }
@@ -208,10 +247,12 @@ fn Bottle.need_in_steps(self, ingredient: Ingredient, precision: Amount) -> Int 
 }
 
 // **Safe pours.** A pour adds material, and passes neither the limit nor the ingredient's share.
+// The limit holds both with and without what the latest check found.
 pub spec fn is_safe(bottle: Bottle, pour: Pour) -> Bool {
   ingredient = bottle.ingredients.get(pour.ingredient) else return false
   pour.amount > 0
     and bottle.ingredients.sum(it => it.poured) + pour.amount <= bottle.limit
+    and bottle.ingredients.sum(it => it.poured) + bottle.offset + pour.amount <= bottle.limit
     and (ingredient.poured + pour.amount) * bottle.ordered_size <= ingredient.ordered * bottle.size
 }
 
@@ -236,7 +277,7 @@ spec fn can_take_a_step(
     bottle.ingredients.sum(it => lightest_ending(bottle, it)) - lightest_ending(bottle, ingredient)
   precision <= (stock.get(ingredient.material) else 0)
     and precision * 1_000_000 <= target * bottle.tolerance.units
-    and others + ingredient.poured + precision <= bottle.limit
+    and others + ingredient.poured + precision <= bottle.capacity()
 }
 
 // ## Overshoots
@@ -276,13 +317,14 @@ pub fn Bottle.add(edit self, index: Size, weight: Weight) {
   @size = @best_size(index)
 }
 
-// **Weights.** The weight is counted once, for its own ingredient. The formula, the limit and the
-// tolerance stay as they were.
+// **Weights.** The weight is counted once, for its own ingredient. The formula, the limit, the
+// tolerance and the offset stay as they were.
 pub spec fn is_added(before: Bottle, after: Bottle, index: Int, weight: Int) -> Bool {
   after.size >= before.size
     and after.ordered_size == before.ordered_size
     and after.limit == before.limit
     and after.tolerance == before.tolerance
+    and after.offset == before.offset
     and after.ingredients.size == before.ingredients.size
     and every at, was in before.ingredients {
       now = after.ingredients[at]

@@ -84,6 +84,26 @@ test "an enlargement leaves room for a coarse scale's whole steps" {
   expect bottle.is_finished()
 }
 
+test "extra weight that a check found takes up room, and missing weight gives none" {
+  for (weight, pour) in [(990, 2_990), (1_010, 2_990), (1_011, 2_989), (1_030, 2_970)] {
+    var bottle = bottle_of([1_000, 3_000], 4_000)
+    bottle.add(0, 1_010)
+    bottle.set_checked_weight(weight)
+    expect bottle.contents() == 1_010 and bottle.asks() == (1, pour)
+    bottle.add(1, pour + 1)
+    expect not bottle.is_finished() and not bottle.can_finish()
+  }
+}
+
+test "extra weight limits an enlargement's contents, but not its size" {
+  for (offset, size, can_finish) in [(0, 4_400, true), (62, 4_360, true), (63, 4_000, false)] {
+    var bottle = bottle_of([1_000, 3_000], 4_400)
+    bottle.set_checked_weight(offset)
+    bottle.add(0, 1_100)
+    expect bottle.size == size and bottle.can_finish() == can_finish
+  }
+}
+
 test "the largest weights don't overflow" {
   for index in 0..2 {
     var bottle = bottle_of([2, max_weight - 2], max_weight, 50)

@@ -59,7 +59,7 @@ spec fn can_finish_in_steps(bottle: Bottle, scales: Scales) -> Bool {
 
 spec fn fits_in_steps(bottle: Bottle, scales: Scales) -> Bool {
   bottle.can_finish()
-    and bottle.ingredients.sum(it => ending_in_steps(bottle, it, scales)) <= bottle.limit
+    and bottle.ingredients.sum(it => ending_in_steps(bottle, it, scales)) <= bottle.capacity()
 }
 
 spec fn has_precise_scales(bottle: Bottle, scales: Scales) -> Bool {
@@ -96,7 +96,7 @@ spec fn leaves_room(bottle: Bottle, pour: Pour, scales: Scales) -> Bool {
     - ending_in_steps(bottle, ingredient, scales)
   pour.amount % step_for(ingredient, scales) == 0
     and ingredient.poured + pour.amount <= bottle.target(ingredient)
-    and others + ingredient.poured + pour.amount <= bottle.limit
+    and others + ingredient.poured + pour.amount <= bottle.capacity()
 }
 
 proof fn whole_steps_fit_within_targets(bottle: Bottle, scales: Scales) {
@@ -106,7 +106,7 @@ proof fn whole_steps_fit_within_targets(bottle: Bottle, scales: Scales) {
   }
 
   claim bottle.ingredients.sum(it => ending_in_steps(bottle, it, scales))
-    <= bottle.limit - bottle.room_beyond_targets()
+    <= bottle.capacity() - bottle.room_beyond_targets()
 
   prove every it in bottle.ingredients {
     max(it.poured, bottle.least(it)) == lightest_ending(bottle, it)
@@ -167,7 +167,7 @@ proof fn pour_keeps_room(before: Bottle, after: Bottle, pour: Pour, scales: Scal
   shortfall = lightest_ending(before, was) - was.poured
   whole_steps_shorten_the_rest(shortfall, pour.amount, step_for(was, scales))
 
-  prove same.ingredients.sum(it => ending_in_steps(same, it, scales)) <= same.limit
+  prove same.ingredients.sum(it => ending_in_steps(same, it, scales)) <= same.capacity()
   prove every it in same.ingredients {
     lightest_ending(same, it) <= ending_in_steps(same, it, scales)
   }

@@ -1,22 +1,24 @@
 # Notes
 
 ## Open questions about the spec
-- **Can earlier weights be trusted at a reweighing?** They're taken as exact, so the whole difference
-  is put down to the unconfirmed pour, including any error of a coarser scale before it. **That can
-  pass a bad batch.** Say a 50 mg scale reads 10,020 mg as 10,000, and then a 100 mg pour is lost. The
-  weighing finds 20 mg of it, 80 more are poured, and the batch passes at 1% while it's 20% short.
-  Had the 10,000 really been 9,980, a sound batch would end as `spilled`. The alternative is to weigh
-  the bottle whenever it moves to a finer scale, which costs a step each time.
+- **Should a lost pour's weighing be allowed to miss by as much as a check?** Here it may only be light
+  by one step of its own scale, and there's no check while the earlier scales are precise enough for
+  the ingredient. Say a 50 mg scale reads 9,980 mg as 10,000, and a second pour of 10,000 is lost
+  before any goes in. If a 1 mg scale weighs that bottle, a sound batch ends as `spilled`.
+- **Should an offset count against the tolerance?** Here it's put down to no ingredient. So dpg that's
+  reported at 10,100, the edge of its 1%, still passes after a check has found 20 mg more.
 
 ## Rules that must always hold
 1. A pour that wasn't confirmed is never repeated until the bottle has been weighed again.
 2. I'm never asked to take material out of a bottle.
-3. I'm never asked to fill a bottle past its limit.
+3. I'm never asked to fill a bottle past its limit, counting any extra weight that its latest check
+   found.
 4. My batch passes only when every ingredient is within tolerance, in whole milligrams.
 5. After an overshoot, my batch is enlarged and topped up if the bottle has room.
 6. A station is only asked for what it has in stock and is precise enough to weigh.
 7. A weight that the server has accepted is counted once, and is never lost, even in a crash.
 8. Every pour of a batch that ends comes off its station's stock exactly once.
+9. The error of a scale that's too coarse for an ingredient is never counted as that ingredient.
 
 ## Other rules
 **Formulas**
@@ -50,15 +52,17 @@
   otherwise the oldest batch that it can work on.
 - Whichever scale asks first gets the pour. A coarse one doesn't stand back for a finer one, even in a
   bottle so tight that its whole steps can stall the batch.
-- After a report, the bottle is kept for a minute for that station, if it has another pour for it.
+- After a report, the bottle is kept for a minute for that station, if it has another pour for it,
+  even one that needs a check first.
 - A machine has 2 minutes for a step, and a hand station 15. After that any station that's precise
   enough for the unconfirmed ingredient may be told to weigh the bottle. Disconnecting doesn't shorten
   the time, and a station that sends `NEXT` without reporting is told to weigh at once.
 - A late report is accepted until a weighing is ordered, or the batch is canceled.
 - A report gets `ERR coarse` while its station is registered with a scale that's too coarse for the
   unconfirmed ingredient. The step stays open.
-- A weighing that's lighter than the known contents by up to one step of the scale means that nothing
-  went in. A lighter one ends the batch as `spilled`.
+- The weighing of an unconfirmed pour has the bottle's offset subtracted. If it's then lighter than the
+  recorded contents by up to one step of the scale, nothing went in. A lighter one ends the batch as
+  `spilled`.
 - Stock is counted down by reported weights, to no less than 0, even if the station sent `STOCK`
   between the pour and its report.
 - When a batch is canceled or spilled with a pour unconfirmed, the amount that was asked for comes off
@@ -69,6 +73,22 @@
 - A station is never removed, and its stock counts for planning even while it's offline. To retire
   one, set its stock to 0. Its latest connection replaces any earlier one.
 - There's no sign-in. Anyone who can reach the port can queue or cancel a batch, or act as any station.
+
+**Checks**
+- A bottle's recent weights are its accepted `DONE` and `WEIGHED` reports from its latest check on,
+  that check included, or all of them if it has had none. Each goes by its scale's step when it was
+  accepted. Weights that were saved before the program had checks are taken as exact.
+- If a station would get a pour, but a recent weight is too coarse for that ingredient, it gets a
+  `WEIGH` first, which is a check. No pour is unconfirmed or set aside meanwhile.
+- A check is timed, repeated, taken over, refused and listed like any weighing. Whoever takes it over
+  has to be precise enough for the ingredient that it was ordered for, but needn't stock it.
+- A check should find the recorded contents plus the offset, which starts at 0. It may miss, either
+  way, by its own scale's step plus the step behind each recent weight. A larger miss ends the batch
+  as `spilled`, with the offset unchanged.
+- Otherwise the offset becomes the check's weight less the recorded contents. The ingredients'
+  weights, the contents, the size and the stock stay as they were.
+- A positive offset takes up room, as contents do, so a check can end a batch as `no_room`. It doesn't
+  count toward the batch's size. A negative one gives no room.
 
 **Sizes**
 - A weight is at most a tonne. There can be 10,000 materials, 1,000 stations and 1,000 open batches,

@@ -84,10 +84,15 @@ then n lines.
 | `DONE batch step mg` | Report what a `POUR` really added. The reply is `OK status size` |
 | `WEIGHED batch step mg` | Answer a `WEIGH` with the weight of all the contents, less the bottle's tare. The reply is the same |
 
+A `WEIGH` either settles a pour that was never confirmed, or is a *check*. A bottle is checked before
+a pour if it was recently weighed on a scale that's too coarse for that ingredient. What the check
+finds beyond the recorded contents is the bottle's *offset*, which is put down to no ingredient.
+
 An open batch is `ready`, `pouring` or `weighing`. It ends as `passed`, `no_room` (it can't be
-corrected within the limit), `spilled` (it weighed less than what had gone in) or `canceled`. Besides
-the lines above, a record may have `unconfirmed material mg station`, and `stalled` if no station has
-the stock or the precision to go on.
+corrected within the limit), `spilled` (it weighed less than what had gone in, or a check missed by
+too much either way) or `canceled`. After its ingredients, a record may have `offset mg` unless that's
+0, `unconfirmed material mg station`, and `stalled` if no station has the stock or the precision to go
+on.
 
 A rejected request gets `ERR word …` and changes nothing. src/rejection.stet explains the words.
 The server closes the connection after `ERR unknown`, `ERR long` (a line over 32 KB),
@@ -96,21 +101,31 @@ The server closes the connection after `ERR unknown`, `ERR long` (a line over 32
 repeated report counts once, and a repeated `QUEUE` gets `ERR exists`. NOTES.md has the finer rules.
 
 ## How sure it is
-The proofs go by the weights and the stock that stations report, so a scale's own error can still
-pass a bad batch, as NOTES.md's questions show. They take the store's word for its tables and its
-disk, and that the saved history was written by this code. They don't cover reading a request's
-words, or rule out a panic, which ends that connection.
+**A scale that's precise enough for an ingredient is trusted, so small errors can add up over many
+pours.** A lost pour is measured from all the weights since the latest check, and their errors are
+counted as its ingredient. That can still pass a bad batch, or end a sound one as `spilled`.
+
+The proofs go by the weights and the stock that stations report, and take weights that were saved
+before the program had checks as exact. They take the store's word for its tables and its disk, and
+that the saved history was written by this code. They don't cover reading a request's words, or rule
+out a panic, which ends that connection.
 
 **Proved of the saved queue,** for every command (src/queue_rules.stet, src/batches.stet):
 - A batch gives out no pour while an earlier one is unconfirmed. Only that pour's own report settles
   it, or once a weighing has been ordered, only the latest weighing.
 - Every pour adds material, and takes neither the bottle past its limit nor the ingredient past its
-  target. A batch stays open only while it can be finished without removing anything.
+  target. A batch stays open only while it can be finished without removing anything. Here and below,
+  a positive offset counts toward the limit as contents do, and a negative one gives no room.
 - A batch is marked as passed only if every ingredient is within tolerance of its target, and the
   contents are within the limit. It's marked as soon as a weight makes that so.
 - A pour is a whole number of its station's steps, and no more than that station's count of stock.
   The scale is precise enough for the ingredient, for a weighing as well as for a pour, both when
   the step is given and when its weight is counted.
+- No pour is given, or is ever unconfirmed, while a weight from the latest check on came from a scale
+  that's too coarse for its ingredient. A check is only begun if there's such a weight.
+- A check changes no ingredient's weight, nor the size or any stock. It ends the batch as `spilled`
+  exactly when it misses by more than its own step and the recent weights' steps. Otherwise it sets
+  the offset, which is subtracted from the weighing of an unconfirmed pour.
 - A bottle starts empty, and only a step's first report changes it. What went in is added to the
   unconfirmed pour's own ingredient, and taken off the stock of the station that poured it. The report
   changes no other ingredient's weight, and no other count.
@@ -141,8 +156,8 @@ src/talk.stet):
   short ingredient, or that step would leave no room for the others.
 - An enlargement picks a size that fits in whole steps of each ingredient's scale, if any size up to
   the limit does. The stations finish a bottle that fits like that, so long as they stay stocked and
-  pour just what they're asked for. This doesn't cover an ingredient that's stocked at two different
-  scales, where a very tight bottle can still stall.
+  pour just what they're asked for, and no check changes its offset. This doesn't cover an ingredient
+  that's stocked at two different scales, where a very tight bottle can still stall.
 
 **Only tested:**
 - Which premixes are expanded, that each ingredient is within a milligram of its exact share, and the
@@ -151,5 +166,7 @@ src/talk.stet):
 - Which batch a station gets and when, which of the sizes that fit an enlargement picks, and the text
   of every reply but `POUR` and `WEIGH`. src/dispatch.tests runs unreliable stations, with three
   scales and scarce stock, against a model of the real bottles.
+- That on scales that round, what's counted for a pour is only out by the errors of those that are
+  precise enough for it, and a check never ends a sound batch as `spilled` (src/batches.tests).
 - That steps and reports survive crashes and disk faults, and that racing stations get one step
   between them (src/main.tests). test/run.py runs the built server at its limits.

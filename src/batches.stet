@@ -11,10 +11,10 @@ const time_between_pours = 1m
 pub table Status | is_open: Bool {
   ready          | true  // It's waiting for its next pour.
   pouring        | true  // A station has been given a pour, and hasn't confirmed it.
-  weighing       | true  // A pour was never confirmed, and a station has been asked to weigh the bottle.
+  weighing       | true  // A station has been asked to weigh the bottle, to settle a pour or as a check.
   passed         | false  // Every ingredient is within tolerance.
   no_room        | false  // It can't be brought within tolerance inside the bottle's limit.
-  spilled        | false  // It weighed less than what had gone in, so its composition is unknown.
+  spilled        | false  // Its weight didn't match what had gone in, so its composition is unknown.
   canceled       | false
 }
 
@@ -24,6 +24,15 @@ pub data Delivery { pour: Pour, station: Name }
 // Until this time, no other station is given the bottle.
 pub data Hold { station: Name, until: Moment }
 
+// The scales' steps behind a bottle's accepted reports, from its latest check on. Weights that were
+// saved before these were kept aren't in them, and so are taken as exact.
+pub data RecentWeights { coarsest_step: Weight = 0, sum_of_steps: Size = 0 }
+
+fn RecentWeights.add(edit self, precision: Amount) {
+  @coarsest_step = max(@coarsest_step, precision)
+  @sum_of_steps += precision
+}
+
 pub type Batch {
   pub readonly serial: Size,  // its place in the queue
   pub readonly bottle: Bottle,
@@ -31,6 +40,8 @@ pub type Batch {
   pub readonly steps: Size = 0,  // how many have been given out, and so the latest one's number
   pub readonly unconfirmed: Delivery? = none,
   pub readonly hold: Hold? = none,
+  pub readonly recent: RecentWeights = RecentWeights {},
+  pub readonly check_for: Size? = none,  // during a check, the ingredient whose pour called for it
 }
   // **Passing.** No batch is ever marked as passed unless all of it is within tolerance.
   claim if @status is :passed { @bottle.is_finished() }
@@ -38,10 +49,13 @@ pub type Batch {
   claim if @status.is_open { @bottle.can_finish() }
   claim if @status is :no_room { not @bottle.can_finish() }
   claim if @status is :ready | :passed { @unconfirmed is none }
-  claim if @status is :pouring | :weighing { @unconfirmed is not none }
+  claim if @status is :pouring | :weighing { @unconfirmed is not none or @check_for is not none }
   claim if @unconfirmed is some(delivery) { delivery.pour.ingredient < @bottle.ingredients.size }
+  claim if @check_for is some(ingredient) {
+    @status is :weighing and @unconfirmed is none and ingredient < @bottle.ingredients.size
+  }
   // **Unconfirmed pours.** Only a reported weight changes the bottle or settles a pour.
-  claim every method except [confirm_pour, confirm_weighing, settle] {
+  claim every method except [confirm_pour, confirm_weighing, confirm_check, settle] {
     @bottle == old @bottle and (old @unconfirmed is none or @unconfirmed == old @unconfirmed)
   }
   claim every method { old @status is not :weighing or @status is not :pouring }
@@ -59,6 +73,7 @@ pub fn Batch.cancel(edit self) -> Usage? {
   if @status is :canceled { return none }
   if not @status.is_open { fail Rejection.ended }
   @status = :canceled
+  @check_for = none
   @presumed_usage()
 }
 
@@ -71,25 +86,36 @@ fn Batch.presumed_usage(self) -> Usage? {
 
 // ## Giving out steps
 
-pub type Task = pour(Pour) | weigh
+pub type Task =
+  | pour(Pour)
+  | check(Size)  // Weigh the bottle before this ingredient is poured.
+  | weigh        // Weigh it because its latest step wasn't reported.
 
 // Returns what a station with this stock could do for the batch. One that asks for work while it
-// holds an unconfirmed pour has lost track of it, so it's told to weigh the bottle at once.
+// holds an unreported step has lost track of it, so it's told to weigh the bottle at once.
 pub fn Batch.task_for(self, station: Station, stock: Map<Name, Amount>, now: Moment) -> Task? {
   if @hold is some(hold) and hold.station != station.name and now < hold.until { return none }
   match @status {
-    :ready => :pour(try @bottle.next_pour(station.precision, stock))
+    :ready => {
+      pour = try @bottle.next_pour(station.precision, stock)
+      if @needs_check(pour.ingredient) { :check(pour.ingredient) } else { :pour(pour) }
+    }
     :pouring | :weighing => if @can_be_settled_with(station.precision) { :weigh } else { none }
     :passed | :no_room | :spilled | :canceled => none
   }
 }
 
-// A report decides how much of one ingredient went in, so a weighing has to be as precise as a
-// pour.
+// A lost pour is measured from the recent weights, so their error would be counted as its
+// ingredient.
+fn Batch.needs_check(self, ingredient: Size) -> Bool {
+  Amount.of(@recent.coarsest_step) is some(step) and not @bottle.can_weigh(ingredient, step)
+}
+
+// A weighing or a check can decide how much of one ingredient went in, so it has to be as precise
+// as a pour.
 fn Batch.can_be_settled_with(self, precision: Amount) -> Bool {
-  delivery = @unconfirmed else return false
-  target = @bottle.target(@bottle.ingredients[delivery.pour.ingredient])
-  bottles.is_precise_enough(precision, target, @bottle.tolerance)
+  ingredient = @unconfirmed?.pour.ingredient else @check_for else return false
+  @bottle.can_weigh(ingredient, precision)
 }
 
 // Gives a station its task, if there is one, as the batch's next step.
@@ -107,17 +133,19 @@ pub fn Batch.start_step(
   }
 
   claim if result is some(:weigh) {
-    old @unconfirmed is some(delivery)
-      and bottles.is_precise_enough(
-        station.precision,
-        @bottle.target(@bottle.ingredients[delivery.pour.ingredient]),
-        @bottle.tolerance,
-      )
+    (old @unconfirmed?.pour.ingredient else old @check_for) is some(ingredient)
+      and @bottle.can_weigh(ingredient, station.precision)
+  }
+
+  // A check only takes the place of the pour that this station would have got.
+  claim if result is some(:check(ingredient)) {
+    @check_for == ingredient
+      and @bottle.next_pour(station.precision, stock)?.ingredient == ingredient
   }
 
   // A new step has a new number, so no report of an earlier one can settle it.
   claim if result is some(task) {
-    @steps == old @steps + 1 and (@status is :weighing) == (task is :weigh)
+    @steps == old @steps + 1 and (@status is :weighing) == (task is not :pour(_))
   }
 
   task = try @task_for(station, stock, now)
@@ -128,6 +156,10 @@ pub fn Batch.start_step(
       @status = :pouring
       @unconfirmed = Delivery { pour, station: station.name }
     }
+    :check(ingredient) => {
+      @status = :weighing
+      @check_for = ingredient
+    }
     :weigh => @status = :weighing
   }
 
@@ -136,7 +168,7 @@ pub fn Batch.start_step(
 
 // Leaves the bottle with a station that has another pour for it, to save carrying it to and fro.
 pub fn Batch.stay_if_needed(edit self, station: Station, stock: Map<Name, Amount>, now: Moment) {
-  if @task_for(station, stock, now) is some(:pour(_)) {
+  if @task_for(station, stock, now) is some(:pour(_) | :check(_)) {
     @hold = Hold { station: station.name, until: now + time_between_pours }
   }
 }
@@ -158,26 +190,33 @@ pub fn Batch.confirm_pour(edit self, step: Int, weight: Weight, precision: Amoun
     is_settled(old self, self, weight) and is_charged(old self, result, weight)
   }
 
+  claim if succeeds { has_new_weight(old self, self, precision) }
   claim if fails { self == old self }
 
   @check_report(step, :pouring, precision)
+  @recent.add(precision)
   @settle(weight)
 }
 
-// Takes the weight of all that's in the bottle, and puts any gain down to the unconfirmed pour. A
-// loss of up to one step of the scale means that nothing went in, and a larger one is a spill.
+// Takes the weight of all that's in the bottle, less its offset, and puts any gain down to the
+// unconfirmed pour. A loss of up to one step of the scale means that nothing went in, and a larger
+// one is a spill.
 pub fn Batch.confirm_weighing(edit self, step: Int, contents: Weight, precision: Amount) -> Usage? {
+  proved require @check_for is none
   claim succeeds
     == (step == old @steps
       and old @status is :weighing
       and (old self).can_be_settled_with(precision))
-  claim if succeeds { @bottle.contents() == max(contents, old @bottle.contents()) }
   claim if succeeds {
-    (@status is :spilled) == (contents + precision < old @bottle.contents())
+    @bottle.contents() == max(contents - old @bottle.offset, old @bottle.contents())
   }
 
   claim if succeeds {
-    gain = max(contents - old @bottle.contents(), 0)
+    (@status is :spilled) == (contents - old @bottle.offset + precision < old @bottle.contents())
+  }
+
+  claim if succeeds {
+    gain = max(contents - old @bottle.offset - old @bottle.contents(), 0)
     result is some(usage)
       and if @status is :spilled {
         @bottle == old @bottle
@@ -189,16 +228,40 @@ pub fn Batch.confirm_weighing(edit self, step: Int, contents: Weight, precision:
       }
   }
 
+  claim if succeeds { has_new_weight(old self, self, precision) }
   claim if fails { self == old self }
 
   @check_report(step, :weighing, precision)
-  gain = contents - @bottle.contents()
+  @recent.add(precision)
+  gain = contents - @bottle.expected_weight()
   if gain < -precision {
     @status = :spilled
     return @presumed_usage()
   }
 
   @settle(max(gain, 0))
+}
+
+// Takes the weight of all that's in the bottle as what later weighings are measured from, unless it
+// misses by more than the scales' steps can explain.
+pub fn Batch.confirm_check(edit self, step: Int, contents: Weight, precision: Amount) {
+  proved require @check_for is not none
+  claim succeeds == (step == old @steps and (old self).can_be_settled_with(precision))
+  claim if succeeds { is_checked(old self, self, contents, precision) }
+  claim if fails { self == old self }
+
+  @check_report(step, :weighing, precision)
+  allowed_miss = precision + @recent.sum_of_steps
+  @recent = RecentWeights { coarsest_step: precision, sum_of_steps: precision }
+  @check_for = none
+  @hold = none
+  if (contents - @bottle.expected_weight()).abs() > allowed_miss {
+    @status = :spilled
+    return
+  }
+
+  @bottle.set_checked_weight(contents)
+  @status = if @bottle.can_finish() { :ready } else { :no_room }
 }
 
 // The scale is checked again, since a station can change it after being given a step.
@@ -234,6 +297,26 @@ pub spec fn is_settled(before: Batch, after: Batch, weight: Int) -> Bool {
     and after.steps == before.steps
     and after.status is :ready | :passed | :no_room
     and (after.status is :passed) == after.bottle.is_finished()
+}
+
+// A weight from a scale with this step has joined the recent ones.
+pub spec fn has_new_weight(before: Batch, after: Batch, precision: Int) -> Bool {
+  after.recent.coarsest_step == max(before.recent.coarsest_step, precision)
+    and after.recent.sum_of_steps == before.recent.sum_of_steps + precision
+}
+
+// **Checks.** A check changes nothing in the bottle but its offset, which takes up all of the
+// earlier scales' error. So its own weight is the only recent one.
+pub spec fn is_checked(before: Batch, after: Batch, weight: Int, precision: Int) -> Bool {
+  found = weight - before.bottle.contents()
+  is_spill = (found - before.bottle.offset).abs() > precision + before.recent.sum_of_steps
+  bottles.differs_only_in_offset(before.bottle, after.bottle)
+    and after.bottle.offset == (if is_spill { before.bottle.offset } else { found })
+    and (if is_spill { after.status is :spilled } else { after.status is :ready | :no_room })
+    and after.recent.coarsest_step == precision
+    and after.recent.sum_of_steps == precision
+    and after.unconfirmed is none
+    and after.steps == before.steps
 }
 
 // The weight is charged to the station that poured it, whichever station reported it.

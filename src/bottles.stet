@@ -95,7 +95,7 @@ fn Bottle.capacity(self) -> Int {
 // ingredient.
 pub fn Bottle.set_checked_weight(edit self, weight: Weight) {
   proved require @can_finish()
-  claim self == Bottle { ..old self, offset: @offset } and @expected_weight() == weight
+  claim differs_only_in_offset(old self, self) and @expected_weight() == weight
 
   // If that leaves too little room, no enlargement would help.
   claim every size: Amount {
@@ -107,12 +107,23 @@ pub fn Bottle.set_checked_weight(edit self, weight: Weight) {
   @offset = weight - @contents()
 }
 
+pub spec fn differs_only_in_offset(before: Bottle, after: Bottle) -> Bool {
+  Bottle { ..after, offset: 0 } == Bottle { ..before, offset: 0 }
+}
+
 // ## Targets
 
 pub fn Bottle.target(self, ingredient: Ingredient) -> Weight {
   require ingredient.ordered <= @ordered_size
 
   ingredient.ordered * @size / @ordered_size
+}
+
+// Whether a scale is precise enough for the ingredient at this position.
+pub fn Bottle.can_weigh(self, index: Size, precision: Amount) -> Bool {
+  require index < @ingredients.size
+
+  is_precise_enough(precision, @target(@ingredients[index]), @tolerance)
 }
 
 fn Bottle.least(self, ingredient: Ingredient) -> Int {

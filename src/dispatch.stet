@@ -83,7 +83,7 @@ pub fn assign(edit state: State, station: Station, now: Moment) -> Assignment? {
     else panic("the batch was chosen for having a task")
   instruction: Instruction = match task {
     :pour(pour) => :pour(batch.bottle.ingredients[pour.ingredient].material, pour.amount)
-    :weigh => :weigh
+    :check(_) | :weigh => :weigh
   }
 
   step = batch.steps
@@ -126,6 +126,10 @@ pub fn acknowledge(edit state: State, station: Station, report: Report, now: Mom
 
   usage: Usage? = match report.weighed {
     :pour => batch.confirm_pour(report.step, report.weight, station.precision)
+    :bottle if batch.check_for is not none => {
+      batch.confirm_check(report.step, report.weight, station.precision)
+      none
+    }
     :bottle => batch.confirm_weighing(report.step, report.weight, station.precision)
   }
 
@@ -149,7 +153,7 @@ spec fn is_acceptable(state: State, station: Station, report: Report) -> Bool {
   step = state.steps.row((report.batch, report.step)) else return false
   is_awaited = report.step == batch.steps
     and batch.status is :pouring | :weighing
-    and queue_rules.suits_unconfirmed_pour(batch, station.precision)
+    and queue_rules.suits_awaited_step(batch, station.precision)
   step.station == station.name
     and (step.instruction is :weigh) == (report.weighed is :bottle)
     and (is_awaited or step.reported == report.weight)

@@ -27,7 +27,8 @@ type RealBottle {
   status: Text = "ready",            // as of the last accepted weight or cancel
   contents: Map<Text, Int> = Map(),  // apart from a pour that's in doubt
   doubt: Doubt? = none,
-  awaited: Int? = none,  // the station whose report would settle it
+  awaited: Int? = none,          // the station that has its latest step to report
+  recent_steps: List<Int> = [],  // of the scales behind its recent weights
 }
 
 fn RealBottle.weight(self) -> Int { @contents.values().sum() + (@doubt?.poured else 0) }
@@ -39,6 +40,15 @@ fn RealBottle.target(self, material: Str, size: Int) -> Int {
 }
 
 fn is_within(weight: Int, target: Int) -> Bool { (weight - target).abs() * 100 <= target * percent }
+
+fn RealBottle.suits(self, material: Str, precision: Int) -> Bool {
+  precision * 100 <= @target(material, @size) * percent
+}
+
+fn RealBottle.needs_check(self, material: Str) -> Bool {
+  not is_within(@poured(material), @target(material, @size))
+    and @recent_steps.any(step => not @suits(material, step))
+}
 
 // Whether adding to the bottle could make a batch of this size.
 fn RealBottle.can_end_at(self, size: Int) -> Bool {
@@ -163,7 +173,7 @@ fn RealLab.work(edit self, station: Int, miss: Int) {
       expect 0 < amount <= bottle.limit - bottle.weight()
       expect bottle.poured(material) + amount <= target
       expect amount <= in_stock + unknown_loss and amount % precisions[station] == 0
-      expect precisions[station] * 100 <= target * percent
+      expect bottle.suits(material, precisions[station]) and not bottle.needs_check(material)
 
       poured = min(amount + amount * miss / 100, in_stock)
       in_stock -= poured
@@ -174,8 +184,15 @@ fn RealLab.work(edit self, station: Int, miss: Int) {
     ["WEIGH", name, step] => {
       edit bottle = @bottles.get(name) else panic("that batch was queued")
       bottle.awaited = station
-      doubt = bottle.doubt else panic("only a bottle that's in doubt is weighed")
-      expect precisions[station] * 100 <= bottle.target(doubt.material, bottle.size) * percent
+      at_stake = bottle.formula.keys().filter(material => {
+        if bottle.doubt is some(doubt) {
+          material == doubt.material
+        } else {
+          bottle.needs_check(material)
+        }
+      })
+
+      expect bottle.status == "ready" and at_stake.any(it => bottle.suits(it, precisions[station]))
       @unsent.push((station, "WEIGHED {name} {step} {bottle.weight()}"))
     }
     else => expect reply == "IDLE"
@@ -187,12 +204,18 @@ fn RealLab.send_reports(edit self) {
     reply = @server.send(report, station)
     if reply == "ERR stale" { continue }
     edit bottle = @bottles.get(report.words().list()[1]) else panic("that batch was queued")
-    doubt = bottle.doubt.take() else panic("a pour is settled only once")
+    expect bottle.awaited.take() == station
+    @accepted.push((station, report))
+    doubt = bottle.doubt.take() else {
+      bottle.recent_steps = [precisions[station]]
+      bottle.check_outcome(reply)
+      continue
+    }
+
+    bottle.recent_steps.push(precisions[station])
     bottle.contents.get_or_insert(doubt.material, 0) += doubt.poured
-    bottle.awaited = none
     bottle.check_outcome(reply)
     @charge(doubt, doubt.poured)
-    @accepted.push((station, report))
   }
 }
 
@@ -296,12 +319,12 @@ fn RealLab.undergo(edit self, event: Event) {
   @check_counts()
 }
 
-// An accurate station does all that it can, which is a weighing and three pours for each bottle. It
-// has to finish every bottle that its scale could.
+// An accurate station does all that it can, which is a weighing, a check and three pours for each
+// bottle. It has to finish every bottle that its scale could.
 fn RealLab.finish_with(edit self, station: Int) {
   @declare_stock(station, plenty)
   var to_finish = Set<Text>()
-  for _ in 0..4 * @bottles.size {
+  for _ in 0..5 * @bottles.size {
     for name, bottle in @bottles {
       if bottle.doubt is none and bottle.can_end_in_steps(precisions[station]) {
         to_finish.add(name)

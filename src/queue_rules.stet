@@ -1,15 +1,17 @@
 // What's proved of the saved queue. `State.rules` holds every change to all of this, so it also
 // covers commands that are added later. The server runs none of it.
-import ./batches { Batch }
+import ./batches { Batch, RecentWeights }
 import ./bottles
 import ./state { State }
 import ./steps { Instruction, Step, StepKey }
-import ./units { Amount, Name }
+import ./units { Name }
 
 // ## Valid states
 
-// The history and the batches tell the same story.
-pub spec fn is_valid(state: State) -> Bool { has_latest_steps(state) and has_orderly_steps(state) }
+// The history and the batches tell the same story, and any unconfirmed pour can be measured.
+pub spec fn is_valid(state: State) -> Bool {
+  has_latest_steps(state) and has_orderly_steps(state) and has_measurable_pours(state)
+}
 
 spec fn has_latest_steps(state: State) -> Bool {
   every name: Name {
@@ -32,8 +34,17 @@ spec fn has_orderly_steps(state: State) -> Bool {
   }
 }
 
+// **Coarse scales.** No pour is ever in doubt on top of a weight that's too coarse for it.
+spec fn has_measurable_pours(state: State) -> Bool {
+  every name: Name {
+    if state.batches.row(name) is some(batch) and batch.unconfirmed is not none {
+      suits_awaited_step(batch, batch.recent.coarsest_step)
+    }
+  }
+}
+
 spec fn is_latest_step(batch: Batch, latest: Step?) -> Bool {
-  step = latest else return batch.steps == 0 and batch.unconfirmed is none
+  step = latest else return batch.steps == 0 and ingredient_at_stake(batch) is none
   match batch.status {
     :ready | :passed | :no_room | :spilled => step.reported is not none
     :pouring => step.reported is none and is_unconfirmed_pour(batch, step.station, step.instruction)
@@ -65,18 +76,23 @@ pub spec fn new_steps_are_safe(before: State, after: State) -> Bool {
 }
 
 // **Safe pours.** A pour goes into a bottle with no unconfirmed pour, and is safe for that bottle.
-// The station has that much, and its scale suits both a pour and a weighing.
+// The station has that much, and its scale suits both a pour and a weighing. If a recent weight is
+// too coarse for the ingredient there's no pour, and otherwise there's no new check.
 pub spec fn is_safe_step(before: State, after: State, name: Name, step: Step) -> Bool {
   was = before.batches.row(name) else return false
   now = after.batches.row(name) else return false
-  pour = now.unconfirmed?.pour else return false
-  ingredient = was.bottle.ingredients.get(pour.ingredient) else return false
+  index = ingredient_at_stake(now) else return false
+  ingredient = was.bottle.ingredients.get(index) else return false
   precision = before.stations.precision_of(step.station) else return false
   target = ingredient.ordered * was.bottle.size / was.bottle.ordered_size
   if precision * 1_000_000 > target * was.bottle.tolerance.units { return false }
+  has_coarse_weight = was.recent.coarsest_step * 1_000_000 > target * was.bottle.tolerance.units
   match step.instruction {
-    :weigh => was.unconfirmed is not none
-    :pour(material, amount) => was.unconfirmed is none
+    :weigh if ingredient_at_stake(was) is none => has_coarse_weight and now.unconfirmed is none
+    :weigh => now.unconfirmed == was.unconfirmed and now.check_for == was.check_for
+    :pour(material, amount) => ingredient_at_stake(was) is none
+      and not has_coarse_weight
+      and now.unconfirmed?.pour is some(pour)
       and is_unconfirmed_pour(now, step.station, step.instruction)
       and material == ingredient.material
       and bottles.is_safe(was.bottle, pour)
@@ -88,7 +104,8 @@ pub spec fn is_safe_step(before: State, after: State, name: Name, step: Step) ->
 // ## Taking reports
 
 // **Counted once.** A step gets its report only while it's the latest. That's the one thing that
-// changes a bottle or settles a pour, and a batch starts out empty and is never removed.
+// changes a bottle or its recent weights, or settles a pour, and a batch starts out empty and is
+// never removed.
 pub spec fn weights_are_counted(before: State, after: State) -> Bool {
   (every key: StepKey {
     if gets_report(before, after, key) { before.batches.row(key.0)?.steps == key.1 }
@@ -101,25 +118,42 @@ spec fn gets_report(before: State, after: State, key: StepKey) -> Bool {
 
 spec fn follows_reports(before: State, after: State, name: Name) -> Bool {
   now = after.batches.row(name) else return before.batches.row(name) is none
-  was = before.batches.row(name) else return now.bottle.contents() == 0 and now.unconfirmed is none
+  was = before.batches.row(name)
+    else return now.bottle.contents() == 0
+      and now.bottle.offset == 0
+      and now.recent == RecentWeights {}
+      and now.unconfirmed is none
+
   if gets_report(before, after, (name, was.steps)) {
     return after.steps.row((name, was.steps)) is some(step)
       and is_counted(before, after, was, now, step)
   }
 
-  now.bottle == was.bottle and (was.unconfirmed is none or now.unconfirmed == was.unconfirmed)
+  now.bottle == was.bottle
+    and now.recent == was.recent
+    and (was.unconfirmed is none or now.unconfirmed == was.unconfirmed)
 }
 
 // What the step's report says went in is added to the unconfirmed pour's ingredient, and is taken
 // off the stock of the station that poured it. A spill leaves the pour unconfirmed. The scale that
-// the station has when it reports is precise enough for that ingredient.
+// the station has when it reports is precise enough for that ingredient, and is kept with the
+// recent weights. A check uses no stock.
 spec fn is_counted(before: State, after: State, was: Batch, now: Batch, step: Step) -> Bool {
   reported = step.reported else return false
-  delivery = was.unconfirmed else return false
   precision = before.stations.precision_of(step.station) else return false
-  if not suits_unconfirmed_pour(was, precision) { return false }
+  if not suits_awaited_step(was, precision) { return false }
+  delivery = was.unconfirmed
+    else return batches.is_checked(was, now, reported, precision)
+      and after.stations.has_same_counts(before.stations)
 
-  gain = if step.instruction is :weigh { reported - was.bottle.contents() } else { reported }
+  if not batches.has_new_weight(was, now, precision) { return false }
+
+  gain = if step.instruction is :weigh {
+    reported - was.bottle.offset - was.bottle.contents()
+  } else {
+    reported
+  }
+
   if gain < -precision {
     return now.status is :spilled
       and now.bottle == was.bottle
@@ -132,10 +166,15 @@ spec fn is_counted(before: State, after: State, was: Batch, now: Batch, step: St
     and after.stations.has_one_new_count(before.stations, delivery.station, material, left)
 }
 
-// One step of the scale is within the tolerance of the ingredient that's in doubt.
-pub spec fn suits_unconfirmed_pour(batch: Batch, precision: Amount) -> Bool {
-  pour = batch.unconfirmed?.pour else return false
-  ingredient = batch.bottle.ingredients.get(pour.ingredient) else return false
+// The ingredient of the unconfirmed pour, or the one that a check is for.
+spec fn ingredient_at_stake(batch: Batch) -> Size? {
+  batch.unconfirmed?.pour.ingredient else batch.check_for
+}
+
+// One step of the scale is within the tolerance of the ingredient that's at stake.
+pub spec fn suits_awaited_step(batch: Batch, precision: Int) -> Bool {
+  index = ingredient_at_stake(batch) else return false
+  ingredient = batch.bottle.ingredients.get(index) else return false
   target = ingredient.ordered * batch.bottle.size / batch.bottle.ordered_size
   precision * 1_000_000 <= target * batch.bottle.tolerance.units
 }

@@ -23,6 +23,7 @@ pub fn lines(state: State, name: Name) -> List<Text> {
     )
   }
 
+  if bottle.offset != 0 { record.push("offset {bottle.offset}") }
   if batch.unconfirmed is some(Delivery { pour, station }) {
     material = bottle.ingredients[pour.ingredient].material
     record.push("unconfirmed {material} {pour.amount} {station}")

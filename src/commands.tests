@@ -492,6 +492,23 @@ test "a check may miss by its own step and each recent weight's, and a larger mi
   }
 }
 
+test "a second check is measured from the first, and forgets the steps before it" {
+  var lab = two_scale_lab()
+  lab.expect_replies([("NEXT", "POUR t 1 dpg 10000"), ("DONE t 1 5000", "OK ready 10100")], on: 1)
+  lab.now += 1m
+  lab.expect_replies([("NEXT", "WEIGH t 2"), ("WEIGHED t 2 5020", "OK ready 10100")])
+  lab.now += 1m
+  lab.expect_replies([("NEXT", "POUR t 3 dpg 5000"), ("DONE t 3 5000", "OK ready 10100")], on: 1)
+  (weight, status, offset) = each(
+    (9_967, "spilled", 20),
+    (9_968, "ready", -32),
+    (10_072, "ready", 72),
+    (10_073, "spilled", 20),
+  )
+  lab.expect_replies([("NEXT", "WEIGH t 4"), ("WEIGHED t 4 {weight}", "OK {status} 10100")])
+  expect lab.send("RECORD t").lines().has("offset {offset}")
+}
+
 test "a check is repeated, refused and listed like any weighing" {
   var lab = lab_in_mid_check()
   expect lab.send("NEXT") == "WEIGH t 3"

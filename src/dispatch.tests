@@ -27,11 +27,15 @@ type RealBottle {
   status: Text = "ready",            // as of the last accepted weight or cancel
   contents: Map<Text, Int> = Map(),  // apart from a pour that's in doubt
   doubt: Doubt? = none,
-  awaited: Int? = none,          // the station that has its latest step to report
+  awaited: Int? = none,  // the station that has its latest step to report
   recent_steps: List<Int> = [],  // of the scales behind its recent weights
+  drift: Int = 0,  // what it really weighs beyond its contents and a pour that's in doubt
+  offset: Int = 0,  // how much of that its latest check found
 }
 
-fn RealBottle.weight(self) -> Int { @contents.values().sum() + (@doubt?.poured else 0) }
+fn RealBottle.weight(self) -> Int { @contents.values().sum() + (@doubt?.poured else 0) + @drift }
+
+fn RealBottle.has_room_for(self, contents: Int) -> Bool { contents + max(@offset, 0) <= @limit }
 
 fn RealBottle.poured(self, material: Str) -> Int { @contents.get(material) else 0 }
 
@@ -60,7 +64,7 @@ fn RealBottle.can_end_at(self, size: Int) -> Bool {
     total += weight
   }
 
-  total <= @limit
+  @has_room_for(total)
 }
 
 fn RealBottle.can_be_saved(self) -> Bool {
@@ -85,7 +89,7 @@ fn RealBottle.can_end_in_steps(self, precision: Int) -> Bool {
     total += weight
   }
 
-  total <= @limit
+  @has_room_for(total)
 }
 
 // Checks the reply to a weight that the server has just counted.
@@ -170,7 +174,7 @@ fn RealLab.work(edit self, station: Int, miss: Int) {
       amount = number(asked)
       target = bottle.target(material, bottle.size)
       expect bottle.doubt is none and bottle.status == "ready"
-      expect 0 < amount <= bottle.limit - bottle.weight()
+      expect amount > 0 and bottle.has_room_for(bottle.contents.values().sum() + amount)
       expect bottle.poured(material) + amount <= target
       expect amount <= in_stock + unknown_loss and amount % precisions[station] == 0
       expect bottle.suits(material, precisions[station]) and not bottle.needs_check(material)
@@ -203,19 +207,38 @@ fn RealLab.send_reports(edit self) {
   for (station, report) in replace(edit @unsent, []).reversed() {
     reply = @server.send(report, station)
     if reply == "ERR stale" { continue }
-    edit bottle = @bottles.get(report.words().list()[1]) else panic("that batch was queued")
-    expect bottle.awaited.take() == station
+    @count_report(station, report, reply)
     @accepted.push((station, report))
-    doubt = bottle.doubt.take() else {
-      bottle.recent_steps = [precisions[station]]
-      bottle.check_outcome(reply)
-      continue
-    }
+  }
+}
 
-    bottle.recent_steps.push(precisions[station])
-    bottle.contents.get_or_insert(doubt.material, 0) += doubt.poured
+fn RealLab.count_report(edit self, station: Int, report: Str, reply: Str) {
+  [verb, name, _, weight] = report.words().list() else panic("that's a report")
+  edit bottle = @bottles.get(name) else panic("that batch was queued")
+  expect bottle.awaited.take() == station
+  step = precisions[station]
+  expected = if verb == "DONE" { 0 } else { bottle.contents.values().sum() + bottle.offset }
+  gain = number(weight) - expected
+  is_spill = if bottle.doubt is none {
+    gain.abs() > step + bottle.recent_steps.sum()
+  } else {
+    gain < -step
+  }
+
+  if is_spill {
+    expect reply == "OK spilled {bottle.size}"
+    @abandon(name, "spilled")
+  } else if bottle.doubt.take() is some(doubt) {
+    counted = max(gain, 0)
+    bottle.recent_steps.push(step)
+    bottle.contents.get_or_insert(doubt.material, 0) += counted
+    bottle.drift += doubt.poured - counted
     bottle.check_outcome(reply)
-    @charge(doubt, doubt.poured)
+    @charge(doubt, counted)
+  } else {
+    bottle.recent_steps = [step]
+    bottle.offset += gain
+    bottle.check_outcome(reply)
   }
 }
 
@@ -257,6 +280,8 @@ fn RealLab.check_counts(edit self) {
 
   for name, bottle in copy @bottles {
     record = @server.send("RECORD {name}")
+    offsets = record.lines().filter_map(line => number(try line.strip_prefix("offset ")))
+    expect offsets == [bottle.offset].filter(it => it != 0)
     for material, _ in bottle.formula {
       target = bottle.target(material, bottle.size)
       expect record.contains(
@@ -361,6 +386,27 @@ test "whenever a batch is canceled, each of its pours comes off the stock once" 
     for event in events { lab.undergo(event) }
 
     lab.cancel(name)
+  }
+}
+
+type Drift = Int where -25 <= it <= 25
+
+// Scarce stock keeps the pours small, so the bottle goes to and fro between the scales.
+test "however a bottle's weight drifts, its checks and weighings are judged by the rules" (
+  turns: [(StationNumber, Bool, Drift)],
+) {
+  var lab = RealLab(spare_room: each(0, 3_000))
+  silent_miss = each(0, -100)
+  for name in ["y", "z"] { lab.cancel(name) }
+
+  for (station, reports, drift) in turns {
+    lab.declare_stock(station, 40 * precisions[station])
+    lab.undergo(
+      if reports { :pour_and_report(station, 0) } else { :pour_in_silence(station, silent_miss) }
+    )
+    lab.undergo(:minutes_pass)
+    edit bottle = lab.bottles.get("x") else panic("that batch was queued")
+    bottle.drift += max(drift * precisions[station] / 20, -bottle.weight())
   }
 }
 

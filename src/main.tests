@@ -54,6 +54,22 @@ fn add_machine(name: Str) {
 
 const trial = "QUEUE t 2000 1 rose 1000"
 
+// Leaves batch t with a 50 mg machine's dpg in it, and its rose for m1 to pour.
+fn pour_on_coarse_scale() {
+  add_machine("m1")
+  for request in [
+    "MATERIAL dpg",
+    "STATION big machine 50",
+    "STOCK dpg 100000",
+    "QUEUE t 15000 1 dpg 10000 rose 100",
+  ] {
+    expect send("big", request) == "OK"
+  }
+
+  expect send("big", "NEXT") == "POUR t 1 dpg 10000"
+  expect send("big", "DONE t 1 10000") == "OK ready 10100"
+}
+
 test "a waiting station gets a batch when it's queued, or IDLE when its time is up" {
   with_server(() => {
     add_machine("m1")
@@ -168,6 +184,15 @@ test "when a report races a cancel, the pour comes off the stock once" {
   })
 }
 
+test "when stations ask at once, only one gets a check" {
+  with_server(() => {
+    pour_on_coarse_scale()
+    add_machine("m2")
+    replies = simulate(only: [], () => tasks.map(["m1", "m2"], name => send(name, "NEXT")))
+    expect replies.sorted() == ["IDLE", "WEIGH t 2"]
+  })
+}
+
 // ## Failures
 
 test "a pour that can't be saved is never sent" {
@@ -245,5 +270,42 @@ test "whatever fails, a cancel that's sent again takes its pour off the stock on
 
     expect send("again", "CANCEL t") == "OK"
     expect send("again", "INVENTORY m1") == "OK 1\nrose 9000"
+  })
+}
+
+test "a check and its offset survive a restart between any two requests" {
+  with_server(() => {
+    pour_on_coarse_scale()
+    for turn, (request, reply) in [
+      ("NEXT", "WEIGH t 2"),
+      ("WEIGHED t 2 10020", "OK ready 10100"),
+      ("NEXT", "POUR t 3 rose 100"),
+      ("NEXT", "WEIGH t 4"),
+      ("WEIGHED t 4 10020", "OK ready 10100"),
+      ("NEXT", "POUR t 5 rose 100"),
+      ("DONE t 5 100", "OK passed 10100"),
+      ("INVENTORY m1", "OK 1\nrose 9900"),
+    ] {
+      power_loss()
+      start([])
+      expect send("turn{turn}", "STATION m1 machine 1") == "OK"
+      expect send("turn{turn}", request) == reply
+    }
+
+    expect send("chemist", "RECORD t").contains("poured 10000 within\noffset 20\n")
+  })
+}
+
+test "whatever fails, a check that's sent again sets the offset once" {
+  with_server(() => {
+    pour_on_coarse_scale()
+    expect send("m1", "NEXT") == "WEIGH t 2"
+    reply = simulate(() => send("m1", "WEIGHED t 2 10020"))
+
+    expect send("again", "STATION m1 machine 1") == "OK"
+    expect send("again", "RECORD t").contains("\noffset 20\n") or not reply.starts_with("OK")
+    expect send("again", "WEIGHED t 2 10020") == "OK ready 10100"
+    expect send("again", "RECORD t").contains("\noffset 20\n")
+    expect send("again", "NEXT") == "POUR t 3 rose 100"
   })
 }

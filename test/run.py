@@ -140,6 +140,30 @@ def largest_sizes():
             assert len(chemist.listing("RECORD deep")) == 2 + 250 + 250
 
 
-for check in [kill_in_mid_pour, many_stations, largest_sizes]:
+def largest_batch_on_two_scales():
+    bulk = [f"r{i}" for i in range(249)]
+    with server("scales"):
+        chemist = Client(*[f"MATERIAL {material}" for material in bulk + ["rose"]])
+        big = Client("STATION big machine 40000", *[f"STOCK {it} 4000000" for it in bulk])
+        bench = Client("STATION bench hand 1", "STOCK rose 1000")
+        formula = " ".join(f"{material} 4000000" for material in bulk)
+        chemist.expect(f"QUEUE t 1000000000 1 rose 100 {formula}", "OK")
+        for step in range(1, 250):
+            assert big.ask("NEXT").startswith(f"POUR t {step} ")
+            big.expect(f"DONE t {step} 4000000", "OK ready 996000100")
+
+        largest_miss = 249 * 40000 + 1
+        bench.expect("NEXT", "WEIGH t 250")
+        bench.expect(f"WEIGHED t 250 {996000000 - largest_miss}", "OK ready 996000100")
+        bench.expect("NEXT", "POUR t 251 rose 100")
+        chemist.expect("CANCEL t", "OK")
+        assert chemist.listing("INVENTORY bench") == [["rose", "900"]]
+        assert chemist.listing("RECORD t")[252:254] == [
+            ["offset", f"-{largest_miss}"],
+            ["unconfirmed", "rose", "100", "bench"],
+        ]
+
+
+for check in [kill_in_mid_pour, many_stations, largest_sizes, largest_batch_on_two_scales]:
     with timed(check.__name__):
         check()

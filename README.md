@@ -121,8 +121,8 @@ out a panic, which ends that connection.
 - A pour is a whole number of its station's steps, and no more than that station's count of stock.
   The scale is precise enough for the ingredient, for a weighing as well as for a pour, both when
   the step is given and when its weight is counted.
-- No pour is given, or is ever unconfirmed, while a weight from the latest check on came from a scale
-  that's too coarse for its ingredient. A check is only begun if there's such a weight.
+- No pour is given, or is ever unconfirmed, while a recent weight (NOTES.md) came from a scale that's
+  too coarse for its ingredient. A check is only begun if there's such a weight.
 - A check changes no ingredient's weight, nor the size or any stock. It ends the batch as `spilled`
   exactly when it misses by more than its own step and the recent weights' steps. Otherwise it sets
   the offset, which is subtracted from the weighing of an unconfirmed pour.
@@ -153,7 +153,7 @@ src/talk.stet):
   like that if no larger size up to the limit would save it. A batch that could be finished as it is
   isn't enlarged.
 - A bottle that needs more is refused a pour only if the station can't weigh out even one step of a
-  short ingredient, or that step would leave no room for the others.
+  short ingredient, or that step would leave no room for the others. A check may have to come first.
 - An enlargement picks a size that fits in whole steps of each ingredient's scale, if any size up to
   the limit does. The stations finish a bottle that fits like that, so long as they stay stocked and
   pour just what they're asked for, and no check changes its offset. This doesn't cover an ingredient

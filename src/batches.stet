@@ -9,12 +9,12 @@ import ./units { Amount, Name, Weight }
 const time_between_pours = 1m
 
 pub table Status | is_open: Bool {
-  ready          | true  // It's waiting for its next pour.
-  pouring        | true  // A station has been given a pour, and hasn't confirmed it.
-  weighing       | true  // A station has been asked to weigh the bottle, to settle a pour or as a check.
+  ready          | true   // It's waiting for its next pour.
+  pouring        | true   // A station has been given a pour, and hasn't confirmed it.
+  weighing       | true   // A station is to weigh the bottle, to settle a pour or as a check.
   passed         | false  // Every ingredient is within tolerance.
   no_room        | false  // It can't be brought within tolerance inside the bottle's limit.
-  spilled        | false  // Its weight didn't match what had gone in, so its composition is unknown.
+  spilled        | false  // Its weight didn't match its record, so its composition is unknown.
   canceled       | false
 }
 

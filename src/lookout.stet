@@ -8,7 +8,8 @@ import ./units { Amount, Name }
 pub type Lookout {
   // The position in the batches' edits at the last look, if that found nothing.
   seen: Int? = none,
-  // A waiting station can't restock, so this holds until one of its unconfirmed pours is settled.
+  // A waiting station can't restock, so this holds until one of its unconfirmed pours is settled
+  // or abandoned.
   stock: Map<Name, Amount> = Map(),
   unconfirmed_pours: Int = 0,
 }

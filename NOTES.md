@@ -1,12 +1,7 @@
 # Notes
 
 ## Open questions about the spec
-- **Should a lost pour's weighing be allowed to miss by as much as a check?** Here it may only be light
-  by one step of its own scale, and there's no check while the earlier scales are precise enough for
-  the ingredient. Say a 50 mg scale reads 9,980 mg as 10,000, and a second pour of 10,000 is lost
-  before any goes in. If a 1 mg scale weighs that bottle, a sound batch ends as `spilled`.
-- **Should an offset count against the tolerance?** Here it's put down to no ingredient. So dpg that's
-  reported at 10,100, the edge of its 1%, still passes after a check has found 20 mg more.
+None.
 
 ## Rules that must always hold
 1. A pour that wasn't confirmed is never repeated until the bottle has been weighed again.
@@ -19,18 +14,41 @@
 7. A weight that the server has accepted is counted once, and is never lost, even in a crash.
 8. Every pour of a batch that ends comes off its station's stock exactly once.
 9. The error of a scale that's too coarse for an ingredient is never counted as that ingredient.
+10. Swaps never change what my formula is made of. Before rounding, it has just as much of every raw
+    material, solvent included. After rounding, it has my total, and each ingredient is within a
+    milligram of its share.
+11. `DILUTE` accepts every formula that `QUEUE` would.
+12. `QUEUE` never swaps.
 
 ## Other rules
 **Formulas**
 - A material's definition never changes, and can only name materials that are already defined.
 - A formula is expanded once, when it's queued. A blend or a dilution stays premixed if the stations
-  that are precise enough for it have enough between them. A dilution is never put in place of a neat
-  material that the chemist asked for.
+  that are precise enough for it have enough between them.
 - A premix that's poured whole is one ingredient, so the tolerance applies to it and not to its parts.
 - A material that's reached in several ways is one ingredient. Fractions of a milligram are rounded
   once, by largest remainder, so the ingredients add up to the formula's total.
 - A formula is refused if the stations can't supply one of its ingredients, however small it is.
   Queueing reserves no stock, so a batch can stall until there's a refill.
+
+**Swaps**
+- For `DILUTE`, a dilution is any premix that breaks down into its solvent and just one other raw
+  material. Its strength is that material's share, and a neat material's is 100%.
+- A swap replaces a raw material or a dilution, whole, with as much of a weaker dilution as holds the
+  same weight of that material. The added weight comes off the neat solvent. Other premixes, and the
+  solvent, are never swapped.
+- The stations have to be able to supply the dilution. If it's already an ingredient, the two become
+  one, and are judged by their sum. Equal strengths go by name.
+- A formula is expanded as for `QUEUE`, and swaps are made on its exact shares, before the rounding.
+- First, each raw material that the stations can't supply gets the strongest dilution that they can.
+  If there's none, the reply is `ERR unpourable`. Otherwise, if these swaps take more solvent than
+  there is, it's `ERR solvent`, with the shortfall rounded up.
+- Then each ingredient that's under `least`, to the nearest milligram, has one turn: smallest first,
+  and ties by name. If it's still under, it gets the strongest dilution that reaches `least`, or
+  failing that the weakest. Such a swap has to leave no neat solvent, or at least `least` that the
+  stations can supply. If none does, the ingredient stays.
+- Solvent that comes to 0 mg isn't an ingredient. Any other that's left has to be pourable.
+- A batch's swaps never change, whatever happens to the stock.
 
 **Targets**
 - A target is the ingredient's share of the batch's size, rounded down. It may be missed by the
@@ -61,8 +79,8 @@
 - A report gets `ERR coarse` while its station is registered with a scale that's too coarse for the
   unconfirmed ingredient. The step stays open.
 - The weighing of an unconfirmed pour has the bottle's offset subtracted. If it's then lighter than the
-  recorded contents by up to one step of the scale, nothing went in. A lighter one ends the batch as
-  `spilled`.
+  recorded contents by no more than a check may miss, nothing went in, and the offset stays. A lighter
+  one ends the batch as `spilled`.
 - Stock is counted down by reported weights, to no less than 0, even if the station sent `STOCK`
   between the pour and its report.
 - When a batch is canceled or spilled with a pour unconfirmed, the amount that was asked for comes off
@@ -89,6 +107,7 @@
   weights, the contents, the size and the stock stay as they were.
 - A positive offset takes up room, as contents do, so a check can end a batch as `no_room`. It doesn't
   count toward the batch's size. A negative one gives no room.
+- An offset counts against no ingredient's tolerance.
 
 **Sizes**
 - A weight is at most a tonne. There can be 10,000 materials, 1,000 stations and 1,000 open batches,

@@ -103,7 +103,7 @@ repeated report counts once, and a repeated `QUEUE` gets `ERR exists`. NOTES.md 
 ## How sure it is
 **A scale that's precise enough for an ingredient is trusted, so small errors can add up over many
 pours.** A lost pour is measured from all the weights since the latest check, and their errors are
-counted as its ingredient. That can still pass a bad batch, or end a sound one as `spilled`.
+counted as its ingredient. That can still pass a bad batch.
 
 The proofs go by the weights and the stock that stations report, and take weights that were saved
 before the program had checks as exact. They take the store's word for its tables and its disk, and
@@ -125,7 +125,8 @@ out a panic, which ends that connection.
   too coarse for its ingredient. A check is only begun if there's such a weight.
 - A check changes no ingredient's weight, nor the size or any stock. It ends the batch as `spilled`
   exactly when it misses by more than its own step and the recent weights' steps. Otherwise it sets
-  the offset, which is subtracted from the weighing of an unconfirmed pour.
+  the offset, which is subtracted from the weighing of an unconfirmed pour. That weighing is a spill
+  exactly when it's light by more than a check may miss, and it never changes the offset.
 - A bottle starts empty, and only a step's first report changes it. What went in is added to the
   unconfirmed pour's own ingredient, and taken off the stock of the station that poured it. The report
   changes no other ingredient's weight, and no other count.
@@ -167,6 +168,6 @@ src/talk.stet):
   of every reply but `POUR` and `WEIGH`. src/dispatch.tests runs unreliable stations, with three
   scales and scarce stock, against a model of the real bottles.
 - That on scales that round, what's counted for a pour is only out by the errors of those that are
-  precise enough for it, and a check never ends a sound batch as `spilled` (src/batches.tests).
+  precise enough for it, and no weighing ends a sound batch as `spilled` (src/batches.tests).
 - That steps and reports survive crashes and disk faults, and that racing stations get one step
   between them (src/main.tests). test/run.py runs the built server at its limits.

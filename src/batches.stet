@@ -33,6 +33,9 @@ fn RecentWeights.add(edit self, precision: Amount) {
   @sum_of_steps += precision
 }
 
+// How far from the record a weighing on this scale may be, with nothing but the scales to blame.
+fn RecentWeights.allowed_miss(self, precision: Amount) -> Int { precision + @sum_of_steps }
+
 pub type Batch {
   pub readonly serial: Size,  // its place in the queue
   pub readonly bottle: Bottle,
@@ -199,8 +202,8 @@ pub fn Batch.confirm_pour(edit self, step: Int, weight: Weight, precision: Amoun
 }
 
 // Takes the weight of all that's in the bottle, less its offset, and puts any gain down to the
-// unconfirmed pour. A loss of up to one step of the scale means that nothing went in, and a larger
-// one is a spill.
+// unconfirmed pour. A loss that the scales' steps can explain means that nothing went in, and a
+// larger one is a spill.
 pub fn Batch.confirm_weighing(edit self, step: Int, contents: Weight, precision: Amount) -> Usage? {
   proved require @check_for is none
   claim succeeds
@@ -212,7 +215,9 @@ pub fn Batch.confirm_weighing(edit self, step: Int, contents: Weight, precision:
   }
 
   claim if succeeds {
-    (@status is :spilled) == (contents - old @bottle.offset + precision < old @bottle.contents())
+    (@status is :spilled)
+      == (contents - old @bottle.offset + precision + old @recent.sum_of_steps
+        < old @bottle.contents())
   }
 
   claim if succeeds {
@@ -232,9 +237,10 @@ pub fn Batch.confirm_weighing(edit self, step: Int, contents: Weight, precision:
   claim if fails { self == old self }
 
   @check_report(step, :weighing, precision)
+  allowed_miss = @recent.allowed_miss(precision)
   @recent.add(precision)
   gain = contents - @bottle.expected_weight()
-  if gain < -precision {
+  if gain < -allowed_miss {
     @status = :spilled
     return @presumed_usage()
   }
@@ -251,7 +257,7 @@ pub fn Batch.confirm_check(edit self, step: Int, contents: Weight, precision: Am
   claim if fails { self == old self }
 
   @check_report(step, :weighing, precision)
-  allowed_miss = precision + @recent.sum_of_steps
+  allowed_miss = @recent.allowed_miss(precision)
   @recent = RecentWeights { coarsest_step: precision, sum_of_steps: precision }
   @check_for = none
   @hold = none

@@ -48,7 +48,7 @@ fn Workshop.read_scale(edit self, station: Int, weight: Int) -> Int {
 }
 
 // Sends the report that settles a pour. Only the scales that are precise enough for its ingredient
-// may be to blame if the wrong weight is counted, or if the bottle seems to have been spilled.
+// may be to blame if the wrong weight is counted, and the bottle never seems to have been spilled.
 fn Workshop.settle(edit self, station: Int, report: Str) {
   (material, real_weight) = @in_doubt.take() else panic("there's a pour to settle")
   (allowed, before) = @recorded(material)
@@ -58,12 +58,8 @@ fn Workshop.settle(edit self, station: Int, report: Str) {
   }
 
   reply = @server.send(report, station)
-  expect reply.starts_with("OK")
-  if reply.starts_with("OK spilled") {
-    expect real_weight + precisions[station] < excusable
-  } else {
-    expect (@recorded(material).1 - before - real_weight).abs() <= excusable
-  }
+  expect reply.starts_with("OK") and not reply.starts_with("OK spilled")
+  expect (@recorded(material).1 - before - real_weight).abs() <= excusable
 }
 
 type StationNumber = Int where 0 <= it <= 2

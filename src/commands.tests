@@ -294,7 +294,8 @@ fn lab_in_mid_pour() -> Lab {
 
 test "a station that lost track of a pour weighs the bottle, which decides what follows" {
   for (contents, outcome, next) in [
-    (998, "OK spilled 4000", "IDLE"),
+    (997, "OK spilled 4000", "IDLE"),
+    (998, "OK ready 4000", "POUR t 4 rose 3000"),
     (999, "OK ready 4000", "POUR t 4 rose 3000"),
     (1_000, "OK ready 4000", "POUR t 4 rose 3000"),
     (2_200, "OK ready 4000", "POUR t 4 rose 1800"),
@@ -305,6 +306,23 @@ test "a station that lost track of a pour weighs the bottle, which decides what 
     var lab = lab_in_mid_pour()
     lab.expect_replies([("NEXT", "WEIGH t 3"), ("WEIGHED t 3 {contents}", outcome), ("NEXT", next)])
   }
+}
+
+test "a lost pour's weighing may be light by its own step and each recent weight's" {
+  var lab = stocked_lab(["STOCK dpg 50000", "MATERIAL hedione", "STOCK hedione 50000"])
+  (weight, outcome, next) =
+    each((297, "OK ready 600", "POUR t 5 dpg 300"), (296, "OK spilled 600", "IDLE"))
+  lab.expect_replies([
+    ("QUEUE t 15000 2 rose 100 hedione 200 dpg 300", "OK"),
+    ("NEXT", "POUR t 1 rose 100"),
+    ("DONE t 1 100", "OK ready 600"),
+    ("NEXT", "POUR t 2 hedione 200"),
+    ("DONE t 2 200", "OK ready 600"),
+    ("NEXT", "POUR t 3 dpg 300"),
+    ("NEXT", "WEIGH t 4"),
+    ("WEIGHED t 4 {weight}", outcome),
+    ("NEXT", next),
+  ])
 }
 
 test "a station that lost track of a pour weighs that bottle before it goes back to another" {
@@ -473,6 +491,19 @@ test "a coarse scale that read high doesn't make a lost pour look short or spill
   expect lab.send("RECORD t").lines().has("offset -20")
 }
 
+test "a lost pour's weighing that's a little light leaves the offset as it was" {
+  var lab = lab_in_mid_check()
+  lab.expect_replies([
+    ("WEIGHED t 2 10020", "OK ready 10100"),
+    ("NEXT", "POUR t 3 rose 100"),
+    ("NEXT", "WEIGH t 4"),
+    ("WEIGHED t 4 10018", "OK ready 10100"),
+    ("INVENTORY bench", "OK 1\nrose 1000"),
+    ("NEXT", "POUR t 5 rose 100"),
+  ])
+  expect lab.send("RECORD t").lines().has("offset 20")
+}
+
 test "a check may miss by its own step and each recent weight's, and a larger miss is a spill" {
   for (weight, status, offset) in [
     (9_948, "spilled", 0),
@@ -591,7 +622,7 @@ test "a cancel or a spill in the pour after a check takes that pour off the stoc
     ("WEIGHED t 2 10020", "OK ready 10100"),
     ("NEXT", "POUR t 3 rose 100"),
     ("NEXT", "WEIGH t 4"),
-    ("WEIGHED t 4 10018", "OK spilled 10100"),
+    ("WEIGHED t 4 10017", "OK spilled 10100"),
     ("INVENTORY bench", "OK 1\nrose 900"),
   ])
 }

@@ -219,12 +219,8 @@ fn RealLab.count_report(edit self, station: Int, report: Str, reply: Str) {
   step = precisions[station]
   expected = if verb == "DONE" { 0 } else { bottle.contents.values().sum() + bottle.offset }
   gain = number(weight) - expected
-  is_spill = if bottle.doubt is none {
-    gain.abs() > step + bottle.recent_steps.sum()
-  } else {
-    gain < -step
-  }
-
+  miss = if bottle.doubt is none { gain.abs() } else { -gain }
+  is_spill = miss > step + bottle.recent_steps.sum()
   if is_spill {
     expect reply == "OK spilled {bottle.size}"
     @abandon(name, "spilled")

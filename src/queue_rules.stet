@@ -154,7 +154,7 @@ spec fn is_counted(before: State, after: State, was: Batch, now: Batch, step: St
     reported
   }
 
-  if gain < -precision {
+  if gain < -(precision + was.recent.sum_of_steps) {
     return now.status is :spilled
       and now.bottle == was.bottle
       and now.unconfirmed == was.unconfirmed

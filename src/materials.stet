@@ -56,6 +56,11 @@ pub fn Catalog.is_premix(self, name: Name) -> Bool {
 
 pub fn Catalog.recipe(self, name: Name) -> Recipe { @material(name).recipe }
 
+// In the order of definition, so each comes after its components.
+pub fn Catalog.names_in_order(self) -> List<Name> {
+  @materials.all().map(row => (row.value().serial, row.key())).sorted_by(it => it.0).map(it => it.1)
+}
+
 fn Catalog.material(self, name: Name) -> Material {
   @materials.get(name) else fail Rejection.missing(name)
 }

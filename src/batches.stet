@@ -3,6 +3,7 @@ import server/store
 import ./bottles { Bottle, Pour }
 import ./rejection { Rejection }
 import ./stations { Station }
+import ./swaps { Swap }
 import ./units { Amount, Name, Weight }
 
 // How long a bottle waits for the station that has it to ask for its next pour.
@@ -39,6 +40,7 @@ fn RecentWeights.allowed_miss(self, precision: Amount) -> Int { precision + @sum
 pub type Batch {
   pub readonly serial: Size,  // its place in the queue
   pub readonly bottle: Bottle,
+  pub readonly swaps: List<Swap> = [],  // in order of name
   pub readonly status: Status = :ready,
   pub readonly steps: Size = 0,  // how many have been given out, and so the latest one's number
   pub readonly unconfirmed: Delivery? = none,
@@ -65,10 +67,10 @@ pub type Batch {
 
 pub Batch is store.Row
 
-pub fn Batch.new(serial: Size, take bottle: Bottle) -> Batch {
+pub fn Batch.new(serial: Size, take bottle: Bottle, take swaps: List<Swap>) -> Batch {
   require bottle.can_finish()
 
-  Batch { serial, bottle }
+  Batch { serial, bottle, swaps }
 }
 
 // Returns what to take off a station's stock, if a pour was under way.

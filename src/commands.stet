@@ -24,8 +24,9 @@ pub fn run(edit state: State, command: Command, connection: ConnectionId, now: M
     }
   }
 
-  claim if succeeds and command is :enqueue(name, formula) {
-    state.batches.row(name) is some(batch) and planning.is_bottle_for(batch.bottle, formula)
+  claim if succeeds and command is :enqueue(order) {
+    state.batches.row(order.batch) is some(batch)
+      and planning.is_bottle_for(batch.bottle, order.formula)
   }
 
   // A report that gets OK is in the history.
@@ -41,7 +42,7 @@ pub fn run(edit state: State, command: Command, connection: ConnectionId, now: M
       state.catalog.check_defined(material)
       state.stations.set_stock(station.name, material, weight)
     }
-    :enqueue(batch, formula) => dispatch.enqueue(edit state, batch, formula)
+    :enqueue(order) => dispatch.enqueue(edit state, order)
     :cancel(batch) => dispatch.cancel(edit state, batch)
     :acknowledge(report) => {
       dispatch.acknowledge(edit state, state.stations.on_connection(connection), report, now)

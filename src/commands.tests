@@ -125,11 +125,6 @@ test "a batch that can't be queued is told why" {
 
 // ## Pouring
 
-// Sends each request, and expects the reply that's paired with it.
-fn Lab.expect_replies(edit self, exchanges: [(Str, Str)], on: Int = 0) {
-  for (line, reply) in exchanges { expect @send(line, on) == reply }
-}
-
 const trial = "QUEUE t 5000 1 rose 3000 musk-10 1000"
 
 test "an overshoot enlarges the batch, and the record has what really went in" {

@@ -1,6 +1,6 @@
 // The queue of batches: which step each station gets next, and what its report does.
 import ./batches { Batch, Usage }
-import ./planning { Formula }
+import ./planning { Diluting, Formula, Plan }
 import ./queue_rules
 import ./rejection { Rejection }
 import ./state { State }
@@ -10,12 +10,20 @@ import ./units { Name, Weight }
 
 const max_open_batches = 1_000
 
-// The chemist names the batch, so a request that's sent twice can't make two of them.
-pub fn enqueue(edit state: State, name: Name, formula: Formula) {
-  if state.batches.has(name) { fail Rejection.exists(name) }
+// The chemist names the batch, so a request that's sent twice can't make two of them. Dilutions are
+// only swapped in if it has `diluting`.
+pub data Order { batch: Name, formula: Formula, diluting: Diluting? = none }
+
+pub fn enqueue(edit state: State, order: Order) {
+  if state.batches.has(order.batch) { fail Rejection.exists(order.batch) }
   if state.open_batches().count() >= max_open_batches { fail Rejection.full("batches") }
-  bottle = planning.plan(formula, state.catalog, state.stations)
-  state.batches.insert(name, Batch(state.batches.size(), bottle))
+  Plan { bottle, swaps } = if order.diluting is some(diluting) {
+    planning.plan_diluted(order.formula, diluting, state.catalog, state.stations)
+  } else {
+    Plan { bottle: planning.plan(order.formula, state.catalog, state.stations) }
+  }
+
+  state.batches.insert(order.batch, Batch(state.batches.size(), bottle, swaps))
 }
 
 pub fn cancel(edit state: State, name: Name) {

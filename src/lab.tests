@@ -23,6 +23,11 @@ pub fn Lab.send(edit self, line: Str, on: Int = 0) -> Text {
   reply
 }
 
+// Sends each request, and expects the reply that's paired with it.
+pub fn Lab.expect_replies(edit self, exchanges: [(Str, Str)], on: Int = 0) {
+  for (line, reply) in exchanges { expect @send(line, on) == reply }
+}
+
 fn respond(edit state: State, line: Str, connection: ConnectionId, now: Moment) -> Text {
   match protocol.parse(line) {
     :query(query) => queries.run(state, query)

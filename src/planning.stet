@@ -1,8 +1,12 @@
 // Turns a chemist's formula into ingredients that the stations can pour.
+part diluting
+
 import ./bottles { Bottle, Tolerance }
+import ./dilutions { Dilutions }
 import ./materials { Catalog, FineWeight }
 import ./rejection { Rejection }
 import ./stations { Stations }
+import ./swaps { Mix, Swap }
 import ./units { Amount, Name, Weight }
 
 pub data Formula { amounts: List<(Name, Amount)>, limit: Amount, tolerance: Tolerance }
@@ -18,33 +22,51 @@ pub fn plan(formula: Formula, catalog: Catalog, stations: Stations) -> Bottle {
   // A formula is never refused for want of something that could be made from its components.
   claim if fails Rejection.unpourable(material, _) { not catalog.is_premix(material) }
 
+  shares = expand(formula, catalog, stations, lacking: Set())
+  if unpourable_in(shares, formula, stations).first() is some((material, weight)) {
+    fail Rejection.unpourable(material, weight)
+  }
+
+  new_bottle(shares, formula)
+}
+
+// Returns a formula's ingredients. Only a raw one may be more or less than the stations can supply,
+// and none is a premix that's `lacking`.
+fn expand(
+  formula: Formula,
+  catalog: Catalog,
+  stations: Stations,
+  take lacking: Set<Name>,
+) -> List<(Name, Weight)> {
   total = Weight.of(formula.amounts.sum(it => it.1)) else fail Rejection.overflow
   if total > formula.limit { fail Rejection.overflow }
 
   // Rounding can leave a premix with a share that the stations just fail to supply. The formula is
   // then worked out again, with that premix expanded too.
-  var lacking = Set<Name>()
   loop {
     shares = share_out(formula, total, catalog, (material, exact) => {
       not lacking.has(material)
         and stations.can_supply(material, exact.to_int(:half_up), formula.tolerance)
     })
 
-    unpourable = shares.filter(it => not stations.can_supply(it.0, it.1, formula.tolerance))
+    unpourable = unpourable_in(shares, formula, stations)
     premixes = unpourable.map(it => it.0).filter(it => catalog.is_premix(it))
-    if not premixes.is_empty() {
-      lacking.extend(premixes)
-      continue
-    }
-
-    if unpourable.first() is some((material, weight)) {
-      fail Rejection.unpourable(material, weight)
-    }
-
-    amounts = shares.map(((material, weight)) => (material, Amount(weight)))
-    return Bottle.plan(amounts, formula.limit, formula.tolerance)
-      else panic("the total is within the limit")
+    if premixes.is_empty() { return shares }
+    lacking.extend(premixes)
   }
+}
+
+fn unpourable_in(
+  shares: [(Name, Weight)],
+  formula: Formula,
+  stations: Stations,
+) -> List<(Name, Weight)> {
+  shares.filter(it => not stations.can_supply(it.0, it.1, formula.tolerance))
+}
+
+fn new_bottle(shares: [(Name, Weight)], formula: Formula) -> Bottle {
+  amounts = shares.map(((material, weight)) => (material, Amount(weight)))
+  Bottle.plan(amounts, formula.limit, formula.tolerance) else panic("the total is within the limit")
 }
 
 // Expands a formula, and divides its total among the ingredients in whole milligrams.

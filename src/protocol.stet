@@ -1,8 +1,8 @@
 // Parses a line into a request. README.md lists the commands.
 import ./bottles { Tolerance }
-import ./dispatch { Report, Weighed }
+import ./dispatch { Order, Report, Weighed }
 import ./materials { Component, Parts, Recipe, Strength }
-import ./planning { Formula }
+import ./planning { Diluting, Formula }
 import ./rejection { Rejection }
 import ./stations { Kind, Station }
 import ./units { Amount, Name, Percent, Weight }
@@ -22,7 +22,7 @@ pub type Command =
   | define(material: Name, recipe: Recipe)
   | register(Station)
   | set_stock(material: Name, weight: Weight)
-  | enqueue(batch: Name, formula: Formula)
+  | enqueue(Order)
   | cancel(batch: Name)
   | acknowledge(Report)
 
@@ -43,11 +43,11 @@ pub fn parse(line: [u8]) -> Request {
       precision: parse_amount(precision),
     }))
     ["STOCK", material, weight] => :command(:set_stock(parse_name(material), parse_weight(weight)))
-    ["QUEUE", name, limit, tolerance, ..] => :command(:enqueue(parse_name(name), Formula {
-      limit: parse_amount(limit),
-      tolerance: parse_tolerance(tolerance),
-      amounts: parse_pairs(words[4..], (material, amount) => (material, parse_amount(amount))),
+    ["QUEUE", name, limit, tolerance, ..] => :command(:enqueue(Order {
+      batch: parse_name(name),
+      formula: parse_formula(limit, tolerance, words[4..]),
     }))
+    ["DILUTE", ..] => :command(:enqueue(parse_diluted_order(words[1..])))
     ["CANCEL", name] => :command(:cancel(parse_name(name)))
     ["NEXT"] => :next(0s)
     ["NEXT", seconds] => :next(parse_wait(seconds))
@@ -68,7 +68,24 @@ pub fn parse(line: [u8]) -> Request {
 
 fn is_command(word: Str) -> Bool {
   word is "MATERIAL" | "BLEND" | "DILUTION" | "SHOW" | "STATION" | "STOCK" | "INVENTORY" | "QUEUE"
-    | "BATCHES" | "RECORD" | "NEXT" | "DONE" | "WEIGHED" | "CANCEL" | "HISTORY"
+    | "BATCHES" | "RECORD" | "NEXT" | "DONE" | "WEIGHED" | "CANCEL" | "HISTORY" | "DILUTE"
+}
+
+fn parse_formula(limit: Str, tolerance: Str, amounts: [Str]) -> Formula {
+  Formula {
+    limit: parse_amount(limit),
+    tolerance: parse_tolerance(tolerance),
+    amounts: parse_pairs(amounts, (material, amount) => (material, parse_amount(amount))),
+  }
+}
+
+fn parse_diluted_order(words: [Str]) -> Order {
+  [name, limit, tolerance, solvent, least, ..] = words else fail Rejection.args
+  Order {
+    batch: parse_name(name),
+    formula: parse_formula(limit, tolerance, words[5..]),
+    diluting: Diluting { solvent: parse_name(solvent), least: parse_weight(least) },
+  }
 }
 
 fn parse_report(weighed: Weighed, batch: Str, step: Str, weight: Str) -> Report {

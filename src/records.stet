@@ -14,6 +14,8 @@ pub fn lines(state: State, name: Name) -> List<Text> {
     "bottle ordered {bottle.ordered_size} size {bottle.size} contents {bottle.contents()}"
       + " limit {bottle.limit} tolerance {bottle.tolerance.text().without_trailing_zeros()}",
   ]
+  for swap in batch.swaps { record.push("swap {swap.material} {swap.dilution}") }
+
   for ingredient in bottle.ingredients {
     target = bottle.target(ingredient)
     record.push(

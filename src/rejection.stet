@@ -11,6 +11,7 @@ pub type Rejection =
   | unregistered  // Only a station may send this, and the connection doesn't speak for one.
   | overflow  // The formula weighs more than the bottle's limit.
   | unpourable(Name, Weight)  // Stations that are precise enough don't have this in stock.
+  | solvent(Int)  // The swaps that a formula needs take this many more mg of solvent than it has.
   | step  // This station wasn't given such a step.
   | stale  // The batch is no longer waiting for that step.
   | coarse  // The station has changed to a scale that's too coarse for that step.
@@ -29,6 +30,7 @@ pub fn Rejection.reply(self) -> Text {
     :unregistered => "ERR unregistered"
     :overflow => "ERR overflow"
     :unpourable(material, weight) => "ERR unpourable {material} {weight}"
+    :solvent(shortfall) => "ERR solvent {shortfall}"
     :ended => "ERR ended"
     :step => "ERR step"
     :stale => "ERR stale"

@@ -1,0 +1,173 @@
+// Swaps dilutions into an expanded formula, before it's rounded.
+import ./dilutions { Dilution, Dilutions }
+import ./materials { Catalog, FineWeight }
+import ./reals { Real }
+import ./rejection { Rejection }
+import ./rounding
+import ./units { Amount, Name, Weight }
+
+// An ingredient of the expanded formula, and what's poured in its place.
+pub data Swap { material: Name, dilution: Name }
+
+// A formula's shares, in milligrams.
+pub type Mix {
+  solvent: Name,
+  shares: Map<Name, Real>,     // of every ingredient but the solvent
+  poured_as: Map<Name, Name>,  // for each ingredient of the expanded formula
+  balance: Balance,
+}
+
+// The neat solvent is what's been put in, less what's been taken out. The two are kept apart, so
+// that when they cancel, what's left isn't just their rounding errors.
+data Balance { put_in: Real, taken_out: Real = Real(0) }
+
+// Returns none if more has been taken than there was.
+fn Balance.left(self) -> Real? { @put_in.minus(@taken_out) }
+
+// In whole milligrams, rounded up.
+fn Balance.shortfall(self) -> Int {
+  missing = @taken_out.minus(@put_in) else panic("the solvent is short")
+  nearest = fine_weight(missing).to_int(:half_up)
+  if @taken_out.exceeds(@put_in.plus(Real(nearest))) { nearest + 1 } else { nearest }
+}
+
+fn fine_weight(share: Real) -> FineWeight {
+  share.to_fine_weight() else panic("a formula's ingredients are at most a tonne each")
+}
+
+// Returns none for more than a tonne.
+fn nearest_weight(share: Real) -> Weight? {
+  Weight.of((try share.to_fine_weight()).to_int(:half_up))
+}
+
+// `ingredients` are what the formula's amounts were expanded into. Their shares are worked out
+// again, since a weak dilution would magnify the millionths that an expansion rounds to.
+pub fn Mix.new(
+  amounts: [(Name, Amount)],
+  ingredients: [Name],
+  solvent: Name,
+  catalog: Catalog,
+) -> Mix {
+  poured_as = Map.of(ingredients, it => (it, it))
+  var shares = Map<Name, Real>()
+  for (material, amount) in amounts { add_share(edit shares, material, Real(amount)) }
+
+  for name in reverse catalog.names_in_order() {
+    if poured_as.has(name) { continue }
+    share = shares.swap_remove(name) else continue
+    recipe = catalog.recipe(name)
+    part = share.over(Real(recipe.sum(it => it.parts)))
+    for it in recipe {
+      add_share(edit shares, it.material, part.times(Real(it.parts)))
+    }
+  }
+
+  balance = Balance { put_in: shares.swap_remove(solvent) else Real(0) }
+  Mix { solvent, shares, poured_as, balance }
+}
+
+fn add_share(edit shares: Map<Name, Real>, material: Name, share: Real) {
+  edit sum = shares.get_or_insert(material, Real(0))
+  sum = sum.plus(share)
+}
+
+// Returns the ingredients in whole milligrams, without solvent that comes to none. Swaps move the
+// spare milligrams about, so a share that was judged to be pourable is kept so where it can be.
+pub fn Mix.round(
+  self,
+  total: Weight,
+  can_supply: fn(Name, Weight) -> Bool,
+) -> List<(Name, Weight)> {
+  left = @balance.left() else panic("no swap is kept that takes more solvent than there is")
+  shares = @shares.map((material, share) => (material, fine_weight(share)))
+    + [(@solvent, fine_weight(left))]
+  has_sound_solvent = @leaves_pourable_solvent(@balance, 0, can_supply)
+  weights = rounding.round(shares, total, (material, weight) => {
+    if material == @solvent and not has_sound_solvent { return false }
+    if material == @solvent and weight == 0 { return true }
+    Weight.of(weight) is some(whole) and can_supply(material, whole)
+  })
+
+  weights.filter(it => it.0 != @solvent or it.1 > 0)
+}
+
+// Whether there would be no neat solvent, or at least `least` that can be supplied.
+fn Mix.leaves_pourable_solvent(
+  self,
+  balance: Balance,
+  least: Weight,
+  can_supply: fn(Name, Weight) -> Bool,
+) -> Bool {
+  weight = nearest_weight(balance.left() else return false) else return false
+  weight == 0 or (weight >= least and can_supply(@solvent, weight))
+}
+
+// In order of name.
+pub fn Mix.swaps(self) -> List<Swap> {
+  @poured_as
+    .map((material, dilution) => Swap { material, dilution })
+    .filter(it => it.dilution != it.material)
+    .sorted_by(it => it.material[..])
+}
+
+// ## One swap
+
+// What a swap would leave. The dilution's share includes any that it already had.
+data Outcome { dilution: Dilution, share: Real, weight: Weight, balance: Balance }
+
+// Returns none if there would be over a tonne of the dilution.
+fn Mix.outcome(self, ingredient: Name, dilution: Dilution, dilutions: Dilutions) -> Outcome? {
+  replaced = @shares.get(ingredient) else panic("only an ingredient is swapped")
+  added = replaced.times(dilutions.strength(ingredient)).over(dilution.strength)
+  share = added.plus(@shares.get(dilution.name) else Real(0))
+  weight = try nearest_weight(share)
+  balance = Balance {
+    put_in: @balance.put_in.plus(replaced),
+    taken_out: @balance.taken_out.plus(added),
+  }
+
+  Outcome { dilution, share, weight, balance }
+}
+
+fn Mix.replace(edit self, ingredient: Name, outcome: Outcome) {
+  _ = @shares.swap_remove(ingredient)
+  @shares[outcome.dilution.name] = outcome.share
+  @balance = outcome.balance
+  for _, edit poured in @poured_as {
+    if poured == ingredient { poured = outcome.dilution.name }
+  }
+}
+
+// ## Choosing swaps
+
+// Gives each of these raw materials, apart from the solvent, the strongest dilution that can be
+// supplied. Each comes with the weight that can't be.
+pub fn Mix.dilute_unpourable(
+  edit self,
+  unpourable: [(Name, Weight)],
+  dilutions: Dilutions,
+  can_supply: fn(Name, Weight) -> Bool,
+) {
+  for (material, weight) in unpourable {
+    if material == @solvent { continue }
+    outcome = @strongest_swap(material, dilutions, can_supply)
+      else fail Rejection.unpourable(material, weight)
+    @replace(material, outcome)
+  }
+
+  if @balance.left() is none { fail Rejection.solvent(@balance.shortfall()) }
+}
+
+fn Mix.strongest_swap(
+  self,
+  material: Name,
+  dilutions: Dilutions,
+  can_supply: fn(Name, Weight) -> Bool,
+) -> Outcome? {
+  for dilution in dilutions.weaker_than(material) {
+    outcome = @outcome(material, dilution, dilutions) else continue
+    if can_supply(dilution.name, outcome.weight) { return outcome }
+  }
+
+  none
+}

@@ -24,6 +24,12 @@ pub fn plan_diluted(
     (material, weight) => stations.can_supply(material, weight, formula.tolerance),
   )
 
+  mix.dilute_small(
+    diluting.least,
+    dilutions,
+    (material, weight) => stations.can_supply(material, weight, formula.tolerance),
+  )
+
   shares = mix.round(
     formula.amounts.sum(it => it.1),
     (material, weight) => stations.can_supply(material, weight, formula.tolerance),

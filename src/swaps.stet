@@ -110,6 +110,10 @@ pub fn Mix.swaps(self) -> List<Swap> {
     .sorted_by(it => it.material[..])
 }
 
+fn Mix.share_of(self, ingredient: Name) -> Real {
+  @shares.get(ingredient) else panic("an ingredient is only swapped out in its own turn")
+}
+
 // ## One swap
 
 // What a swap would leave. The dilution's share includes any that it already had.
@@ -117,7 +121,7 @@ data Outcome { dilution: Dilution, share: Real, weight: Weight, balance: Balance
 
 // Returns none if there would be over a tonne of the dilution.
 fn Mix.outcome(self, ingredient: Name, dilution: Dilution, dilutions: Dilutions) -> Outcome? {
-  replaced = @shares.get(ingredient) else panic("only an ingredient is swapped")
+  replaced = @share_of(ingredient)
   added = replaced.times(dilutions.strength(ingredient)).over(dilution.strength)
   share = added.plus(@shares.get(dilution.name) else Real(0))
   weight = try nearest_weight(share)
@@ -170,4 +174,48 @@ fn Mix.strongest_swap(
   }
 
   none
+}
+
+// Gives each ingredient that's under `least` one turn to be swapped, smallest first.
+pub fn Mix.dilute_small(
+  edit self,
+  least: Weight,
+  dilutions: Dilutions,
+  can_supply: fn(Name, Weight) -> Bool,
+) {
+  turns = @shares.keys()
+    .filter(it => @is_under(it, least))
+    .sorted_by(it => (fine_weight(@share_of(it)), it[..]))
+  for ingredient in turns {
+    // An earlier swap may have added to it.
+    if not @is_under(ingredient, least) { continue }
+    if @swap_toward(least, ingredient, dilutions, can_supply) is some(outcome) {
+      @replace(ingredient, outcome)
+    }
+  }
+}
+
+fn Mix.is_under(self, ingredient: Name, least: Weight) -> Bool {
+  fine_weight(@share_of(ingredient)).to_int(:half_up) < least
+}
+
+// Returns the swap for the strongest dilution that reaches `least`, or failing that the weakest.
+fn Mix.swap_toward(
+  self,
+  least: Weight,
+  ingredient: Name,
+  dilutions: Dilutions,
+  can_supply: fn(Name, Weight) -> Bool,
+) -> Outcome? {
+  var weakest: Outcome? = none
+  for dilution in dilutions.weaker_than(ingredient) {
+    outcome = @outcome(ingredient, dilution, dilutions) else continue
+    is_allowed = can_supply(dilution.name, outcome.weight)
+      and @leaves_pourable_solvent(outcome.balance, least, can_supply)
+    if not is_allowed { continue }
+    if outcome.weight >= least { return outcome }
+    if weakest?.dilution.strength.exceeds(dilution.strength) else true { weakest = outcome }
+  }
+
+  weakest
 }

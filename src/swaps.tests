@@ -123,3 +123,64 @@ test "a request to dilute is told what's wrong with it" {
     expect outcome_of("DILUTE {words}") == reply
   }
 }
+
+// ## Small pours
+
+test "a small pour gets the strongest dilution that reaches the least, or else the weakest" {
+  expect diluted("50 {trial}") == "rose-10 50, dpg 3950, hedione 6000, swap rose rose-10"
+  expect diluted("{each(51, 1_000)} {trial}")
+    == "rose-1 500, dpg 3500, hedione 6000, swap rose rose-1"
+  expect diluted("200 rose-10 60 dpg 9940") == "rose-1 600, dpg 9400, swap rose-10 rose-1"
+}
+
+test "a small pour's swap has to leave no solvent, or at least the least that can be supplied" {
+  both = "swap musk musk-20, swap rose rose-10"
+  formula = "200 rose 60 musk 20 dpg"
+  expect diluted("{formula} 820") == "musk-20 100, dpg 200, rose-10 600, {both}"
+  expect diluted("{formula} 620") == "musk-20 100, rose-10 600, {both}"
+  expect diluted("{formula} 819") == "rose 60, musk-20 100, dpg 739, swap musk musk-20"
+  expect diluted("{formula} 619") == "rose 60, musk-20 100, dpg 539, swap musk musk-20"
+
+  // Only a weaker dilution leaves as little solvent as there is in stock.
+  expect diluted("200 rose 60 dpg 6940", ["STOCK dpg 1000"])
+    == "dpg 1000, rose-1 6000, swap rose rose-1"
+}
+
+test "the smallest pour has the first call on the solvent, and ties go by name" {
+  stock = ["STOCK musk 50000"]
+  expect diluted("200 rose 60 musk 100 dpg 800", stock)
+    == "musk 100, dpg 260, rose-10 600, swap rose rose-10"
+  expect diluted("200 rose 60 musk 100 dpg 1500", stock)
+    == "musk-20 500, dpg 560, rose-10 600, swap musk musk-20, swap rose rose-10"
+  expect diluted("200 rose 60 musk 60 dpg 800", stock)
+    == "rose 60, musk-20 300, dpg 560, swap musk musk-20"
+}
+
+test "an ingredient that a swap has brought up to the least stays" {
+  expect diluted("700 rose 60 rose-10 100 dpg 9840") == "rose-10 700, dpg 9300, swap rose rose-10"
+}
+
+test "a swap line names what's finally poured, even if that was itself replaced" {
+  expect diluted("200 rose 2 rose-10 100 dpg 9898")
+    == "rose-1 1200, dpg 8800, swap rose rose-1, swap rose-10 rose-1"
+  expect diluted("200 rose 60 rose-10 50 dpg 9890")
+    == "rose-1 500, rose-10 600, dpg 8900, swap rose rose-10, swap rose-10 rose-1"
+}
+
+test "of equal strengths, the first by name is both the strongest and the weakest" {
+  twins = ["BLEND a rose-5 1 dpg 4", "BLEND z rose 1 dpg 99", "STOCK a 9000", "STOCK z 9000"]
+  expect diluted("{each(51, 1_000)} rose 5 dpg 9995", twins) == "a 500, dpg 9500, swap rose a"
+  expect diluted("1000 z 500 dpg 9500", twins) == "z 500, dpg 9500"
+}
+
+test "the solvent and other premixes are never swapped" {
+  setup = ["STOCK accord 900", "DILUTION accord-10 accord 10 dpg", "STOCK accord-10 9000"]
+  expect diluted("200 accord 60 dpg 9940", setup) == "accord 60, dpg 9940"
+  expect diluted("200 hedione 9940 dpg 60") == "dpg 60, hedione 9940"
+}
+
+test "a share is compared with the least to the nearest milligram" {
+  setup = ["BLEND tenth rose 1 hedione 9"]
+  expect not diluted("100 tenth 995 dpg 5000", setup).contains("swap")
+  expect diluted("100 tenth 994 dpg 5000", setup).ends_with("swap rose rose-10")
+}

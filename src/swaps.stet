@@ -144,9 +144,20 @@ fn Mix.replace(edit self, ingredient: Name, outcome: Outcome) {
 
 // ## Choosing swaps
 
-// Gives each of these raw materials, apart from the solvent, the strongest dilution that can be
-// supplied. Each comes with the weight that can't be.
-pub fn Mix.dilute_unpourable(
+// `unpourable` has the raw materials that can't be supplied, each with its weight.
+pub fn Mix.dilute(
+  edit self,
+  unpourable: [(Name, Weight)],
+  least: Weight,
+  dilutions: Dilutions,
+  can_supply: fn(Name, Weight) -> Bool,
+) {
+  @dilute_unpourable(unpourable, dilutions, can_supply)
+  @dilute_small(least, dilutions, can_supply)
+}
+
+// Gives each, apart from the solvent, the strongest dilution that can be supplied.
+fn Mix.dilute_unpourable(
   edit self,
   unpourable: [(Name, Weight)],
   dilutions: Dilutions,
@@ -177,7 +188,7 @@ fn Mix.strongest_swap(
 }
 
 // Gives each ingredient that's under `least` one turn to be swapped, smallest first.
-pub fn Mix.dilute_small(
+fn Mix.dilute_small(
   edit self,
   least: Weight,
   dilutions: Dilutions,

@@ -184,3 +184,78 @@ test "a share is compared with the least to the nearest milligram" {
   expect not diluted("100 tenth 995 dpg 5000", setup).contains("swap")
   expect diluted("100 tenth 994 dpg 5000", setup).ends_with("swap rose rose-10")
 }
+
+// ## Rounding
+
+test "a swap goes by the exact share, however small the trace and weak the dilution" {
+  setup = [
+    "BLEND trace rose 1 hedione 299999999",
+    "BLEND faint trace 1 hedione 999999",
+    "DILUTION ppm rose 0.0001 dpg",
+    "DILUTION ppt ppm 0.0001 dpg",
+    "DILUTION ppq ppt 0.1 dpg",
+    "STOCK ppq 9000",
+  ]
+  expect diluted("0 faint 1000 dpg 9000", setup)
+    == "hedione 1000, ppq 3333, dpg 5667, swap rose ppq"
+}
+
+test "the solvent's shortfall is exact, and rounded up" {
+  setup = ["BLEND thirds rose 1 musk 2", "BLEND rose-99 rose 999999999 dpg 1"]
+  expect diluted("0 thirds 30 dpg 170", setup)
+    == "musk-20 100, rose-10 100, swap musk musk-20, swap rose rose-10"
+  expect diluted("0 thirds 100 dpg 566", setup) == "ERR solvent 1"
+  expect diluted("0 thirds 100 dpg 565", setup) == "ERR solvent 2"
+  expect diluted("0 rose 100", setup + ["STOCK rose 0", "STOCK rose-99 900"]) == "ERR solvent 1"
+}
+
+test "solvent that comes to 0 mg is left out, and its fraction goes to another ingredient" {
+  // That's 100.35 mg of rose-x, 200.25 of musk-x and 0.4 of dpg.
+  setup = [
+    "BLEND rose-x rose 1000 dpg 9035",
+    "BLEND musk-x musk 10000 dpg 10025",
+    "STOCK rose-x 900",
+    "STOCK musk-x 900",
+    "STOCK rose-10 0",
+  ]
+  expect diluted("0 rose 10 musk 100 dpg 191", setup)
+    == "rose-x 101, musk-x 200, swap musk musk-x, swap rose rose-x"
+}
+
+test "a swap doesn't take the spare milligram that another ingredient needs" {
+  // The hedione is 49.6 mg, and can only be poured as 50. The others are 576.75 and 869.65.
+  setup = [
+    "BLEND edgy hedione 2 rose 3 dpg 15",
+    "BLEND rose-x rose 7440 dpg 50235",
+    "STOCK rose-x 900",
+  ]
+  expect outcome_of("QUEUE t 15000 2 edgy 496 dpg 1000", setup) == "hedione 50, rose 74, dpg 1372"
+  expect diluted("100 edgy 496 dpg 1000", setup)
+    == "hedione 50, rose-x 577, dpg 869, swap rose rose-x"
+}
+
+test "when two swaps need the same spare milligram, one gets a weaker dilution" {
+  // Either would come to 49.5 mg.
+  setup = ["BLEND rose-x rose 10 dpg 89", "BLEND musk-x musk 10 dpg 89", "STOCK rose-10 0"]
+  stock = ["STOCK rose-x 900", "STOCK musk-x 900", "DILUTION musk-1 musk 1 dpg", "STOCK musk-1 900"]
+  expect diluted("0 rose 5 musk 5 dpg 1000", setup[..] + stock)
+    == "musk-x 50, dpg 460, rose-1 500, swap musk musk-x, swap rose rose-1"
+}
+
+test "a formula that QUEUE accepts goes unswapped if its swaps would make it unpourable" {
+  // The hedione and the iris are 49.45 mg each. With both swaps, there's only one spare milligram.
+  setup = [
+    "MATERIAL iris",
+    "BLEND mix hedione 4945 iris 4945 rose 6040 musk 6040 dpg 200030",
+    "STOCK iris 900",
+    "STOCK musk 900",
+  ]
+  unswapped = "hedione 50, iris 50, musk 60, rose 60, dpg 2000"
+  expect outcome_of("QUEUE t 15000 2 mix 2220", setup) == unswapped
+  expect diluted("100 mix 2220", setup) == unswapped
+}
+
+test "with nothing to swap, a tie in the rounding goes as it does for QUEUE" {
+  setup = ["BLEND thirds {each("rose 1 dpg 1 hedione 1", "dpg 1 hedione 1 rose 1")}"]
+  expect diluted("0 thirds 3001", setup) == outcome_of("QUEUE t 15000 2 thirds 3001", setup)
+}

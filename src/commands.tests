@@ -754,6 +754,8 @@ test "every command has an answer for extreme numbers" {
         "STATION bench hand {first}",
         "QUEUE x {first} {second} rose {first}",
         "QUEUE x 1000000000 {first} musk-10 {second} rose {second}",
+        "DILUTE x 1000000000 {first} dpg {second} musk {first} dpg {second}",
+        "PREVIEW x {first} 50 dpg {first} musk-10 {second}",
         "DONE t {first} {second}",
         "DONE t 2 {second}",
       ] {

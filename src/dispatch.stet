@@ -15,6 +15,11 @@ const max_open_batches = 1_000
 pub data Order { batch: Name, formula: Formula, diluting: Diluting? = none }
 
 pub fn enqueue(edit state: State, order: Order) {
+  state.batches.insert(order.batch, batch_for(state, order))
+}
+
+// Returns the batch that an order would add to the queue.
+pub fn batch_for(state: State, order: Order) -> Batch {
   if state.batches.has(order.batch) { fail Rejection.exists(order.batch) }
   if state.open_batches().count() >= max_open_batches { fail Rejection.full("batches") }
   Plan { bottle, swaps } = if order.diluting is some(diluting) {
@@ -23,7 +28,7 @@ pub fn enqueue(edit state: State, order: Order) {
     Plan { bottle: planning.plan(order.formula, state.catalog, state.stations) }
   }
 
-  state.batches.insert(order.batch, Batch(state.batches.size(), bottle, swaps))
+  Batch(state.batches.size(), bottle, swaps)
 }
 
 pub fn cancel(edit state: State, name: Name) {

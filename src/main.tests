@@ -70,6 +70,32 @@ fn pour_on_coarse_scale() {
   expect send("big", "DONE t 1 10000") == "OK ready 10100"
 }
 
+// Gives m1 what it needs to pour a trace of rose from its dilution.
+fn stock_a_dilution() {
+  add_machine("m1")
+  for request in [
+    "MATERIAL dpg",
+    "DILUTION rose-10 rose 10 dpg",
+    "STOCK dpg 10000",
+    "STOCK rose-10 10000",
+  ] {
+    expect send("m1", request) == "OK"
+  }
+}
+
+const trace_order = "t 15000 2 dpg 0 rose 5 dpg 3995"
+
+test "a preview gives a waiting station nothing to do" {
+  with_server(() => {
+    stock_a_dilution()
+    expect send("m1", "NEXT 60") == ""
+    expect send("chemist", "PREVIEW {trace_order}").contains("\nswap rose rose-10\n")
+    expect receive("m1") == ""
+    expect send("chemist", "DILUTE {trace_order}") == "OK"
+    expect receive("m1") == "POUR t 1 rose-10 50"
+  })
+}
+
 test "a waiting station gets a batch when it's queued, or IDLE when its time is up" {
   with_server(() => {
     add_machine("m1")
@@ -193,6 +219,15 @@ test "when stations ask at once, only one gets a check" {
   })
 }
 
+test "when chemists dilute the same batch at once, only one queues it" {
+  with_server(() => {
+    stock_a_dilution()
+    replies =
+      simulate(only: [], () => tasks.map(["ann", "bo"], it => send(it, "DILUTE {trace_order}")))
+    expect replies.sorted() == ["ERR exists t", "OK"]
+  })
+}
+
 // ## Failures
 
 test "a pour that can't be saved is never sent" {
@@ -307,5 +342,20 @@ test "whatever fails, a check that's sent again sets the offset once" {
     expect send("again", "WEIGHED t 2 10020") == "OK ready 10100"
     expect send("again", "RECORD t").contains("\noffset 20\n")
     expect send("again", "NEXT") == "POUR t 3 rose 100"
+  })
+}
+
+test "whatever fails, a diluted batch is saved with the swaps that its preview showed" {
+  with_server(() => {
+    stock_a_dilution()
+    preview = send("chemist", "PREVIEW {trace_order}")
+    first = simulate(() => send("chemist", "DILUTE {trace_order}"))
+    second = send("again", "DILUTE {trace_order}")
+    expect second == "ERR exists t" or (second == "OK" and first != "OK")
+
+    power_loss()
+    start([])
+    expect send("later", "RECORD t") == preview and preview.contains("\nswap rose rose-10\n")
+    expect send("later", "PREVIEW {trace_order}") == "ERR exists t"
   })
 }

@@ -16,6 +16,7 @@ pub type Query =
   | inventory(station: Name)
   | batches
   | record(batch: Name)
+  | preview(Order)
   | history(batch: Name, after: Int)
 
 pub type Command =
@@ -57,6 +58,7 @@ pub fn parse(line: [u8]) -> Request {
       :command(:acknowledge(parse_report(:bottle, batch, step, weight)))
     ["BATCHES"] => :query(:batches)
     ["RECORD", name] => :query(:record(parse_name(name)))
+    ["PREVIEW", ..] => :query(:preview(parse_diluted_order(words[1..])))
     ["HISTORY", name] => :query(:history(parse_name(name), 0))
     ["HISTORY", name, after] => :query(:history(parse_name(name), parse_number(after, "step")))
     ["INVENTORY", name] => :query(:inventory(parse_name(name)))
@@ -68,7 +70,7 @@ pub fn parse(line: [u8]) -> Request {
 
 fn is_command(word: Str) -> Bool {
   word is "MATERIAL" | "BLEND" | "DILUTION" | "SHOW" | "STATION" | "STOCK" | "INVENTORY" | "QUEUE"
-    | "BATCHES" | "RECORD" | "NEXT" | "DONE" | "WEIGHED" | "CANCEL" | "HISTORY" | "DILUTE"
+    | "BATCHES" | "RECORD" | "NEXT" | "DONE" | "WEIGHED" | "CANCEL" | "HISTORY"
 }
 
 fn parse_formula(limit: Str, tolerance: Str, amounts: [Str]) -> Formula {

@@ -1,4 +1,5 @@
 // The commands that only read.
+import ./dispatch
 import ./protocol { Query }
 import ./records
 import ./rejection { Rejection }
@@ -13,7 +14,8 @@ pub fn run(state: State, query: Query) -> Text {
     :inventory(station) =>
       listing(state.stations.inventory(station).map((material, amount) => "{material} {amount}"))
     :batches => listing(state.open_batches().map(row => "{row.key()} {row.value().status.name}"))
-    :record(name) => listing(records.lines(state, name))
+    :record(name) => listing(records.lines(state, name, state.batch(name)))
+    :preview(order) => listing(records.lines(state, order.batch, dispatch.batch_for(state, order)))
     :history(name, after) => {
       if not state.batches.has(name) { fail Rejection.missing(name) }
       page = state.steps.all().under(name).after((name, after)).limit(history_page_size)

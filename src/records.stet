@@ -1,13 +1,12 @@
 // The record of a batch's composition.
-import ./batches { Delivery }
+import ./batches { Batch, Delivery }
 import ./bottles { Bottle }
 import ./dispatch
 import ./materials { Catalog, FineWeight }
 import ./state { State }
 import ./units { Name, Percent }
 
-pub fn lines(state: State, name: Name) -> List<Text> {
-  batch = state.batch(name)
+pub fn lines(state: State, name: Name, batch: Batch) -> List<Text> {
   bottle = batch.bottle
   var record: List<Text> = [
     "batch {name} {batch.status.name}",

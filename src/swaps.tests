@@ -19,12 +19,15 @@ const shelf: List<Str> = [
   "STOCK musk-20 50000",
 ]
 
-// Returns the targets and the swaps of the batch that a request queues, or its refusal.
+// Returns the targets and the swaps of the batch that a request queues, or its refusal. A DILUTE
+// has to do what its preview showed.
 fn outcome_of(request: Str, setup: [Str] = []) -> Text {
   var lab = Lab(shelf + setup)
+  preview = request.strip_prefix("DILUTE").map(words => lab.send("PREVIEW{words}"))
   reply = lab.send(request)
+  record = if reply == "OK" { lab.send("RECORD t") } else { reply }
+  expect preview is none or preview == record
   if reply != "OK" { return reply }
-  record = lab.send("RECORD t")
   targets = record.lines().filter_map(line => {
     ["ingredient", material, "target", target, ..] = line.words().list() else return none
     "{material} {target}"
@@ -56,9 +59,11 @@ test "a trace is poured from its dilution, as an ordinary ingredient" {
   var lab = Lab(shelf)
   lab.expect_replies([
     ("QUEUE t 15000 2 {trial}", "ERR unpourable rose 5"),
+    ("PREVIEW t 15000 2 dpg 0 {trial}", trial_record),
+    ("BATCHES", "OK 0"),
     ("DILUTE t 15000 2 dpg 0 {trial}", "OK"),
     ("RECORD t", trial_record),
-    ("DILUTE t 15000 2 dpg 0 {trial}", "ERR exists t"),
+    ("{each("DILUTE", "PREVIEW")} t 15000 2 dpg 0 {trial}", "ERR exists t"),
     ("NEXT", "POUR t 1 rose-10 50"),
     ("DONE t 1 55", "OK ready 11000"),
     ("NEXT", "POUR t 2 dpg 4345"),

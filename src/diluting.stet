@@ -31,29 +31,52 @@ fn plan_swaps(formula: Formula, diluting: Diluting, catalog: Catalog, stations: 
 
   // Rounding can leave a material with a weight that the stations just fail to supply. The formula
   // is then worked out again, without that material.
-  var lacking = Map<Name, Weight>()
+  var shelf = Shelf { tolerance: formula.tolerance }
   loop {
-    expanded = expand(formula, catalog, stations, Set.of(lacking.keys()))
-      .map(((material, weight)) => (material, lacking.get(material) else weight))
+    expanded = expand(formula, catalog, stations, Set.of(shelf.lacking.keys()))
+      .map(((material, weight)) => (material, shelf.lacking.get(material) else weight))
     var mix = Mix(formula.amounts, expanded.map(it => it.0), solvent, catalog)
     mix.dilute(
       unpourable_in(expanded, formula, stations),
       least,
       dilutions,
-      (name, weight) => not lacking.has(name)
-        and stations.can_supply(name, weight, formula.tolerance),
+      (material, share) => shelf.offers(material, share, stations),
     )
 
     shares = mix.round(
       formula.amounts.sum(it => it.1),
-      (name, weight) => stations.can_supply(name, weight, formula.tolerance),
+      (material, weight) => stations.can_supply(material, weight, formula.tolerance),
     )
     match unpourable_in(shares, formula, stations) {
       [] => return Plan { bottle: new_bottle(shares, formula), swaps: mix.swaps() }
       [(material, weight)] if material == solvent => fail Rejection.unpourable(material, weight)
-      unpourable => for (material, weight) in unpourable {
-        if material != solvent { lacking[material] = weight }
-      }
+      unpourable => shelf.do_without(unpourable.filter(it => it.0 != solvent))
     }
   }
+}
+
+// What swaps may draw on.
+type Shelf {
+  tolerance: Tolerance,
+  supplies: Map<Name, Supply> = Map(),  // those that have been looked up so far
+  lacking: Map<Name, Weight> = Map(),   // each with the weight that rounding left it
+  retries: Size = 0,
+}
+
+fn Shelf.do_without(edit self, spoiled: [(Name, Weight)]) {
+  for (material, weight) in spoiled { @lacking[material] = weight }
+
+  @retries += 1
+}
+
+fn Shelf.offers(edit self, material: Name, share: FineWeight, stations: Stations) -> Bool {
+  if @lacking.has(material) { return false }
+  edit supply = @supplies.get_or_insert_by(material, () => stations.supply_of(material))
+
+  // There may be thousands of dilutions that rounding would spoil in turn. So after two tries, a
+  // share has to be pourable whichever way it's rounded.
+  roundings: [Round] = if @retries < 2 { [:half_up] } else { [:floor, :ceiling] }
+  roundings.all(it => {
+    Weight.of(share.to_int(it)) is some(weight) and supply.covers(weight, @tolerance)
+  })
 }

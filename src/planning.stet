@@ -5,7 +5,7 @@ import ./bottles { Bottle, Tolerance }
 import ./dilutions { Dilutions }
 import ./materials { Catalog, FineWeight }
 import ./rejection { Rejection }
-import ./stations { Stations }
+import ./stations { Stations, Supply }
 import ./swaps { Mix, Swap }
 import ./units { Amount, Name, Weight }
 

@@ -166,12 +166,34 @@ pub fn Stations.inventory_of(self, station: Name, materials: [Name]) -> Map<Name
 pub fn Stations.can_supply(self, material: Name, target: Weight, tolerance: Tolerance) -> Bool {
   var needed = target - bottles.allowance(target, tolerance)
   for row in @stock.all_with_key(it => it.material, material) {
-    registration = @registrations.get(row.key().0) else panic("only a station has stock")
-    precision = registration.precision
-    if not bottles.is_precise_enough(precision, target, tolerance) { continue }
-    needed -= row.value().amount / precision * precision
+    source = @source(row.key().0, row.value())
+    if not bottles.is_precise_enough(source.precision, target, tolerance) { continue }
+    needed -= source.in_whole_steps
     if needed <= 0 { return true }
   }
 
   false
+}
+
+// One station's stock of a material.
+data Source { precision: Amount, in_whole_steps: Weight }
+
+fn Stations.source(self, station: Name, holding: Holding) -> Source {
+  precision = @registrations.get(station)?.precision else panic("only a station has stock")
+  Source { precision, in_whole_steps: holding.amount / precision * precision }
+}
+
+// All the stock of one material, for judging many weights without looking it up each time.
+pub type Supply { sources: List<Source> }
+
+pub fn Stations.supply_of(self, material: Name) -> Supply {
+  rows = @stock.all_with_key(it => it.material, material)
+  Supply { sources: rows.map(row => @source(row.key().0, row.value())) }
+}
+
+// Gives the same answer as `Stations.can_supply`.
+pub fn Supply.covers(self, target: Weight, tolerance: Tolerance) -> Bool {
+  allowed = bottles.allowance(target, tolerance)
+  usable = @sources.sum(it => if it.precision <= allowed { Int(it.in_whole_steps) } else { 0 })
+  usable > 0 and usable >= target - allowed
 }

@@ -27,18 +27,15 @@ fn Balance.left(self) -> Real? { @put_in.minus(@taken_out) }
 // In whole milligrams, rounded up.
 fn Balance.shortfall(self) -> Int {
   missing = @taken_out.minus(@put_in) else panic("the solvent is short")
-  nearest = fine_weight(missing).to_int(:half_up)
-  if @taken_out.exceeds(@put_in.plus(Real(nearest))) { nearest + 1 } else { nearest }
+  whole = nearest(fine_weight(missing))
+  if @taken_out.exceeds(@put_in.plus(Real(whole))) { whole + 1 } else { whole }
 }
 
 fn fine_weight(share: Real) -> FineWeight {
   share.to_fine_weight() else panic("a formula's ingredients are at most a tonne each")
 }
 
-// Returns none for more than a tonne.
-fn nearest_weight(share: Real) -> Weight? {
-  Weight.of((try share.to_fine_weight()).to_int(:half_up))
-}
+fn nearest(weight: FineWeight) -> Int { weight.to_int(:half_up) }
 
 // `ingredients` are what the formula's amounts were expanded into. Their shares are worked out
 // again, since a weak dilution would magnify the millionths that an expansion rounds to.
@@ -78,28 +75,19 @@ pub fn Mix.round(
   total: Weight,
   can_supply: fn(Name, Weight) -> Bool,
 ) -> List<(Name, Weight)> {
-  left = @balance.left() else panic("no swap is kept that takes more solvent than there is")
-  shares = @shares.map((material, share) => (material, fine_weight(share)))
-    + [(@solvent, fine_weight(left))]
-  has_sound_solvent = @leaves_pourable_solvent(@balance, 0, can_supply)
+  left = fine_weight(@balance.left() else panic("no swap is kept that the solvent can't cover"))
+  shares = @shares.map((material, share) => (material, fine_weight(share))) + [(@solvent, left)]
   weights = rounding.round(shares, total, (material, weight) => {
-    if material == @solvent and not has_sound_solvent { return false }
-    if material == @solvent and weight == 0 { return true }
-    Weight.of(weight) is some(whole) and can_supply(material, whole)
+    @will_do(material, weight, can_supply)
+      and (material != @solvent or @will_do(material, nearest(left), can_supply))
   })
 
   weights.filter(it => it.0 != @solvent or it.1 > 0)
 }
 
-// Whether there would be no neat solvent, or at least `least` that can be supplied.
-fn Mix.leaves_pourable_solvent(
-  self,
-  balance: Balance,
-  least: Weight,
-  can_supply: fn(Name, Weight) -> Bool,
-) -> Bool {
-  weight = nearest_weight(balance.left() else return false) else return false
-  weight == 0 or (weight >= least and can_supply(@solvent, weight))
+fn Mix.will_do(self, material: Name, weight: Int, can_supply: fn(Name, Weight) -> Bool) -> Bool {
+  if material == @solvent and weight == 0 { return true }
+  Weight.of(weight) is some(whole) and can_supply(material, whole)
 }
 
 // In order of name.
@@ -117,14 +105,14 @@ fn Mix.share_of(self, ingredient: Name) -> Real {
 // ## One swap
 
 // What a swap would leave. The dilution's share includes any that it already had.
-data Outcome { dilution: Dilution, share: Real, weight: Weight, balance: Balance }
+data Outcome { dilution: Dilution, share: Real, weight: FineWeight, balance: Balance }
 
-// Returns none if there would be over a tonne of the dilution.
+// Returns none if that's more of the dilution than a FineWeight can hold.
 fn Mix.outcome(self, ingredient: Name, dilution: Dilution, dilutions: Dilutions) -> Outcome? {
   replaced = @share_of(ingredient)
   added = replaced.times(dilutions.strength(ingredient)).over(dilution.strength)
   share = added.plus(@shares.get(dilution.name) else Real(0))
-  weight = try nearest_weight(share)
+  weight = try share.to_fine_weight()
   balance = Balance {
     put_in: @balance.put_in.plus(replaced),
     taken_out: @balance.taken_out.plus(added),
@@ -150,7 +138,7 @@ pub fn Mix.dilute(
   unpourable: [(Name, Weight)],
   least: Weight,
   dilutions: Dilutions,
-  can_supply: fn(Name, Weight) -> Bool,
+  can_supply: fn(Name, FineWeight) -> Bool,
 ) {
   @dilute_unpourable(unpourable, dilutions, can_supply)
   @dilute_small(least, dilutions, can_supply)
@@ -161,7 +149,7 @@ fn Mix.dilute_unpourable(
   edit self,
   unpourable: [(Name, Weight)],
   dilutions: Dilutions,
-  can_supply: fn(Name, Weight) -> Bool,
+  can_supply: fn(Name, FineWeight) -> Bool,
 ) {
   for (material, weight) in unpourable {
     if material == @solvent { continue }
@@ -177,7 +165,7 @@ fn Mix.strongest_swap(
   self,
   material: Name,
   dilutions: Dilutions,
-  can_supply: fn(Name, Weight) -> Bool,
+  can_supply: fn(Name, FineWeight) -> Bool,
 ) -> Outcome? {
   for dilution in dilutions.weaker_than(material) {
     outcome = @outcome(material, dilution, dilutions) else continue
@@ -192,7 +180,7 @@ fn Mix.dilute_small(
   edit self,
   least: Weight,
   dilutions: Dilutions,
-  can_supply: fn(Name, Weight) -> Bool,
+  can_supply: fn(Name, FineWeight) -> Bool,
 ) {
   turns = @shares.keys()
     .filter(it => @is_under(it, least))
@@ -207,7 +195,7 @@ fn Mix.dilute_small(
 }
 
 fn Mix.is_under(self, ingredient: Name, least: Weight) -> Bool {
-  fine_weight(@share_of(ingredient)).to_int(:half_up) < least
+  nearest(fine_weight(@share_of(ingredient))) < least
 }
 
 // Returns the swap for the strongest dilution that reaches `least`, or failing that the weakest.
@@ -216,17 +204,33 @@ fn Mix.swap_toward(
   least: Weight,
   ingredient: Name,
   dilutions: Dilutions,
-  can_supply: fn(Name, Weight) -> Bool,
+  can_supply: fn(Name, FineWeight) -> Bool,
 ) -> Outcome? {
-  var weakest: Outcome? = none
-  for dilution in dilutions.weaker_than(ingredient) {
+  options = dilutions.weaker_than(ingredient)
+  for dilution in options {
     outcome = @outcome(ingredient, dilution, dilutions) else continue
-    is_allowed = can_supply(dilution.name, outcome.weight)
-      and @leaves_pourable_solvent(outcome.balance, least, can_supply)
-    if not is_allowed { continue }
-    if outcome.weight >= least { return outcome }
-    if weakest?.dilution.strength.exceeds(dilution.strength) else true { weakest = outcome }
+    if nearest(outcome.weight) >= least and @allows(outcome, least, can_supply) { return outcome }
+  }
+
+  // Equal strengths are met in reverse, so the first by name is kept.
+  var weakest: Outcome? = none
+  for dilution in reverse options {
+    if weakest is some(found) and dilution.strength.exceeds(found.dilution.strength) { break }
+    outcome = @outcome(ingredient, dilution, dilutions) else continue
+    if @allows(outcome, least, can_supply) { weakest = outcome }
   }
 
   weakest
+}
+
+// A small pour's swap has to leave no neat solvent, or at least `least` that can be supplied.
+fn Mix.allows(
+  self,
+  outcome: Outcome,
+  least: Weight,
+  can_supply: fn(Name, FineWeight) -> Bool,
+) -> Bool {
+  left = fine_weight(outcome.balance.left() else return false)
+  can_supply(outcome.dilution.name, outcome.weight)
+    and (nearest(left) == 0 or (nearest(left) >= least and can_supply(@solvent, left)))
 }

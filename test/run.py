@@ -8,6 +8,7 @@ import subprocess
 import time
 from concurrent.futures import ThreadPoolExecutor
 from contextlib import contextmanager
+from fractions import Fraction
 
 PORT = int(os.environ["PORT"])
 
@@ -122,10 +123,16 @@ def largest_sizes():
 
         with timed("a queue of 1,000 batches of 250 ingredients"):
             chemist.expect("QUEUE wide 1000000 1 too-wide 1000000", "ERR full ingredients")
+            terms = f"1000000000 1 {raw[0]} 1000000000"
+            chemist.expect(f"DILUTE wide {terms} too-wide 1000000", "ERR full ingredients")
+            preview = chemist.listing(f"PREVIEW deep {terms} b999 1000000000")
             chemist.expect("QUEUE deep 1000000000 1 b999 1000000000", "OK")
+            assert chemist.listing("RECORD deep") == preview
             for number in range(999):
                 chemist.expect(f"QUEUE q{number} 1000000000 1 {formula}", "OK")
             chemist.expect(f"QUEUE extra 1000000000 1 {formula}", "ERR full batches")
+            for verb in ["DILUTE", "PREVIEW"]:
+                chemist.expect(f"{verb} extra {terms} {formula}", "ERR full batches")
 
         with timed("a tonne in 250 pours, while 200 stations wait with nothing to do"):
             idle = [Client(f"STATION idle{i} machine 1", f"STOCK {raw[250]} 9") for i in range(200)]
@@ -164,6 +171,57 @@ def largest_batch_on_two_scales():
         ]
 
 
-for check in [kill_in_mid_pour, many_stations, largest_sizes, largest_batch_on_two_scales]:
+def stock_dilutions(definitions):
+    def add(number):
+        station = Client(f"STATION shelf{number} hand 1")
+        for name, recipe in definitions[number::32]:
+            station.expect(f"BLEND {name} {recipe}", "OK")
+            station.expect(f"STOCK {name} 1000000000", "OK")
+
+    with ThreadPoolExecutor(32) as pool:
+        list(pool.map(add, range(32)))
+
+
+def most_swaps():
+    names = [f"d{i:04}".ljust(64, "x") for i in range(9998)]
+    formula = " ".join(f"{name} 100" for name in names[:249]) + " dpg 999975100"
+    order = f"t 1000000000 2 dpg 1000000000 {formula}"
+    with server("swaps"):
+        chemist = Client("MATERIAL dpg", "MATERIAL rose", "STATION bench hand 1")
+        chemist.expect("STOCK dpg 1000000000", "OK")
+        stock_dilutions([(name, f"rose 1 dpg {i + 1}") for i, name in enumerate(names)])
+        with timed("249 small pours, each with 10,000 dilutions that won't do"):
+            assert len(chemist.listing(f"PREVIEW {order}")) == 2 + 250
+
+        order = f"t 1000000000 2 dpg 100000000 {formula}"
+        with timed("249 swaps, each for the weakest of 10,000 dilutions"):
+            preview = chemist.listing(f"PREVIEW {order}")
+            chemist.expect(f"DILUTE {order}", "OK")
+        assert preview[2:-2] == [["swap", name, names[-1]] for name in names[:249]]
+        share = sum(Fraction(100 * 9999, i + 2) for i in range(249))
+        assert preview[-2][:4] == ["ingredient", names[-1], "target", str(round(share))]
+
+    with server("swaps"):
+        assert Client().listing("RECORD t") == preview
+
+
+# Each would come to 49.5 mg, so there's no pair that the rounding leaves pourable.
+def most_dilutions_that_rounding_spoils():
+    with server("spoiled"):
+        chemist = Client("MATERIAL dpg", "MATERIAL rose", "MATERIAL musk", "STATION bench hand 1")
+        chemist.expect("STOCK dpg 5000", "OK")
+        for material in ["rose", "musk"]:
+            stock_dilutions([(f"{material}{i}", f"{material} 10 dpg 89") for i in range(4998)])
+        chemist.expect("DILUTE t 5000 2 dpg 0 rose 5 musk 5 dpg 1000", "ERR unpourable musk 5")
+
+
+for check in [
+    kill_in_mid_pour,
+    many_stations,
+    largest_sizes,
+    largest_batch_on_two_scales,
+    most_swaps,
+    most_dilutions_that_rounding_spoils,
+]:
     with timed(check.__name__):
         check()

@@ -29,6 +29,11 @@ pub fn run(edit state: State, command: Command, connection: ConnectionId, now: M
       and planning.is_bottle_for(batch.bottle, order.formula)
   }
 
+  // **QUEUE never swaps.**
+  claim if succeeds and command is :enqueue(order) and order.diluting is none {
+    state.batches.row(order.batch) is some(batch) and batch.swaps.is_empty()
+  }
+
   // A report that gets OK is in the history.
   claim if succeeds and command is :acknowledge(report) {
     state.steps.row((report.batch, report.step))?.reported == report.weight

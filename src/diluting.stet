@@ -12,6 +12,15 @@ pub fn plan_diluted(
   catalog: Catalog,
   stations: Stations,
 ) -> Plan {
+  claim if succeeds { is_bottle_for(result.bottle, formula) }
+  claim if fails Rejection.unpourable(material, _) { not catalog.is_premix(material) }
+
+  // **No new refusals.** With a raw solvent, a formula that QUEUE would accept is accepted.
+  claim if catalog.recipe(diluting.solvent) returns []
+      and plan(formula, catalog, stations) returns _ {
+    succeeds
+  }
+
   catalog.check_defined(diluting.solvent)
   if catalog.is_premix(diluting.solvent) { fail Rejection.bad("solvent") }
 
@@ -26,6 +35,11 @@ pub fn plan_diluted(
 }
 
 fn plan_swaps(formula: Formula, diluting: Diluting, catalog: Catalog, stations: Stations) -> Plan {
+  claim if succeeds { is_bottle_for(result.bottle, formula) }
+  claim if fails Rejection.unpourable(material, _) {
+    material == diluting.solvent or not catalog.is_premix(material)
+  }
+
   Diluting { solvent, least } = diluting
   dilutions = Dilutions(catalog, solvent)
 
@@ -34,10 +48,12 @@ fn plan_swaps(formula: Formula, diluting: Diluting, catalog: Catalog, stations: 
   var shelf = Shelf { tolerance: formula.tolerance }
   loop {
     expanded = expand(formula, catalog, stations, Set.of(shelf.lacking.keys()))
+    raw = expanded
+      .filter(it => not catalog.is_premix(it.0))
       .map(((material, weight)) => (material, shelf.lacking.get(material) else weight))
     var mix = Mix(formula.amounts, expanded.map(it => it.0), solvent, catalog)
     mix.dilute(
-      unpourable_in(expanded, formula, stations),
+      unpourable_in(raw, formula, stations),
       least,
       dilutions,
       (material, share) => shelf.offers(material, share, stations),

@@ -38,6 +38,15 @@ fn expand(
   stations: Stations,
   take lacking: Set<Name>,
 ) -> List<(Name, Weight)> {
+  claim if succeeds { result.sum(it => it.1) == formula.amounts.sum(it => it.1) }
+  claim if succeeds {
+    every it in result {
+      stations.can_supply(it.0, it.1, formula.tolerance) or not catalog.is_premix(it.0)
+    }
+  }
+
+  claim if fails Rejection(rejection) { rejection is not :unpourable(_, _) }
+
   total = Weight.of(formula.amounts.sum(it => it.1)) else fail Rejection.overflow
   if total > formula.limit { fail Rejection.overflow }
 

@@ -179,6 +179,15 @@ pub spec fn suits_awaited_step(batch: Batch, precision: Int) -> Bool {
   precision * 1_000_000 <= target * batch.bottle.tolerance.units
 }
 
+// ## Swaps
+
+// **Swaps.** They're chosen when a batch is queued, and nothing that happens later changes them.
+pub spec fn swaps_are_fixed(before: State, after: State) -> Bool {
+  every name: Name {
+    if before.batches.row(name) is some(was) { after.batches.row(name)?.swaps == was.swaps }
+  }
+}
+
 // ## Ending in mid-pour
 
 // **Abandoned pours.** However a batch ends, a pour that no weight has settled may have been made.

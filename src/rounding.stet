@@ -13,6 +13,15 @@ pub fn round(
 ) -> List<(Name, Weight)> {
   require shares.all(it => it.1 >= 0)
   require (shares.sum(it => it.1.units) - total * milligram).abs() < milligram
+  claim result.sum(it => it.1) == total
+
+  // Each ingredient is less than a milligram from its share.
+  claim result.size == shares.size
+  claim every rounded in result {
+    any share in shares {
+      share.0 == rounded.0 and (rounded.1 * milligram - share.1.units).abs() < milligram
+    }
+  }
 
   in_order = shares.sorted_by(((material, share)) => {
     below = share.units / milligram
@@ -27,7 +36,12 @@ pub fn round(
 
   var spare = total - in_order.sum(it => it.1.units / milligram)
   var weights = List<(Name, Weight)>()
-  for (material, share) in in_order {
+  for at, (material, share) in in_order {
+    invariant weights.sum(it => it.1) + in_order[at..].sum(it => it.1.units / milligram) + spare
+      == total
+    invariant spare >= 0
+      and (spare - 1) * milligram < in_order[at..].sum(it => it.1.units % milligram)
+
     extra = if spare > 0 and share.units % milligram > 0 { 1 } else { 0 }
     spare -= extra
     weights.push((material, share.units / milligram + extra))

@@ -67,6 +67,7 @@ pub State is saved_state.Stored {
       proved require if queue_rules.is_valid(before) { pours_follow_reports }
       proved require queue_rules.new_steps_are_safe(before, after)
       proved require queue_rules.weights_are_counted(before, after)
+      proved require queue_rules.swaps_are_fixed(before, after)
       proved require queue_rules.abandoned_pours_are_charged(before, after)
     }
   }

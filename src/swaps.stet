@@ -75,6 +75,8 @@ pub fn Mix.round(
   total: Weight,
   can_supply: fn(Name, Weight) -> Bool,
 ) -> List<(Name, Weight)> {
+  claim result.sum(it => it.1) == total
+
   left = fine_weight(@balance.left() else panic("no swap is kept that the solvent can't cover"))
   shares = @shares.map((material, share) => (material, fine_weight(share))) + [(@solvent, left)]
   weights = rounding.round(shares, total, (material, weight) => {
@@ -140,6 +142,10 @@ pub fn Mix.dilute(
   dilutions: Dilutions,
   can_supply: fn(Name, FineWeight) -> Bool,
 ) {
+  claim if fails Rejection.unpourable(material, _) {
+    any it in unpourable { it.0 == material }
+  }
+
   @dilute_unpourable(unpourable, dilutions, can_supply)
   @dilute_small(least, dilutions, can_supply)
 }

@@ -47,7 +47,7 @@ fn plan_swaps(formula: Formula, diluting: Diluting, catalog: Catalog, stations: 
   // is then worked out again, without that material.
   var shelf = Shelf { tolerance: formula.tolerance }
   loop {
-    expanded = expand(formula, catalog, stations, Set.of(shelf.lacking.keys()))
+    expanded = expand(formula, catalog, stations, Set.of(shelf.lacking.keys())).shares
     raw = expanded
       .filter(it => not catalog.is_premix(it.0))
       .map(((material, weight)) => (material, shelf.lacking.get(material) else weight))

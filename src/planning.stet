@@ -22,27 +22,28 @@ pub fn plan(formula: Formula, catalog: Catalog, stations: Stations) -> Bottle {
   // A formula is never refused for want of something that could be made from its components.
   claim if fails Rejection.unpourable(material, _) { not catalog.is_premix(material) }
 
-  shares = expand(formula, catalog, stations, lacking: Set())
-  if unpourable_in(shares, formula, stations).first() is some((material, weight)) {
-    fail Rejection.unpourable(material, weight)
-  }
+  Expansion { shares, unpourable } = expand(formula, catalog, stations, lacking: Set())
+  if unpourable.first() is some((material, weight)) { fail Rejection.unpourable(material, weight) }
 
   new_bottle(shares, formula)
 }
 
-// Returns a formula's ingredients. Only a raw one may be more or less than the stations can supply,
-// and none is a premix that's `lacking`.
+// A formula's ingredients, and those of them that the stations can't supply.
+data Expansion { shares: List<(Name, Weight)>, unpourable: List<(Name, Weight)> }
+
+// A premix that's `lacking` is expanded whatever the stations have.
 fn expand(
   formula: Formula,
   catalog: Catalog,
   stations: Stations,
   take lacking: Set<Name>,
-) -> List<(Name, Weight)> {
-  claim if succeeds { result.sum(it => it.1) == formula.amounts.sum(it => it.1) }
+) -> Expansion {
   claim if succeeds {
-    every it in result {
-      stations.can_supply(it.0, it.1, formula.tolerance) or not catalog.is_premix(it.0)
-    }
+    result.shares.sum(it => it.1) == formula.amounts.sum(it => it.1)
+  }
+
+  claim if succeeds {
+    every it in result.unpourable { not catalog.is_premix(it.0) }
   }
 
   claim if fails Rejection(rejection) { rejection is not :unpourable(_, _) }
@@ -60,7 +61,7 @@ fn expand(
 
     unpourable = unpourable_in(shares, formula, stations)
     premixes = unpourable.map(it => it.0).filter(it => catalog.is_premix(it))
-    if premixes.is_empty() { return shares }
+    if premixes.is_empty() { return Expansion { shares, unpourable } }
     lacking.extend(premixes)
   }
 }

@@ -48,6 +48,14 @@ None.
   failing that the weakest. Such a swap has to leave no neat solvent, or at least `least` that the
   stations can supply. If none does, the ingredient stays.
 - Solvent that comes to 0 mg isn't an ingredient. Any other that's left has to be pourable.
+- After swaps, a spare milligram goes first to a share that can only be poured if it's rounded up, and
+  last to one that can only be poured if it's rounded down. A material that's still left unpourable is
+  swapped, expanded or passed over. If that fails, a formula that `QUEUE` accepts gets no swaps at all.
+- With no swap, a formula that `QUEUE` accepts gets the same ingredients from `DILUTE`.
+- Strengths, or amounts of solvent, that agree to about 14 digits count as equal. A dilution that would
+  come to over a tonne can't be supplied.
+- `ERR exists` and `ERR full batches` come before a refusal of the solvent, and that comes before
+  `ERR overflow` or a refusal of a material.
 - A batch's swaps never change, whatever happens to the stock.
 
 **Targets**

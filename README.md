@@ -70,6 +70,8 @@ then n lines.
 | `DILUTION name material percent solvent` | Define a dilution, by weight |
 | `SHOW material` | List its components and their parts |
 | `QUEUE batch limit tolerance material mg …` | Queue a formula, for a bottle that holds `limit` mg. The tolerance is a percentage, above 0 and up to 50 |
+| `DILUTE batch limit tolerance solvent least material mg …` | Queue a formula in the same way, but with dilutions in `solvent` swapped in for what can't be poured, or is under `least` mg |
+| `PREVIEW batch limit tolerance solvent least material mg …` | List the record that `DILUTE` would make, or get its refusal, without changing anything |
 | `CANCEL batch` | Give a batch up |
 | `BATCHES` | List the open batches and their statuses, oldest first |
 | `RECORD batch` | List its composition so far, which is final once it has ended |
@@ -83,6 +85,11 @@ then n lines.
 | `NEXT [seconds]` | Get `POUR batch step material mg`, `WEIGH batch step` or `IDLE`, waiting up to 3,600 s for work |
 | `DONE batch step mg` | Report what a `POUR` really added. The reply is `OK status size` |
 | `WEIGHED batch step mg` | Answer a `WEIGH` with the weight of all the contents, less the bottle's tare. The reply is the same |
+
+`DILUTE` keeps what the formula is made of, by taking each swap's added weight off its neat solvent.
+With a 10% dilution in stock, `rose 5 dpg 3995` becomes `rose-10 50` and `dpg 3950`, and the record has
+`swap rose rose-10` after its `bottle` line. The solvent has to be a raw material, and `least` may be
+0. If the swaps that are needed take more solvent than there is, `ERR solvent mg` says how much more.
 
 A `WEIGH` either settles a pour that was never confirmed, or is a *check*. A bottle is checked before
 a pour if it was recently weighed on a scale that's too coarse for that ingredient. What the check
@@ -98,7 +105,8 @@ A rejected request gets `ERR word …` and changes nothing. src/rejection.stet e
 The server closes the connection after `ERR unknown`, `ERR long` (a line over 32 KB),
 `ERR full connections` and `ERR down` (it couldn't save), and after an hour of silence. After
 `ERR down` or no reply, reconnect, send `STATION` again if you're one, and repeat the request. A
-repeated report counts once, and a repeated `QUEUE` gets `ERR exists`. NOTES.md has the finer rules.
+repeated report counts once, and a repeated `QUEUE` or `DILUTE` gets `ERR exists`. NOTES.md has the
+finer rules.
 
 ## How sure it is
 **A scale that's precise enough for an ingredient is trusted, so small errors can add up over many
@@ -132,11 +140,12 @@ out a panic, which ends that connection.
   changes no other ingredient's weight, and no other count.
 - When a batch is canceled or spilled with a pour unconfirmed, the amount that was asked for comes off
   the stock of the station that was to pour it, to no less than 0. Canceling again takes nothing off.
+- A batch's swaps never change once it's queued.
 - In the history, a pour only follows a step whose weight was reported. A report never changes, and
   nor does a batch that has ended. These three are also checked on every change, before it's saved.
 
 **Proved of requests and replies** (src/commands.stet, src/dispatch.stet, src/planning.stet,
-src/talk.stet):
+src/diluting.stet, src/rounding.stet, src/talk.stet):
 - A `POUR` or `WEIGH` line is a new step for that connection's station, with the material and the
   amount that the batch decided on. It's sent only once it has been saved, and so is a write's `OK`.
 - A station's report is accepted if the batch is waiting for it and the scale is still precise
@@ -148,6 +157,10 @@ src/talk.stet):
 - A queued batch has its formula's limit and tolerance, and its ingredients add up to the formula's
   total. Breaking premixes down loses no weight. Each ingredient's share of that is only tested.
 - `ERR unpourable` only ever names a raw material, and never a premix that could be expanded.
+- `QUEUE` records no swap. Given a raw solvent, the planning behind `DILUTE` accepts every formula that
+  `QUEUE`'s does, since it falls back on that plan.
+- The rounding after swaps moves each share by less than a milligram. That the shares add up to the
+  total beforehand is checked on every call, and working them out is only tested.
 
 **Proved of one bottle** (src/bottles.stet, src/topping_up.stet):
 - A batch that's marked `no_room` can't be finished at its size, and a weight only leaves a bottle
@@ -164,6 +177,9 @@ src/talk.stet):
 - Which premixes are expanded, that each ingredient is within a milligram of its exact share, and the
   record's `raw` lines. src/records.tests compares them with exact fractions, for drawn catalogs of
   up to six premixes.
+- Which swaps `DILUTE` makes, that they keep the weight of every raw material, and that `PREVIEW` shows
+  the same. Shares and strengths are worked out to about 18 digits, and src/diluting.tests compares
+  them with exact fractions, for drawn catalogs of seven premixes.
 - Which batch a station gets and when, which of the sizes that fit an enlargement picks, and the text
   of every reply but `POUR` and `WEIGH`. src/dispatch.tests runs unreliable stations, with three
   scales and scarce stock, against a model of the real bottles.

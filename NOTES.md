@@ -1,7 +1,13 @@
 # Notes
 
 ## Open questions about the spec
-None.
+- **Should `LIMIT` refuse a limit that covers the batch's size, but not what its bottle has to hold?**
+  The ticket only refuses one below the size. But a bottle can need more, if an ingredient is heavy
+  within its tolerance or a check found extra weight. With 1,010 mg of rose in a batch of 4,000, and
+  `POUR t 2 dpg 3000` under way, `LIMIT t 4000` would leave a station filling the bottle to 4,010.
+  That breaks rule 3, and SPEC.md's "No plan requires removing material or exceeding the bottle's
+  limit". So for now such a limit gets `ERR overflow` too, as **Limits** below says. The other choice
+  is to end the batch as `no_room`, which can't be undone.
 
 ## Rules that must always hold
 1. A pour that wasn't confirmed is never repeated until the bottle has been weighed again.
@@ -19,6 +25,8 @@ None.
     milligram of its share.
 11. `DILUTE` accepts every formula that `QUEUE` would.
 12. `QUEUE` never swaps.
+13. Changing a limit never changes my batch's targets, what's been poured, or any station's stock.
+14. A limit that got `OK` is never lost, even in a crash.
 
 ## Other rules
 **Formulas**
@@ -73,6 +81,18 @@ None.
   never passes the limit, even if its contents would fit.
 - A reported weight is recorded even if it's more than the bottle or the stock was meant to hold.
 
+**Limits**
+- `LIMIT`'s refusals come in this order: `args`, `bad name`, `bad weight`, `missing`, `ended` (even for
+  a canceled batch) and `overflow`.
+- A limit gets `ERR overflow` if it's below the batch's size, or below what the bottle has to hold: its
+  contents, a positive offset, all of an unconfirmed pour, and whatever would then bring each short
+  ingredient just within tolerance. A pour counts until it's settled, even once a weighing is ordered.
+- The stations' scales play no part in that, so a lower limit can stall a batch until it's raised again
+  or a finer station comes.
+- A higher limit doesn't enlarge the batch, even one that grew only just enough for lack of room.
+- `LIMIT` isn't a step, and isn't in the history. A step that's under way keeps its station, its amount
+  and its time, and its report is judged by the new limit.
+
 **Stations**
 - A bottle has one step under way at a time. A station gets a bottle that it already holds first, and
   otherwise the oldest batch that it can work on.
@@ -98,7 +118,8 @@ None.
   but the station isn't asked for it in another bottle.
 - A station is never removed, and its stock counts for planning even while it's offline. To retire
   one, set its stock to 0. Its latest connection replaces any earlier one.
-- There's no sign-in. Anyone who can reach the port can queue or cancel a batch, or act as any station.
+- There's no sign-in. Anyone who can reach the port can queue or cancel a batch, change its limit, or
+  act as any station.
 
 **Checks**
 - A bottle's recent weights are its accepted `DONE` and `WEIGHED` reports from its latest check on,

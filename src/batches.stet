@@ -59,10 +59,13 @@ pub type Batch {
   claim if @check_for is some(ingredient) {
     @status is :weighing and @unconfirmed is none and ingredient < @bottle.ingredients.size
   }
-  // **Unconfirmed pours.** Only a reported weight changes the bottle or settles a pour.
+  // **Unconfirmed pours.** Only a reported weight changes the bottle, apart from its limit, or
+  // settles a pour.
   claim every method except [confirm_pour, confirm_weighing, confirm_check, settle] {
-    @bottle == old @bottle and (old @unconfirmed is none or @unconfirmed == old @unconfirmed)
+    bottles.differs_only_in_limit(old @bottle, @bottle)
+      and (old @unconfirmed is none or @unconfirmed == old @unconfirmed)
   }
+  claim every method except [set_limit] { @bottle.limit == old @bottle.limit }
   claim every method { old @status is not :weighing or @status is not :pouring }
 
 pub Batch is store.Row
@@ -71,6 +74,13 @@ pub fn Batch.new(serial: Size, take bottle: Bottle, take swaps: List<Swap>) -> B
   require bottle.can_finish()
 
   Batch { serial, bottle, swaps }
+}
+
+// A pour that has been given out can't be taken back, so the limit has to leave room for all of it.
+pub fn Batch.set_limit(edit self, limit: Amount) {
+  if not @status.is_open { fail Rejection.ended }
+  if limit < @bottle.lowest_limit(@unconfirmed?.pour) { fail Rejection.overflow }
+  @bottle.set_limit(limit)
 }
 
 // Returns what to take off a station's stock, if a pour was under way.

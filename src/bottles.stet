@@ -291,6 +291,30 @@ spec fn can_take_a_step(
     and others + ingredient.poured + precision <= bottle.capacity()
 }
 
+// ## Changing the limit
+
+// The lowest limit that covers the batch's size, and leaves room to finish it after this pour.
+pub fn Bottle.lowest_limit(self, under_way: Pour?) -> Int {
+  var needed = @limit - @spare_room()
+  if under_way is some(pour) {
+    // The spare room already allows for as much as brings the ingredient just within tolerance.
+    ingredient = @ingredients[pour.ingredient]
+    needed += max(pour.amount - max(@least(ingredient) - ingredient.poured, 0), 0)
+  }
+
+  max(@size, needed)
+}
+
+pub fn Bottle.set_limit(edit self, limit: Amount) {
+  proved require @size <= limit
+
+  @limit = limit
+}
+
+pub spec fn differs_only_in_limit(before: Bottle, after: Bottle) -> Bool {
+  Bottle { ..after, limit: max_weight } == Bottle { ..before, limit: max_weight }
+}
+
 // ## Overshoots
 
 // Records what went in, and enlarges the batch if that was an overshoot and the bottle has room.

@@ -48,6 +48,7 @@ pub fn run(edit state: State, command: Command, connection: ConnectionId, now: M
       state.stations.set_stock(station.name, material, weight)
     }
     :enqueue(order) => dispatch.enqueue(edit state, order)
+    :set_limit(batch, limit) => dispatch.set_limit(edit state, batch, limit)
     :cancel(batch) => dispatch.cancel(edit state, batch)
     :acknowledge(report) => {
       dispatch.acknowledge(edit state, state.stations.on_connection(connection), report, now)

@@ -6,7 +6,7 @@ import ./rejection { Rejection }
 import ./state { State }
 import ./stations { Station }
 import ./steps { Instruction, Step }
-import ./units { Name, Weight }
+import ./units { Amount, Name, Weight }
 
 const max_open_batches = 1_000
 
@@ -29,6 +29,12 @@ pub fn batch_for(state: State, order: Order) -> Batch {
   }
 
   Batch(state.batches.size(), bottle, swaps)
+}
+
+pub fn set_limit(edit state: State, name: Name, limit: Amount) {
+  var batch = state.batch(name)
+  batch.set_limit(limit)
+  state.batches.put(name, batch)
 }
 
 pub fn cancel(edit state: State, name: Name) {

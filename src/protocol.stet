@@ -24,6 +24,7 @@ pub type Command =
   | register(Station)
   | set_stock(material: Name, weight: Weight)
   | enqueue(Order)
+  | set_limit(batch: Name, limit: Amount)
   | cancel(batch: Name)
   | acknowledge(Report)
 
@@ -49,6 +50,7 @@ pub fn parse(line: [u8]) -> Request {
       formula: parse_formula(limit, tolerance, words[4..]),
     }))
     ["DILUTE", ..] => :command(:enqueue(parse_diluted_order(words[1..])))
+    ["LIMIT", name, limit] => :command(:set_limit(parse_name(name), parse_amount(limit)))
     ["CANCEL", name] => :command(:cancel(parse_name(name)))
     ["NEXT"] => :next(0s)
     ["NEXT", seconds] => :next(parse_wait(seconds))
@@ -70,7 +72,7 @@ pub fn parse(line: [u8]) -> Request {
 
 fn is_command(word: Str) -> Bool {
   word is "MATERIAL" | "BLEND" | "DILUTION" | "SHOW" | "STATION" | "STOCK" | "INVENTORY" | "QUEUE"
-    | "BATCHES" | "RECORD" | "NEXT" | "DONE" | "WEIGHED" | "CANCEL" | "HISTORY"
+    | "BATCHES" | "RECORD" | "NEXT" | "DONE" | "WEIGHED" | "LIMIT" | "CANCEL" | "HISTORY"
 }
 
 fn parse_formula(limit: Str, tolerance: Str, amounts: [Str]) -> Formula {

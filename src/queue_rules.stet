@@ -104,8 +104,8 @@ pub spec fn is_safe_step(before: State, after: State, name: Name, step: Step) ->
 // ## Taking reports
 
 // **Counted once.** A step gets its report only while it's the latest. That's the one thing that
-// changes a bottle or its recent weights, or settles a pour, and a batch starts out empty and is
-// never removed.
+// changes a bottle (apart from its limit) or its recent weights, or settles a pour, and a batch
+// starts out empty and is never removed.
 pub spec fn weights_are_counted(before: State, after: State) -> Bool {
   (every key: StepKey {
     if gets_report(before, after, key) { before.batches.row(key.0)?.steps == key.1 }
@@ -129,7 +129,7 @@ spec fn follows_reports(before: State, after: State, name: Name) -> Bool {
       and is_counted(before, after, was, now, step)
   }
 
-  now.bottle == was.bottle
+  bottles.differs_only_in_limit(was.bottle, now.bottle)
     and now.recent == was.recent
     and (was.unconfirmed is none or now.unconfirmed == was.unconfirmed)
 }

@@ -9,7 +9,7 @@ pub type Rejection =
   | exists(Name)  // Something else already has this name.
   | full(Text)  // There would be too many of these.
   | unregistered  // Only a station may send this, and the connection doesn't speak for one.
-  | overflow  // The formula weighs more than the bottle's limit.
+  | overflow  // The formula, or what the batch's bottle has to hold, weighs more than the limit.
   | unpourable(Name, Weight)  // Stations that are precise enough don't have this in stock.
   | solvent(Int)  // The swaps that a formula needs take this many more mg of solvent than it has.
   | step  // This station wasn't given such a step.

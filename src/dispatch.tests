@@ -75,6 +75,19 @@ fn RealBottle.can_be_saved(self) -> Bool {
   false
 }
 
+// Tries each limit in turn, on a bottle that has all of a pour that's in doubt.
+fn RealBottle.lowest_limit(self) -> Int {
+  var trial = RealBottle { ..self, limit: @size }
+  if @doubt is some(doubt) {
+    trial.contents.get_or_insert(doubt.material, 0) += doubt.asked
+  }
+
+  while trial.limit <= @limit and not trial.can_end_at(@size) { trial.limit += 1 }
+
+  expect trial.limit <= @limit
+  trial.limit
+}
+
 // Whether this scale could finish the bottle by itself, in whole steps.
 fn RealBottle.can_end_in_steps(self, precision: Int) -> Bool {
   var total = 0
@@ -260,6 +273,26 @@ fn RealLab.cancel(edit self, name: Str) {
   @check_counts()
 }
 
+// Takes a limit as low as it will go, and then raises it by `spare_room`.
+fn RealLab.change_limit(edit self, name: Str, spare_room: Int) {
+  edit bottle = @bottles.get(name) else panic("that batch was queued")
+  is_open = bottle.status == "ready"
+  expect @server.send("LIMIT {name} {bottle.limit}") == if is_open { "OK" } else { "ERR ended" }
+  if not is_open { return }
+
+  record = @server.send("RECORD {name}")
+  lowest = bottle.lowest_limit()
+  expect @server.send("LIMIT {name} {lowest - 1}") == "ERR overflow"
+  expect @server.send("RECORD {name}") == record
+  for limit in [lowest, lowest + spare_room] {
+    expect @server.send("LIMIT {name} {limit}") == "OK"
+    expect @server.send("RECORD {name}").contains(" limit {limit} ")
+    bottle.limit = limit
+  }
+
+  @check_counts()
+}
+
 fn RealLab.repeat_reports(edit self) {
   for (station, report) in copy @accepted { expect @server.send(report, station).starts_with("OK") }
 }
@@ -383,6 +416,26 @@ test "whenever a batch is canceled, each of its pours comes off the stock once" 
 
     lab.cancel(name)
   }
+}
+
+type SpareRoom = Int where 0 <= it <= 600
+
+test "whenever limits change, the rules hold, and each batch ends with a true record" (
+  turns: [(Event, SpareRoom?)],
+) {
+  var lab = RealLab(spare_room: 400)
+
+  // A bottle only has to hold more than its size once an ingredient is heavy.
+  for _ in 0..each(0, 2) { lab.undergo(:pour_and_report(0, percent)) }
+
+  for (event, spare_room) in turns {
+    lab.undergo(event)
+    spare = spare_room else continue
+    for name in ["x", "y", "z"] { lab.change_limit(name, spare) }
+  }
+
+  for station in reverse 0..precisions.size { lab.finish_with(station) }
+  for name in ["x", "y", "z"] { lab.check_final_record(name) }
 }
 
 type Drift = Int where -25 <= it <= 25

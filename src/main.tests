@@ -31,6 +31,9 @@ test "a mistake in a command keeps the connection, but a line that isn't one clo
   with_server(() => {
     expect send("client", "MATERIAL") == "ERR args"
     expect send("client", "MATERIAL Iris") == "ERR bad name"
+    expect send("client", "LIMIT t") == "ERR args"
+    expect send("client", "LIMIT t 0") == "ERR bad weight"
+    expect send("client", "LIMIT t 5000") == "ERR missing t"
 
     reply = write_bytes("client", "HELLO\nMATERIAL iris\n", 1s)
     expect reply.bytes() == "ERR unknown\n" and reply.is_closed()
@@ -142,6 +145,33 @@ test "a waiting station gets another batch once its unconfirmed pour is found no
   })
 }
 
+// Leaves batch t with its rose 10 mg heavy, and its 3,000 mg of dpg for m1 to pour.
+fn pour_a_little_heavy() {
+  add_machine("m1")
+  for request in ["MATERIAL dpg", "STOCK dpg 10000", "QUEUE t 4200 1 rose 1000 dpg 3000"] {
+    expect send("m1", request) == "OK"
+  }
+
+  expect send("m1", "NEXT") == "POUR t 1 rose 1000"
+  expect send("m1", "DONE t 1 1010") == "OK ready 4000"
+}
+
+test "a waiting station gets a top-up once a higher limit has room for its scale's step" {
+  with_server(() => {
+    pour_a_little_heavy()
+    expect send("m1", "NEXT") == "POUR t 2 dpg 3000"
+    expect send("m1", "DONE t 2 2965") == "OK ready 4000"
+    expect send("m1", "STATION m1 machine 30") == "OK"
+    expect send("chemist", "LIMIT t 4000") == "OK"
+    expect send("chemist", "RECORD t").contains("\nstalled\n")
+
+    expect send("m1", "NEXT 600") == ""
+    wait(2m)
+    expect send("chemist", "LIMIT t 4005") == "OK"
+    expect receive("m1") == "POUR t 3 dpg 30"
+  })
+}
+
 test "a wait that was hung up on, or whose station has reconnected, takes no pour" {
   with_server(() => {
     for name in ["m1", "m2"] {
@@ -207,6 +237,18 @@ test "when a report races a cancel, the pour comes off the stock once" {
     outcome = (report, cancel, send("chemist", "INVENTORY m1"))
     expect outcome == ("OK ready 1000", "OK", "OK 1\nrose 9600")
       or outcome == ("ERR stale", "OK", "OK 1\nrose 9000")
+  })
+}
+
+test "when a lower limit races a pour, the pour is cut or the limit is refused" {
+  with_server(() => {
+    pour_a_little_heavy()
+    replies = simulate(
+      only: [],
+      () => tasks.all(() => send("chemist", "LIMIT t 4000"), () => send("m1", "NEXT")),
+    )
+    expect replies == ("OK", "POUR t 2 dpg 2990")
+      or replies == ("ERR overflow", "POUR t 2 dpg 3000")
   })
 }
 
@@ -305,6 +347,22 @@ test "whatever fails, a cancel that's sent again takes its pour off the stock on
 
     expect send("again", "CANCEL t") == "OK"
     expect send("again", "INVENTORY m1") == "OK 1\nrose 9000"
+  })
+}
+
+test "whatever fails, a limit that got OK is kept" {
+  with_server(() => {
+    add_machine("m1")
+    expect send("chemist", trial) == "OK"
+    before = send("chemist", "RECORD t")
+    reply = simulate(() => send("chemist", "LIMIT t 6000"))
+
+    power_loss()
+    start([])
+    after = send("later", "RECORD t")
+    expect after.contains(" limit 6000 ") or reply != "OK"
+    expect after.replace(" limit 6000 ", " limit 2000 ") == before
+    expect send("later", "HISTORY t") == "OK 0"
   })
 }
 

@@ -134,6 +134,11 @@ def largest_sizes():
             for verb in ["DILUTE", "PREVIEW"]:
                 chemist.expect(f"{verb} extra {terms} {formula}", "ERR full batches")
 
+        with timed("a LIMIT for each of them"):
+            for batch, _ in chemist.listing("BATCHES"):
+                chemist.expect(f"LIMIT {batch} 999999999", "ERR overflow")
+                chemist.expect(f"LIMIT {batch} 1000000000", "OK")
+
         with timed("a tonne in 250 pours, while 200 stations wait with nothing to do"):
             idle = [Client(f"STATION idle{i} machine 1", f"STOCK {raw[250]} 9") for i in range(200)]
             for station in idle:
@@ -163,6 +168,8 @@ def largest_batch_on_two_scales():
         bench.expect("NEXT", "WEIGH t 250")
         bench.expect(f"WEIGHED t 250 {996000000 - largest_miss}", "OK ready 996000100")
         bench.expect("NEXT", "POUR t 251 rose 100")
+        chemist.expect("LIMIT t 996000099", "ERR overflow")
+        chemist.expect("LIMIT t 996000100", "OK")
         chemist.expect("CANCEL t", "OK")
         assert chemist.listing("INVENTORY bench") == [["rose", "900"]]
         assert chemist.listing("RECORD t")[252:254] == [

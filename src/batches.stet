@@ -78,9 +78,36 @@ pub fn Batch.new(serial: Size, take bottle: Bottle, take swaps: List<Swap>) -> B
 
 // A pour that has been given out can't be taken back, so the limit has to leave room for all of it.
 pub fn Batch.set_limit(edit self, limit: Amount) {
+  claim if not old @status.is_open {
+    fails Rejection.ended
+  } else if bottles.fits_within(old @bottle, old @unconfirmed?.pour, limit) {
+    succeeds and @bottle.limit == limit
+  } else {
+    fails Rejection.overflow
+  }
+
+  claim differs_only_in_limit(old self, self)
+
+  // Nobody is left filling a bottle past its new limit.
+  claim if succeeds {
+    @bottle.contents() + max(@bottle.offset, 0) + (@unconfirmed?.pour.amount else 0) <= limit
+  }
+
   if not @status.is_open { fail Rejection.ended }
   if limit < @bottle.lowest_limit(@unconfirmed?.pour) { fail Rejection.overflow }
   @bottle.set_limit(limit)
+}
+
+pub spec fn differs_only_in_limit(before: Batch, after: Batch) -> Bool {
+  bottles.differs_only_in_limit(before.bottle, after.bottle)
+    and after.serial == before.serial
+    and after.swaps == before.swaps
+    and after.status == before.status
+    and after.steps == before.steps
+    and after.unconfirmed == before.unconfirmed
+    and after.hold == before.hold
+    and after.recent == before.recent
+    and after.check_for == before.check_for
 }
 
 // Returns what to take off a station's stock, if a pour was under way.

@@ -191,6 +191,7 @@ pub data Pour { ingredient: Size, amount: Amount }
 // Returns the first pour that a station with this precision and stock can make.
 pub fn Bottle.next_pour(self, precision: Amount, stock: Map<Name, Amount>) -> Pour? {
   claim if result is some(pour) { is_safe(self, pour) and suits(self, pour, precision, stock) }
+  claim if @can_finish() { fits_within(self, result, @limit) }
 
   // **Progress.** A station that weighs single milligrams is never refused a pour that it could
   // make.
@@ -295,6 +296,8 @@ spec fn can_take_a_step(
 
 // The lowest limit that covers the batch's size, and leaves room to finish it after this pour.
 pub fn Bottle.lowest_limit(self, under_way: Pour?) -> Int {
+  claim every limit: Int { (limit >= result) == fits_within(self, under_way, limit) }
+
   var needed = @limit - @spare_room()
   if under_way is some(pour) {
     // The spare room already allows for as much as brings the ingredient just within tolerance.
@@ -303,6 +306,17 @@ pub fn Bottle.lowest_limit(self, under_way: Pour?) -> Int {
   }
 
   max(@size, needed)
+}
+
+// A bottle of this limit could take the whole pour, and then enough of every short ingredient.
+pub spec fn fits_within(bottle: Bottle, under_way: Pour?, limit: Int) -> Bool {
+  room = limit - max(bottle.offset, 0)
+  total = bottle.ingredients.sum(it => lightest_ending(bottle, it))
+  if bottle.size > limit or total > room { return false }
+  pour = under_way else return true
+  ingredient = bottle.ingredients.get(pour.ingredient) else return false
+  others = total - lightest_ending(bottle, ingredient)
+  others + ingredient.poured + pour.amount <= room
 }
 
 pub fn Bottle.set_limit(edit self, limit: Amount) {

@@ -1,4 +1,5 @@
 // The commands that write. Each edits a draft of the State, which is discarded if it's rejected.
+import ./batches
 import ./dispatch { Assignment }
 import ./planning
 import ./protocol { Command }
@@ -34,6 +35,18 @@ pub fn run(edit state: State, command: Command, connection: ConnectionId, now: M
     state.batches.row(order.batch) is some(batch) and batch.swaps.is_empty()
   }
 
+  // **Limits.** LIMIT sets its batch's limit and nothing else, and no other command changes one.
+  claim if succeeds and command is :set_limit(name, limit) {
+    (old state).batches.row(name) is some(before)
+      and state.batches.row(name) is some(after)
+      and after.bottle.limit == limit
+      and batches.differs_only_in_limit(before, after)
+      and state.batches.differs_only_at((old state).batches, name)
+      and identical(state.steps, (old state).steps)
+  }
+
+  claim if succeeds and command is not :set_limit(_, _) { keeps_limits(old state, state) }
+
   // A report that gets OK is in the history.
   claim if succeeds and command is :acknowledge(report) {
     state.steps.row((report.batch, report.step))?.reported == report.weight
@@ -65,6 +78,7 @@ pub const no_step_reply = "IDLE"
 // Gives a station its next step and returns the reply, or none if there's nothing that it can do.
 pub fn next_step(edit state: State, connection: ConnectionId, now: Moment) -> Text? {
   claim if succeeds { state.stations.has_same_counts((old state).stations) }
+  claim if succeeds { keeps_limits(old state, state) }
   claim if succeeds and result is none { identical(state, old state) }
   claim if succeeds and result is some(line) {
     any key: StepKey {
@@ -87,5 +101,13 @@ spec fn announces(state: State, connection: ConnectionId, key: StepKey, line: St
   state.stations.speaks_for(connection, step.station) and match step.instruction {
     :pour(material, amount) => line == "POUR {key.0} {key.1} {material} {amount}"
     :weigh => line == "WEIGH {key.0} {key.1}"
+  }
+}
+
+spec fn keeps_limits(before: State, after: State) -> Bool {
+  every name: Name {
+    if before.batches.row(name) is some(was) {
+      after.batches.row(name)?.bottle.limit == was.bottle.limit
+    }
   }
 }

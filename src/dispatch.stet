@@ -32,6 +32,11 @@ pub fn batch_for(state: State, order: Order) -> Batch {
 }
 
 pub fn set_limit(edit state: State, name: Name, limit: Amount) {
+  // An open batch's limit can always be kept or raised.
+  claim if queue_rules.is_valid(old state) and (old state).batches.row(name) is some(was) {
+    if was.status.is_open and limit >= was.bottle.limit { succeeds }
+  }
+
   var batch = state.batch(name)
   batch.set_limit(limit)
   state.batches.put(name, batch)

@@ -8,9 +8,13 @@ import ./units { Name }
 
 // ## Valid states
 
-// The history and the batches tell the same story, and any unconfirmed pour can be measured.
+// The history and the batches tell the same story, and any unconfirmed pour fits and can be
+// measured.
 pub spec fn is_valid(state: State) -> Bool {
-  has_latest_steps(state) and has_orderly_steps(state) and has_measurable_pours(state)
+  has_latest_steps(state)
+    and has_orderly_steps(state)
+    and has_measurable_pours(state)
+    and has_room_for_pours(state)
 }
 
 spec fn has_latest_steps(state: State) -> Bool {
@@ -39,6 +43,17 @@ spec fn has_measurable_pours(state: State) -> Bool {
   every name: Name {
     if state.batches.row(name) is some(batch) and batch.unconfirmed is not none {
       suits_awaited_step(batch, batch.recent.coarsest_step)
+    }
+  }
+}
+
+// **The limit.** However it changes, it has room for an unconfirmed pour, and to finish after that.
+spec fn has_room_for_pours(state: State) -> Bool {
+  every name: Name {
+    if state.batches.row(name) is some(batch)
+        and batch.status.is_open
+        and batch.unconfirmed is some(delivery) {
+      bottles.fits_within(batch.bottle, delivery.pour, batch.bottle.limit)
     }
   }
 }

@@ -72,6 +72,7 @@ then n lines.
 | `QUEUE batch limit tolerance material mg …` | Queue a formula, for a bottle that holds `limit` mg. The tolerance is a percentage, above 0 and up to 50 |
 | `DILUTE batch limit tolerance solvent least material mg …` | Queue a formula in the same way, but with dilutions in `solvent` swapped in for what can't be poured, or is under `least` mg |
 | `PREVIEW batch limit tolerance solvent least material mg …` | List the record that `DILUTE` would make, or get its refusal, without changing anything |
+| `LIMIT batch mg` | Raise or lower an open batch's limit, even while a step is under way |
 | `CANCEL batch` | Give a batch up |
 | `BATCHES` | List the open batches and their statuses, oldest first |
 | `RECORD batch` | List its composition so far, which is final once it has ended |
@@ -90,6 +91,10 @@ then n lines.
 With a 10% dilution in stock, `rose 5 dpg 3995` becomes `rose-10 50` and `dpg 3950`, and the record has
 `swap rose rose-10` after its `bottle` line. The solvent has to be a raw material, and `least` may be
 0. If the swaps that are needed take more solvent than there is, `ERR solvent mg` says how much more.
+
+Later pours and enlargements go by a new `LIMIT`. It gets `ERR overflow` if it's below the batch's
+size, or **if the bottle then couldn't take an unconfirmed pour and still be finished.** That can take
+more than the size, when an ingredient is heavy within its tolerance or a check found extra weight.
 
 A `WEIGH` either settles a pour that was never confirmed, or is a *check*. A bottle is checked before
 a pour if it was recently weighed on a scale that's too coarse for that ingredient. What the check
@@ -124,6 +129,8 @@ out a panic, which ends that connection.
 - Every pour adds material, and takes neither the bottle past its limit nor the ingredient past its
   target. A batch stays open only while it can be finished without removing anything. Here and below,
   a positive offset counts toward the limit as contents do, and a negative one gives no room.
+- However an open batch's limit changes, it has room for all of an unconfirmed pour, and to finish the
+  batch after that.
 - A batch is marked as passed only if every ingredient is within tolerance of its target, and the
   contents are within the limit. It's marked as soon as a weight makes that so.
 - A pour is a whole number of its station's steps, and no more than that station's count of stock.
@@ -135,9 +142,9 @@ out a panic, which ends that connection.
   exactly when it misses by more than its own step and the recent weights' steps. Otherwise it sets
   the offset, which is subtracted from the weighing of an unconfirmed pour. That weighing is a spill
   exactly when it's light by more than a check may miss, and it never changes the offset.
-- A bottle starts empty, and only a step's first report changes it. What went in is added to the
-  unconfirmed pour's own ingredient, and taken off the stock of the station that poured it. The report
-  changes no other ingredient's weight, and no other count.
+- A bottle starts empty, and apart from its limit, only a step's first report changes it. What went in
+  is added to the unconfirmed pour's own ingredient, and taken off the stock of the station that poured
+  it. The report changes no other ingredient's weight, and no other count.
 - When a batch is canceled or spilled with a pour unconfirmed, the amount that was asked for comes off
   the stock of the station that was to pour it, to no less than 0. Canceling again takes nothing off.
 - A batch's swaps never change once it's queued.
@@ -156,6 +163,10 @@ src/diluting.stet, src/rounding.stet, src/talk.stet):
   only tested.
 - A queued batch has its formula's limit and tolerance, and its ingredients add up to the formula's
   total. Breaking premixes down loses no weight. Each ingredient's share of that is only tested.
+- `LIMIT` sets its batch's limit to the one that was given. It changes nothing else in that batch, and
+  no other batch, history or stock. No other command changes a limit.
+- A batch refuses a limit exactly when it has ended, or the limit is below its size or lacks the room
+  described above. An open batch's limit can always be kept or raised.
 - `ERR unpourable` only ever names a raw material, and never a premix that could be expanded.
 - `QUEUE` records no swap. Given a raw solvent, the planning behind `DILUTE` accepts every formula that
   `QUEUE`'s does, since it falls back on that plan.
@@ -170,8 +181,8 @@ src/diluting.stet, src/rounding.stet, src/talk.stet):
   short ingredient, or that step would leave no room for the others. A check may have to come first.
 - An enlargement picks a size that fits in whole steps of each ingredient's scale, if any size up to
   the limit does. The stations finish a bottle that fits like that, so long as they stay stocked and
-  pour just what they're asked for, and no check changes its offset. This doesn't cover an ingredient
-  that's stocked at two different scales, where a very tight bottle can still stall.
+  pour just what they're asked for, and its offset and limit don't change. This doesn't cover an
+  ingredient that's stocked at two different scales, where a very tight bottle can still stall.
 
 **Only tested:**
 - Which premixes are expanded, that each ingredient is within a milligram of its exact share, and the
@@ -182,8 +193,8 @@ src/diluting.stet, src/rounding.stet, src/talk.stet):
   them with exact fractions, for drawn catalogs of seven premixes.
 - Which batch a station gets and when, which of the sizes that fit an enlargement picks, and the text
   of every reply but `POUR` and `WEIGH`. src/dispatch.tests runs unreliable stations, with three
-  scales and scarce stock, against a model of the real bottles.
+  scales, scarce stock and changing limits, against a model of the real bottles.
 - That on scales that round, what's counted for a pour is only out by the errors of those that are
   precise enough for it, and no weighing ends a sound batch as `spilled` (src/batches.tests).
-- That steps and reports survive crashes and disk faults, and that racing stations get one step
+- That steps, reports and limits survive crashes and disk faults, and that racing stations get one step
   between them (src/main.tests). test/run.py runs the built server at its limits.

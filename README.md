@@ -121,7 +121,14 @@ counted as its ingredient. That can still pass a bad batch.
 The proofs go by the weights and the stock that stations report, and take weights that were saved
 before the program had checks as exact. They take the store's word for its tables and its disk, and
 that the saved history was written by this code. They don't cover reading a request's words, or rule
-out a panic, which ends that connection.
+out a panic, which ends that connection. Three more gaps apply to several of the rules below:
+- That the server offers a station its work, or gets as far as accepting a request, is only tested.
+- A station's precision is the one that's saved for it. That `STATION` saves it is only tested.
+- Room to finish a batch is counted in single milligrams, whatever the scales and the stock. So a batch
+  that has room can still stall, as when a lower `LIMIT` leaves less than one step of a coarse scale.
+
+A bottle's *recent weights* are those reported from its latest check on, or all of them if it has had
+no check.
 
 **Proved of the saved queue,** for every command (src/queue_rules.stet, src/batches.stet):
 - A batch gives out no pour while an earlier one is unconfirmed. Only that pour's own report settles
@@ -133,15 +140,16 @@ out a panic, which ends that connection.
   batch after that.
 - A batch is marked as passed only if every ingredient is within tolerance of its target, and the
   contents are within the limit. It's marked as soon as a weight makes that so.
-- A pour is a whole number of its station's steps, and no more than that station's count of stock.
+- A pour is a multiple of its station's precision, and no more than that station's count of stock.
   The scale is precise enough for the ingredient, for a weighing as well as for a pour, both when
   the step is given and when its weight is counted.
-- No pour is given, or is ever unconfirmed, while a recent weight (NOTES.md) came from a scale that's
-  too coarse for its ingredient. A check is only begun if there's such a weight.
+- No pour is given, or is ever unconfirmed, while a recent weight came from a scale that's too coarse
+  for its ingredient. A check is only begun if there's such a weight.
 - A check changes no ingredient's weight, nor the size or any stock. It ends the batch as `spilled`
-  exactly when it misses by more than its own step and the recent weights' steps. Otherwise it sets
-  the offset, which is subtracted from the weighing of an unconfirmed pour. That weighing is a spill
-  exactly when it's light by more than a check may miss, and it never changes the offset.
+  exactly when it misses the recorded contents plus the offset by more than the scales explain: its
+  own precision, plus that of each recent weight. Otherwise it sets the offset.
+- The weighing of an unconfirmed pour has the offset subtracted, and never changes it. It's a spill
+  exactly when it's light by more than a check may miss.
 - A bottle starts empty, and apart from its limit, only a step's first report changes it. What went in
   is added to the unconfirmed pour's own ingredient, and taken off the stock of the station that poured
   it. The report changes no other ingredient's weight, and no other count.
@@ -157,32 +165,33 @@ src/diluting.stet, src/rounding.stet, src/talk.stet):
   amount that the batch decided on. It's sent only once it has been saved, and so is a write's `OK`.
 - A station's report is accepted if the batch is waiting for it and the scale is still precise
   enough. It's saved with the weight that was given. Sent again, it's accepted and changes nothing.
-  That the request gets as far as this decision is only tested, as is accepting any other request.
 - Apart from a report or a cancel in mid-pour, only a station's own `STOCK` changes its count. It
   isn't asked for what has been set aside for its unconfirmed pours. Finding all of those pours is
   only tested.
 - A queued batch has its formula's limit and tolerance, and its ingredients add up to the formula's
-  total. Breaking premixes down loses no weight. Each ingredient's share of that is only tested.
+  total. Breaking premixes down loses no weight. That it has the right ingredients, each with the
+  right share, is only tested.
 - `LIMIT` sets its batch's limit to the one that was given. It changes nothing else in that batch, and
   no other batch, history or stock. No other command changes a limit.
 - A batch refuses a limit exactly when it has ended, or the limit is below its size or lacks the room
   described above. An open batch's limit can always be kept or raised.
 - `ERR unpourable` only ever names a raw material, and never a premix that could be expanded.
-- `QUEUE` records no swap. Given a raw solvent, the planning behind `DILUTE` accepts every formula that
-  `QUEUE`'s does, since it falls back on that plan.
+- `QUEUE` records no swap. Given a raw solvent, `DILUTE` can plan every formula that `QUEUE` can, since
+  it falls back on making no swaps.
 - The rounding after swaps moves each share by less than a milligram. That the shares add up to the
   total beforehand is checked on every call, and working them out is only tested.
 
 **Proved of one bottle** (src/bottles.stet, src/topping_up.stet):
-- A batch that's marked `no_room` can't be finished at its size, and a weight only leaves a bottle
-  like that if no larger size up to the limit would save it. A batch that could be finished as it is
-  isn't enlarged.
-- A bottle that needs more is refused a pour only if the station can't weigh out even one step of a
-  short ingredient, or that step would leave no room for the others. A check may have to come first.
+- A batch only ends as `no_room` if it can't be finished at its size, or at any larger size up to its
+  limit. A batch that could be finished as it is isn't enlarged.
+- A bottle has a pour for any station that's precise enough for a short ingredient and has at least
+  one step of it, if that step would leave room for the others. A check may have to come first.
 - An enlargement picks a size that fits in whole steps of each ingredient's scale, if any size up to
-  the limit does. The stations finish a bottle that fits like that, so long as they stay stocked and
-  pour just what they're asked for, and its offset and limit don't change. This doesn't cover an
-  ingredient that's stocked at two different scales, where a very tight bottle can still stall.
+  the limit does. This only covers scales that are precise enough at the size that it picks.
+- If a bottle fits like that, the pours that are worked out for it finish it, so long as the stations
+  stay stocked and pour just what they're asked for, and its offset and limit don't change. This
+  doesn't cover an ingredient that's stocked at two different scales, where a very tight bottle can
+  still stall.
 
 **Only tested:**
 - Which premixes are expanded, that each ingredient is within a milligram of its exact share, and the

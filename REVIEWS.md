@@ -73,3 +73,73 @@ says otherwise, the station is `bench hand 1`, with 50000 of each material, and 
   Each data file cut short or removed: the server either had all its batches, or refused to start.
 - 1,000 batches of 250 ingredients, with 1,000 stations. Requests took up to 10 ms, and a restart 0.2 s.
   When 999 stations with nothing to do all sent `NEXT` at once, another request waited 10 s.
+
+## 2027-01-08, a second review, at c2d6163
+One more bug, which is rare and spoils no batch. The code hasn't changed, so the bug above still stands.
+
+### Bug: a premix that's in stock is broken down, and a formula that could be poured is refused
+On a fresh server, define the raw materials rose, dpg, iris, cedar and musk, and then:
+
+    DILUTION rose-10 rose 10 dpg
+    DILUTION rose-1 rose-10 10 dpg
+    BLEND accord rose-10 996 rose-1 996 iris 2007 cedar 2007 musk 2007 dpg 1987
+    STATION bench hand 1
+
+Stock 50000 of everything but the accord, and send `QUEUE t 2000 1 accord 1000`.
+
+- **The right answer** is `OK`, with rose-10 109, dpg 288, and 201 each of cedar, iris and musk. The
+  rose-1's share rounds to 99 mg, too little for this scale at 1%, so it's made from its components. That
+  brings the rose-10 to 109.56 mg, which the bench has and can weigh. NOTES.md says that a dilution
+  "stays premixed if the stations that are precise enough for it have enough between them". The program
+  gives just this batch after `STOCK rose-1 0`, so it's having more on the shelf that gets it refused.
+- **The program** replied `ERR unpourable rose 11`. It accepted `accord 999`.
+- It can also happen with no warning. `QUEUE u 2000 1 accord 1000 rose 500` got `OK`, with 511 of neat
+  rose and no rose-10. `DILUTE t 2000 1 dpg 0 accord 1000` got the right ingredients, but its record has
+  `swap rose rose-10`, for a formula that needs no swap.
+
+I built this case by hand. None of the 16,900 drawn formulas that were accepted had such a premix.
+
+### More gaps for the owner to decide
+Each follows a rule in README.md or NOTES.md, so none counts as a bug. I saw each one happen, with the
+same station and batch as in the list above.
+
+10. **A jammed machine keeps its bottle, and can hide a spill.** After the rose, a machine answered every
+    `POUR … dpg 3000` with a `DONE` of 0. It got the same pour 2,500 times, while a stocked bench got
+    `IDLE`, and the record didn't say `stalled`. Each report also adds a step to what a weighing may
+    miss. So `WEIGHED t 2503 0`, for a bottle that should have had 1000 of rose, got `OK ready`, and the
+    batch went on to pass. Without those reports, that weighing gets `OK spilled`.
+11. **An enlargement ignores the stock, so a higher limit can stall a batch.** With just 3000 of dpg,
+    `DONE t 1 1011` made the size 4044, and the batch stalled once all the dpg was in. With a limit of
+    4020, the same two pours passed at a size of 4004. A batch never shrinks, so `LIMIT` can't undo it.
+12. **Changing scales before a report skips the check.** After `QUEUE t 15000 1 dpg 10000 rose 100`, the
+    bench got the dpg as `STATION bench hand 50`, went back to `hand 1`, and then sent `DONE t 1 10000`.
+    The rose's pour came with no check, and was lost with nothing poured. `WEIGHED t 3 10020` got a
+    top-up of 80, and the batch passed with its rose 20% short. An earlier ticket says to go by the step
+    when a weight is accepted, but here that undoes rule 9, for any bench that has two scales.
+13. **A mistyped weight can't be corrected, and trying leaves no trace.** After `DONE t 1 100` for a
+    pour of 1000, `DONE t 1 1000` got `ERR conflict 100`. The bench was asked for 900 more, and the batch
+    passed, with 4900 in a bottle of 4200. There's a way out that README.md doesn't give: pour none of
+    the 900, send `NEXT` again, and weigh the bottle.
+14. **An empty line closes the connection,** with `ERR unknown`. A person at `nc` only has to press Enter
+    twice, and a pasted script stops at its first blank line.
+
+### What else I tried, on the built server
+- 20,000 drawn `QUEUE`s over catalogs of 25 nested premixes, with the accepted ones poured to the end.
+  Their targets and `raw` lines matched exact fractions. I didn't judge 192 refusals that had a share
+  within a milligram of what the scale can weigh.
+- 60,000 `DILUTE`s with extreme parts, weights, tolerances and scales, and wild reports for the 1,670
+  that were accepted. None panicked, and each matched its `PREVIEW`.
+- 76 stops by SIGKILL, SIGTERM or SIGINT, while eight stations made 20,000 pours and retried as README.md
+  says. Every record and stock count matched the real bottles.
+- Data from each of the four earlier versions, with 60 batches at different stages. Every listing was
+  the same afterwards, and each open batch went on to pass, with the right stock.
+- Writes that fail and then work again, full memory, and too few file descriptors. Each got its
+  documented refusal, and nothing was lost.
+- The real timers: the minute between pours, a hand station's 15 minutes across a kill, a report after
+  them, `NEXT 3600`, and an hour of silence.
+- `HISTORY` in pages over 2,504 steps, and for names that start alike. CRLF, thousands of requests sent
+  at once, a client that never reads, and an HTTP request with a command in its body.
+- 9,750 nested blends of 250 components each: `QUEUE` and `DILUTE` took under a second.
+- The wait that the last review saw also comes with stations that are only waiting. With 990 batches of
+  250 ingredients open, and 999 stations in `NEXT 90`, one batch that any of them could pour held the
+  next write up for 8 s.

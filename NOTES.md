@@ -1,13 +1,7 @@
 # Notes
 
 ## Open questions about the spec
-- **Should `LIMIT` refuse a limit that covers the batch's size, but not what its bottle has to hold?**
-  The ticket only refuses one below the size. But a bottle can need more, if an ingredient is heavy
-  within its tolerance or a check found extra weight. With 1,010 mg of rose in a batch of 4,000, and
-  `POUR t 2 dpg 3000` under way, `LIMIT t 4000` would leave a station filling the bottle to 4,010.
-  That breaks rule 3, and SPEC.md's "No plan requires removing material or exceeding the bottle's
-  limit". So for now such a limit gets `ERR overflow` too, as **Limits** below says. The other choice
-  is to end the batch as `no_room`, which can't be undone.
+None.
 
 ## Rules that must always hold
 1. A pour that wasn't confirmed is never repeated until the bottle has been weighed again.

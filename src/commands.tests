@@ -656,6 +656,52 @@ test "a bottle stays with a station whose next pour needs a check, but a lost st
   ])
 }
 
+// ## Changing scales in mid-step
+
+// Connection 0 is a 1 mg bench, with 50 g each of rose and dpg.
+fn bench_lab(order: Str = "QUEUE t 4200 1 rose 1000 dpg 3000") -> Lab {
+  Lab([
+    "MATERIAL rose",
+    "MATERIAL dpg",
+    "STATION bench hand 1",
+    "STOCK rose 50000",
+    "STOCK dpg 50000",
+    order,
+  ])
+}
+
+// The bench has been given the dpg on its 50 mg scale, which is too coarse for the rose.
+fn lab_in_coarse_pour() -> Lab {
+  var lab = bench_lab("QUEUE t 15000 1 dpg 10000 rose 100")
+  lab.expect_replies([("STATION bench hand 50", "OK"), ("NEXT", "POUR t 1 dpg 10000")])
+  lab
+}
+
+test "a pour that was given on a coarse scale calls for a check, though it's reported on a fine one" {
+  var lab = lab_in_coarse_pour()
+  lab.expect_replies([
+    ("STATION bench hand 1", "OK"),
+    ("DONE t 1 10000", "OK ready 10100"),
+    ("NEXT", "WEIGH t 2"),
+    ("WEIGHED t 2 10020", "OK ready 10100"),
+    ("NEXT", "POUR t 3 rose 100"),
+    ("NEXT", "WEIGH t 4"),
+    ("WEIGHED t 4 10020", "OK ready 10100"),
+    ("NEXT", "POUR t 5 rose 100"),
+  ])
+}
+
+test "a weighing that was given on a coarse scale widens what the next check may miss" {
+  var lab = lab_in_coarse_pour()
+  lab.expect_replies([
+    ("NEXT", "WEIGH t 2"),
+    ("STATION bench hand 1", "OK"),
+    ("WEIGHED t 2 10000", "OK ready 10100"),
+    ("NEXT", "WEIGH t 3"),
+    each(("WEIGHED t 3 10051", "OK ready 10100"), ("WEIGHED t 3 10052", "OK spilled 10100")),
+  ])
+}
+
 // ## Changing the limit
 
 fn cautious_lab() -> Lab {

@@ -389,6 +389,28 @@ test "a check and its offset survive a restart between any two requests" {
   })
 }
 
+test "the scale that a step was given on survives a restart" {
+  with_server(() => {
+    add_machine("m1")
+    for request in [
+      "MATERIAL dpg",
+      "STOCK dpg 50000",
+      "QUEUE t 15000 1 dpg 10000 rose 100",
+      "STATION m1 machine 50",
+    ] {
+      expect send("m1", request) == "OK"
+    }
+
+    expect send("m1", "NEXT") == "POUR t 1 dpg 10000"
+
+    power_loss()
+    start([])
+    expect send("again", "STATION m1 machine 1") == "OK"
+    expect send("again", "DONE t 1 10000") == "OK ready 10100"
+    expect send("again", "NEXT") == "WEIGH t 2"
+  })
+}
+
 test "whatever fails, a check that's sent again sets the offset once" {
   with_server(() => {
     pour_on_coarse_scale()

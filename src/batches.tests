@@ -40,11 +40,15 @@ fn Workshop.recorded(edit self, material: Str) -> (Int, Int) {
   panic("that's an ingredient")
 }
 
-fn Workshop.read_scale(edit self, station: Int, weight: Int) -> Int {
-  step = precisions[station]
+fn Workshop.read_scale(edit self, scale: Int, weight: Int) -> Int {
+  step = precisions[scale]
   reading = (weight + step / 2) / step * step
-  @errors[station] += (reading - weight).abs()
+  @errors[scale] += (reading - weight).abs()
   reading
+}
+
+fn Workshop.change_scale(edit self, station: Int, scale: Int) {
+  expect @server.send("STATION s{station} machine {precisions[scale]}", station) == "OK"
 }
 
 // Sends the report that settles a pour. Only the scales that are precise enough for its ingredient
@@ -66,10 +70,19 @@ type StationNumber = Int where 0 <= it <= 2
 type Miss = Int where -25 <= it <= 25
 type Fate = reported | unreported | never_made
 
+// A station reads its own scale, but may be registered with a finer one at one end of a step.
+type Switch = stays | to_finest | from_finest
+
 // A station takes the bottle and carries out one step, missing a pour's amount by this many mg.
-fn Workshop.work(edit self, station: Int, miss: Int, fate: Fate) {
+fn Workshop.work(edit self, station: Int, miss: Int, fate: Fate, switch: Switch) {
   @server.now += 2m
+
+  // A finer scale might be told to weigh for an ingredient that the station's own is too coarse
+  // for.
+  starts_fine = switch is :from_finest and @server.send("BATCHES") == "OK 1\nt ready"
+  @change_scale(station, if starts_fine { 0 } else { station })
   reply = @server.send("NEXT", station)
+  @change_scale(station, if switch is :to_finest { 0 } else { station })
   match reply.words().list() {
     ["POUR", _, step, material, amount] => {
       weight = if fate is :never_made { 0 } else { max(number(amount) + miss, 0) }
@@ -92,8 +105,8 @@ fn Workshop.work(edit self, station: Int, miss: Int, fate: Fate) {
 }
 
 test "the error of a scale that's too coarse for an ingredient is never put down to it" (
-  turns: [(StationNumber, Miss, Fate)],
+  turns: [(StationNumber, Miss, Fate, Switch)],
 ) {
   var workshop = Workshop()
-  for (station, miss, fate) in turns { workshop.work(station, miss, fate) }
+  for (station, miss, fate, switch) in turns { workshop.work(station, miss, fate, switch) }
 }

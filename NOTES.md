@@ -1,7 +1,9 @@
 # Notes
 
 ## Open questions about the spec
-None.
+- **Should a scale that a station only has in the middle of a step count?** A report goes by two
+  scales, as the ticket says. So a bench that gets a pour on its 1 mg scale, changes to its 50 mg one,
+  and changes back before `DONE`, is taken to have used the fine one. If it didn't, rule 9 can't help.
 
 ## Rules that must always hold
 1. A pour that wasn't confirmed is never repeated until the bottle has been weighed again.
@@ -13,7 +15,8 @@ None.
 6. A station is only asked for what it has in stock and is precise enough to weigh.
 7. A weight that the server has accepted is counted once, and is never lost, even in a crash.
 8. Every pour of a batch that ends comes off its station's stock exactly once.
-9. The error of a scale that's too coarse for an ingredient is never counted as that ingredient.
+9. The error of a scale that's too coarse for an ingredient is never counted as that ingredient, even if
+   I change scales before reporting.
 10. Swaps never change what my formula is made of. Before rounding, it has just as much of every raw
     material, solvent included. After rounding, it has my total, and each ingredient is within a
     milligram of its share.
@@ -117,8 +120,11 @@ None.
 
 **Checks**
 - A bottle's recent weights are its accepted `DONE` and `WEIGHED` reports from its latest check on,
-  that check included, or all of them if it has had none. Each goes by its scale's step when it was
-  accepted. Weights that were saved before the program had checks are taken as exact.
+  that check included, or all of them if it has had none. Weights that were saved before the program
+  had checks are taken as exact.
+- A report goes by the coarser of two scales: its station's when the step was given, and when the
+  report is accepted. That's so both in calling for a check and in what a weighing may miss. A step
+  that was given before the program had this rule goes by the second alone.
 - If a station would get a pour, but a recent weight is too coarse for that ingredient, it gets a
   `WEIGH` first, which is a check. No pour is unconfirmed or set aside meanwhile.
 - A check is timed, repeated, taken over, refused and listed like any weighing. Whoever takes it over

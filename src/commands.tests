@@ -565,11 +565,17 @@ test "when its time is up, a check goes to any station that's precise enough for
   expect lab.send("NEXT") == "POUR t 4 rose 100"
 }
 
-test "a weight keeps the step that its scale had when it was accepted" {
+test "a weight keeps the coarser of its scales, from when it was asked for and when it was accepted" {
   var lab = two_scale_lab()
-  (when_accepted, later, next) = each((50, 1, "WEIGH t 2"), (1, 50, "POUR t 2 rose 100"))
+  (when_given, when_accepted, later, next) = each(
+    (50, 50, 1, "WEIGH t 2"),
+    (50, 1, 50, "WEIGH t 2"),
+    (1, 50, 1, "WEIGH t 2"),
+    (1, 1, 50, "POUR t 2 rose 100"),
+  )
   lab.expect_replies(
     [
+      ("STATION big machine {when_given}", "OK"),
       ("NEXT", "POUR t 1 dpg 10000"),
       ("STATION big machine {when_accepted}", "OK"),
       ("DONE t 1 10000", "OK ready 10100"),
@@ -699,6 +705,18 @@ test "a weighing that was given on a coarse scale widens what the next check may
     ("WEIGHED t 2 10000", "OK ready 10100"),
     ("NEXT", "WEIGH t 3"),
     each(("WEIGHED t 3 10051", "OK ready 10100"), ("WEIGHED t 3 10052", "OK spilled 10100")),
+  ])
+}
+
+test "a step that was saved without its scale goes by the one that it's reported on" {
+  var lab = lab_in_coarse_pour()
+  _ = lab.state.steps.update(("t", 1), step => { step.precision = none })
+  (precision, next) = each((1, "POUR t 2 rose 100"), (50, "WEIGH t 2"))
+  lab.expect_replies([
+    ("STATION bench hand {precision}", "OK"),
+    ("DONE t 1 10000", "OK ready 10100"),
+    ("STATION bench hand 1", "OK"),
+    ("NEXT", next),
   ])
 }
 

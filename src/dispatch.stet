@@ -92,7 +92,7 @@ pub fn assign(edit state: State, station: Station, now: Moment) -> Assignment? {
   claim if succeeds and result is some(Assignment { batch, step, instruction }) {
     (old state).steps.row((batch, step)) is none
       and state.steps.row((batch, step))
-        == Step { station: station.name, instruction, given_at: now }
+        == Step { station: station.name, instruction, given_at: now, precision: station.precision }
   }
 
   // What's set aside for the station's other bottles isn't asked for again.
@@ -111,7 +111,13 @@ pub fn assign(edit state: State, station: Station, now: Moment) -> Assignment? {
   }
 
   step = batch.steps
-  state.steps.insert((name, step), Step { station: station.name, instruction, given_at: now })
+  state.steps.insert((name, step), Step {
+    station: station.name,
+    instruction,
+    given_at: now,
+    precision: station.precision,
+  })
+
   state.batches.put(name, batch)
   Assignment { batch: name, step, instruction }
 }
@@ -148,13 +154,14 @@ pub fn acknowledge(edit state: State, station: Station, report: Report, now: Mom
     fail Rejection.conflict(weight)
   }
 
+  precision = step.coarser_precision(station.precision)
   usage: Usage? = match report.weighed {
-    :pour => batch.confirm_pour(report.step, report.weight, station.precision)
+    :pour => batch.confirm_pour(report.step, report.weight, precision)
     :bottle if batch.check_for is not none => {
-      batch.confirm_check(report.step, report.weight, station.precision)
+      batch.confirm_check(report.step, report.weight, precision)
       none
     }
-    :bottle => batch.confirm_weighing(report.step, report.weight, station.precision)
+    :bottle => batch.confirm_weighing(report.step, report.weight, precision)
   }
 
   if usage is some(used) {

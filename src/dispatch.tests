@@ -126,12 +126,13 @@ type RealLab {
   uncharged: Map<(Int, Text), Int> = Map(),  // what pours have taken beyond that
   unsent: List<(Int, Text)> = [],            // reports that stations have yet to send
   accepted: List<(Int, Text)> = [],
+  reports_on_finest: Bool = false,  // A report still goes by its station's own scale.
 }
 
 fn RealLab.new(spare_room: Int) -> RealLab {
   var lab = RealLab { server: Lab(catalog) }
   for station, precision in precisions {
-    expect lab.server.send("STATION s{station} machine {precision}", station) == "OK"
+    lab.change_scale(station, precision)
     lab.declare_stock(station, plenty)
   }
 
@@ -216,9 +217,15 @@ fn RealLab.work(edit self, station: Int, miss: Int) {
   }
 }
 
+fn RealLab.change_scale(edit self, station: Int, precision: Int) {
+  expect @server.send("STATION s{station} machine {precision}", station) == "OK"
+}
+
 fn RealLab.send_reports(edit self) {
   for (station, report) in replace(edit @unsent, []).reversed() {
+    if @reports_on_finest { @change_scale(station, precisions[0]) }
     reply = @server.send(report, station)
+    if @reports_on_finest { @change_scale(station, precisions[station]) }
     if reply == "ERR stale" { continue }
     @count_report(station, report, reply)
     @accepted.push((station, report))
@@ -445,6 +452,7 @@ test "however a bottle's weight drifts, its checks and weighings are judged by t
   turns: [(StationNumber, Bool, Drift)],
 ) {
   var lab = RealLab(spare_room: each(0, 3_000))
+  lab.reports_on_finest = each(false, true)
   silent_miss = each(0, -100)
   for name in ["y", "z"] { lab.cancel(name) }
 

@@ -60,10 +60,11 @@ spec fn has_room_for_pours(state: State) -> Bool {
 
 spec fn is_latest_step(batch: Batch, latest: Step?) -> Bool {
   step = latest else return batch.steps == 0 and ingredient_at_stake(batch) is none
+  is_awaited = step.reported is none and suits_awaited_step(batch, step.precision else 0)
   match batch.status {
     :ready | :passed | :no_room | :spilled => step.reported is not none
-    :pouring => step.reported is none and is_unconfirmed_pour(batch, step.station, step.instruction)
-    :weighing => step.reported is none and step.instruction is :weigh
+    :pouring => is_awaited and is_unconfirmed_pour(batch, step.station, step.instruction)
+    :weighing => is_awaited and step.instruction is :weigh
     :canceled => true
   }
 }
@@ -91,14 +92,16 @@ pub spec fn new_steps_are_safe(before: State, after: State) -> Bool {
 }
 
 // **Safe pours.** A pour goes into a bottle with no unconfirmed pour, and is safe for that bottle.
-// The station has that much, and its scale suits both a pour and a weighing. If a recent weight is
-// too coarse for the ingredient there's no pour, and otherwise there's no new check.
+// The station has that much, and its scale suits both a pour and a weighing, and is saved with the
+// step. If a recent weight is too coarse for the ingredient there's no pour, and otherwise there's
+// no new check.
 pub spec fn is_safe_step(before: State, after: State, name: Name, step: Step) -> Bool {
   was = before.batches.row(name) else return false
   now = after.batches.row(name) else return false
   index = ingredient_at_stake(now) else return false
   ingredient = was.bottle.ingredients.get(index) else return false
   precision = before.stations.precision_of(step.station) else return false
+  if step.precision != precision { return false }
   target = ingredient.ordered * was.bottle.size / was.bottle.ordered_size
   if precision * 1_000_000 > target * was.bottle.tolerance.units { return false }
   has_coarse_weight = was.recent.coarsest_step * 1_000_000 > target * was.bottle.tolerance.units
@@ -150,12 +153,13 @@ spec fn follows_reports(before: State, after: State, name: Name) -> Bool {
 }
 
 // What the step's report says went in is added to the unconfirmed pour's ingredient, and is taken
-// off the stock of the station that poured it. A spill leaves the pour unconfirmed. The scale that
-// the station has when it reports is precise enough for that ingredient, and is kept with the
-// recent weights. A check uses no stock.
+// off the stock of the station that poured it. A spill leaves the pour unconfirmed. The coarser of
+// the scales that the station had for the step and has for the report is precise enough for that
+// ingredient, and is kept with the recent weights. A check uses no stock.
 spec fn is_counted(before: State, after: State, was: Batch, now: Batch, step: Step) -> Bool {
   reported = step.reported else return false
-  precision = before.stations.precision_of(step.station) else return false
+  at_report = before.stations.precision_of(step.station) else return false
+  precision = max(step.precision else 0, at_report)
   if not suits_awaited_step(was, precision) { return false }
   delivery = was.unconfirmed
     else return batches.is_checked(was, now, reported, precision)

@@ -9,7 +9,13 @@ pub data Step {
   station: Name,
   instruction: Instruction,
   given_at: Moment,
+  precision: Amount? = none,  // the station's at that time, unless it was before these were kept
   reported: Weight? = none,
+}
+
+// A station can change scales in mid-step, and its weight may have come from either.
+pub fn Step.coarser_precision(self, at_report: Amount) -> Amount {
+  max(@precision else at_report, at_report)
 }
 
 pub fn Step.line(self) -> Text {

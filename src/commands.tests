@@ -720,6 +720,60 @@ test "a step that was saved without its scale goes by the one that it's reported
   ])
 }
 
+// ## Jams
+
+// Connection 1 is a 1 mg machine, with the same stock as the bench.
+fn lab_with_doser() -> Lab {
+  var lab = bench_lab()
+  for line in ["STATION doser machine 1", "STOCK rose 50000", "STOCK dpg 50000"] {
+    expect lab.send(line, on: 1) == "OK"
+  }
+
+  lab
+}
+
+test "a machine that pours nothing three times running leaves the bottle to another station" {
+  var lab = lab_with_doser()
+  lab.expect_replies([("NEXT", "POUR t 1 rose 1000"), ("DONE t 1 1000", "OK ready 4000")], on: 1)
+  for step in 2..=4 {
+    expect lab.send("INVENTORY doser") == "OK 2\ndpg 50000\nrose 49000"
+    expect lab.send("NEXT", on: 1) == "POUR t {step} dpg 3000"
+    expect lab.send("DONE t {step} 0", on: 1) == "OK ready 4000"
+  }
+
+  lab.expect_replies([("INVENTORY doser", "OK 1\nrose 49000"), ("NEXT", "IDLE")], on: 1)
+  lab.expect_replies([
+    ("NEXT", "POUR t 5 dpg 3000"),
+    ("NEXT", "WEIGH t 6"),
+    ("WEIGHED t 6 0", "OK spilled 4000"),
+  ])
+}
+
+test "only empty pours in a row are a jam, which stalls the batch until there's a recount" {
+  var lab = bench_lab()
+  for at, weight in [0, 0, 400, 0, 0] {
+    expect lab.send("NEXT").starts_with("POUR t {at + 1} rose ")
+    expect lab.send("DONE t {at + 1} {weight}") == "OK ready 4000"
+  }
+
+  lab.expect_replies([
+    ("INVENTORY bench", "OK 2\ndpg 50000\nrose 49600"),
+    ("NEXT", "POUR t 6 rose 600"),
+    ("DONE t 6 0", "OK ready 4000"),
+    ("INVENTORY bench", "OK 1\ndpg 50000"),
+    ("NEXT", "POUR t 7 dpg 3000"),
+    ("DONE t 7 3000", "OK ready 4000"),
+  ])
+  expect lab.is_stalled("t")
+  lab.expect_replies([
+    ("STOCK rose 5000", "OK"),
+    ("DONE t 6 0", "OK ready 4000"),
+    ("INVENTORY bench", "OK 2\ndpg 47000\nrose 5000"),
+    ("NEXT", "POUR t 8 rose 600"),
+    ("DONE t 8 600", "OK passed 4000"),
+  ])
+}
+
 // ## Changing the limit
 
 fn cautious_lab() -> Lab {

@@ -29,6 +29,7 @@ type RealBottle {
   doubt: Doubt? = none,
   awaited: Int? = none,  // the station that has its latest step to report
   recent_steps: List<Int> = [],  // of the scales behind its recent weights
+  empty_pours: List<(Int, Text)> = [],  // its latest steps, as far back as each had a DONE of 0
   drift: Int = 0,  // what it really weighs beyond its contents and a pour that's in doubt
   offset: Int = 0,  // how much of that its latest check found
 }
@@ -190,6 +191,7 @@ fn RealLab.work(edit self, station: Int, miss: Int) {
       expect bottle.doubt is none and bottle.status == "ready"
       expect amount > 0 and bottle.has_room_for(bottle.contents.values().sum() + amount)
       expect bottle.poured(material) + amount <= target
+      expect amount <= (@count.get((station, material)) else 0)
       expect amount <= in_stock + unknown_loss and amount % precisions[station] == 0
       expect bottle.suits(material, precisions[station]) and not bottle.needs_check(material)
 
@@ -202,6 +204,7 @@ fn RealLab.work(edit self, station: Int, miss: Int) {
     ["WEIGH", name, step] => {
       edit bottle = @bottles.get(name) else panic("that batch was queued")
       bottle.awaited = station
+      bottle.empty_pours.clear()
       at_stake = bottle.formula.keys().filter(material => {
         if bottle.doubt is some(doubt) {
           material == doubt.material
@@ -250,6 +253,14 @@ fn RealLab.count_report(edit self, station: Int, report: Str, reply: Str) {
     bottle.contents.get_or_insert(doubt.material, 0) += counted
     bottle.drift += doubt.poured - counted
     bottle.check_outcome(reply)
+    source = (station, doubt.material)
+    if verb == "DONE" and counted == 0 {
+      bottle.empty_pours.push(source)
+    } else {
+      bottle.empty_pours.clear()
+    }
+
+    if bottle.empty_pours.last_items(3).count(it => it == source) == 3 { @count[source] = 0 }
     @charge(doubt, counted)
   } else {
     bottle.recent_steps = [step]
@@ -482,5 +493,18 @@ test "however its stock changes, a station that hasn't reported is told to weigh
       :run_low => :run_out_of_all_but(0, kept)
       :refill => :restock(0, 2_000)
     })
+  }
+}
+
+type Repeats = Int where 0 <= it <= 4
+
+test "whatever comes between its empty pours, a station is only taken off a material by three in a row" (
+  turns: [(StationNumber, Repeats, Event)],
+) {
+  var lab = RealLab(spare_room: 3_000)
+  for (station, repeats, event) in turns {
+    for _ in 0..repeats { lab.undergo(:pour_and_report(station, -100)) }
+
+    lab.undergo(event)
   }
 }

@@ -144,7 +144,7 @@ spec fn follows_reports(before: State, after: State, name: Name) -> Bool {
 
   if gets_report(before, after, (name, was.steps)) {
     return after.steps.row((name, was.steps)) is some(step)
-      and is_counted(before, after, was, now, step)
+      and is_counted(before, after, name, was, now, step)
   }
 
   bottles.differs_only_in_limit(was.bottle, now.bottle)
@@ -155,8 +155,15 @@ spec fn follows_reports(before: State, after: State, name: Name) -> Bool {
 // What the step's report says went in is added to the unconfirmed pour's ingredient, and is taken
 // off the stock of the station that poured it. A spill leaves the pour unconfirmed. The coarser of
 // the scales that the station had for the step and has for the report is precise enough for that
-// ingredient, and is kept with the recent weights. A check uses no stock.
-spec fn is_counted(before: State, after: State, was: Batch, now: Batch, step: Step) -> Bool {
+// ingredient, and is kept with the recent weights. A check uses no stock, and a jam leaves none.
+spec fn is_counted(
+  before: State,
+  after: State,
+  name: Name,
+  was: Batch,
+  now: Batch,
+  step: Step,
+) -> Bool {
   reported = step.reported else return false
   at_report = before.stations.precision_of(step.station) else return false
   precision = max(step.precision else 0, at_report)
@@ -180,9 +187,26 @@ spec fn is_counted(before: State, after: State, was: Batch, now: Batch, step: St
   }
 
   material = was.bottle.ingredients[delivery.pour.ingredient].material
-  left = max(before.stations.stock_of(delivery.station, material) - max(gain, 0), 0)
+  left = if ends_in_jam(after, name, was.steps, delivery.station, material) {
+    0
+  } else {
+    max(before.stations.stock_of(delivery.station, material) - max(gain, 0), 0)
+  }
+
   batches.is_settled(was, now, max(gain, 0))
     and after.stations.has_one_new_count(before.stations, delivery.station, material, left)
+}
+
+// **Jams.** This step and the two before it were this station's pours of this material, and nothing
+// went in.
+spec fn ends_in_jam(state: State, name: Name, number: Size, station: Name, material: Name) -> Bool {
+  every back in 0..3 {
+    state.steps.row((name, number - back)) is some(step)
+      and step.station == station
+      and step.instruction is :pour(poured, _)
+      and poured == material
+      and step.reported == 0
+  }
 }
 
 // The ingredient of the unconfirmed pour, or the one that a check is for.

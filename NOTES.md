@@ -108,6 +108,8 @@
   one ends the batch as `spilled`.
 - Stock is counted down by reported weights, to no less than 0, even if the station sent `STOCK`
   between the pour and its report.
+- A jam is found from the batch's history alone, so `STOCK` doesn't start its three pours afresh. If the
+  batch's next step is the same empty pour, the count goes back to 0.
 - When a batch is canceled or spilled with a pour unconfirmed, the amount that was asked for comes off
   the station that was to pour it, in the same way. A late `DONE` gets `ERR stale`, and `STOCK`
   corrects the count. Nothing comes off for a batch that ended before the program had this rule.

@@ -774,6 +774,18 @@ test "only empty pours in a row are a jam, which stalls the batch until there's 
   ])
 }
 
+test "a station that's still jammed after a recount is taken off the material at once" {
+  var lab = bench_lab()
+  for step in 1..=4 {
+    lab.expect_replies([
+      ("STOCK rose 5000", "OK"),
+      ("NEXT", "POUR t {step} rose 1000"),
+      ("DONE t {step} 0", "OK ready 4000"),
+    ])
+    expect lab.send("INVENTORY bench").contains("rose") == (step < 3)
+  }
+}
+
 // ## Changing the limit
 
 fn cautious_lab() -> Lab {

@@ -5,7 +5,7 @@ import ./queue_rules
 import ./rejection { Rejection }
 import ./state { State }
 import ./stations { Station }
-import ./steps { Instruction, Step }
+import ./steps { Instruction, Step, StepKey }
 import ./units { Amount, Name, Weight }
 
 const max_open_batches = 1_000
@@ -165,7 +165,14 @@ pub fn acknowledge(edit state: State, station: Station, report: Report, now: Mom
   }
 
   if usage is some(used) {
-    state.stations.use_stock(used.station, used.material, used.weight)
+    if report.weighed is :pour
+        and report.weight == 0
+        and follows_two_empty_pours(state, key, used) {
+      // The station seems to be jammed, so the pour is left for another.
+      state.stations.set_stock(used.station, used.material, 0)
+    } else {
+      state.stations.use_stock(used.station, used.material, used.weight)
+    }
   }
 
   state.steps.put(key, Step { ..step, reported: report.weight })
@@ -174,6 +181,14 @@ pub fn acknowledge(edit state: State, station: Station, report: Report, now: Mom
   // The batch is saved first, so that the pour that was just settled is no longer set aside.
   stock = state.free_stock(station.name)
   _ = state.batches.update(report.batch, settled => settled.stay_if_needed(station, stock, now))
+}
+
+fn follows_two_empty_pours(state: State, key: StepKey, used: Usage) -> Bool {
+  (batch, number) = key
+  [number - 1, number - 2].all(earlier => {
+    state.steps.get((batch, earlier)) is some(step)
+      and step.is_empty_pour(used.station, used.material)
+  })
 }
 
 // A report is accepted from the station that was given the step, if it's of that step's kind and

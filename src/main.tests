@@ -145,6 +145,20 @@ test "a waiting station gets another batch once its unconfirmed pour is found no
   })
 }
 
+test "a waiting station gets a pour as soon as another is found to be jammed" {
+  with_server(() => {
+    for name in ["m1", "m2"] { add_machine(name) }
+    expect send("chemist", trial) == "OK"
+    for step in 1..=3 {
+      expect send("m1", "NEXT") == "POUR t {step} rose 1000"
+      if step == 1 { expect send("m2", "NEXT 600") == "" }
+      expect send("m1", "DONE t {step} 0") == "OK ready 1000"
+    }
+
+    expect receive("m2") == "POUR t 4 rose 1000"
+  })
+}
+
 // Leaves batch t with its rose 10 mg heavy, and its 3,000 mg of dpg for m1 to pour.
 fn pour_a_little_heavy() {
   add_machine("m1")

@@ -18,6 +18,10 @@ pub fn Step.coarser_precision(self, at_report: Amount) -> Amount {
   max(@precision else at_report, at_report)
 }
 
+pub fn Step.is_empty_pour(self, station: Name, material: Name) -> Bool {
+  @station == station and @instruction is :pour(poured, _) and poured == material and @reported == 0
+}
+
 pub fn Step.line(self) -> Text {
   instruction = match @instruction {
     :pour(material, amount) => "pour {material} {amount}"

@@ -786,6 +786,56 @@ test "a station that's still jammed after a recount is taken off the material at
   }
 }
 
+// ## Refused reports
+
+test "a report that comes too late is shown in the record, and the batch can still pass" {
+  var lab = lab_with_doser()
+  expect lab.send("NEXT", on: 1) == "POUR t 1 rose 1000"
+  lab.now += 2m
+  lab.expect_replies([("NEXT", "WEIGH t 2"), ("WEIGHED t 2 0", "OK ready 4000")])
+  expect lab.send("DONE t 1 1000", on: 1) == "ERR stale"
+  expect lab.send("RECORD t").ends_with("\nrefused 1 1000")
+
+  lab.expect_replies([
+    ("NEXT", "POUR t 3 rose 1000"),
+    ("DONE t 3 1000", "OK ready 4000"),
+    ("NEXT", "POUR t 4 dpg 3000"),
+    ("DONE t 4 3000", "OK passed 4000"),
+    ("INVENTORY doser", "OK 2\ndpg 50000\nrose 50000"),
+  ])
+  expect lab.send("RECORD t").contains("\nrefused 1 1000\nraw dpg 3000 75.0000%\n")
+  expect lab.send("HISTORY t").contains(" doser pour rose 1000 unreported\n")
+}
+
+test "a record shows each step's latest conflicting weight, even once the batch has ended" {
+  var lab = lab_with_doser()
+  lab.expect_replies([
+    ("NEXT", "POUR t 1 rose 1000"),
+    ("DONE t 1 1000", "OK ready 4000"),
+    ("NEXT", "POUR t 2 dpg 3000"),
+    ("DONE t 2 3000", "OK passed 4000"),
+    ("DONE t 2 3300", "ERR conflict 3000"),
+    ("DONE t 2 3030", "ERR conflict 3000"),
+    ("DONE t 1 100", "ERR conflict 1000"),
+    ("DONE t 2 3000", "OK passed 4000"),
+    ("DONE t 3 5", "ERR step"),
+    ("WEIGHED t 1 5", "ERR step"),
+    ("INVENTORY bench", "OK 2\ndpg 47000\nrose 49000"),
+  ])
+  expect lab.send("DONE t 1 5", on: 1) == "ERR step"
+  expect lab.send("RECORD t") == """
+    OK 8
+    batch t passed
+    bottle ordered 4000 size 4000 contents 4000 limit 4200 tolerance 1
+    ingredient rose target 1000 allowed 10 poured 1000 within
+    ingredient dpg target 3000 allowed 30 poured 3000 within
+    refused 1 100
+    refused 2 3030
+    raw dpg 3000 75.0000%
+    raw rose 1000 25.0000%
+    """
+}
+
 // ## Changing the limit
 
 fn cautious_lab() -> Lab {

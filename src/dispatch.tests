@@ -32,6 +32,7 @@ type RealBottle {
   empty_pours: List<(Int, Text)> = [],  // its latest steps, as far back as each had a DONE of 0
   drift: Int = 0,  // what it really weighs beyond its contents and a pour that's in doubt
   offset: Int = 0,  // how much of that its latest check found
+  refused: Map<Int, Int> = Map(),  // each step's latest weight that was stale or in conflict
 }
 
 fn RealBottle.weight(self) -> Int { @contents.values().sum() + (@doubt?.poured else 0) + @drift }
@@ -224,10 +225,28 @@ fn RealLab.change_scale(edit self, station: Int, precision: Int) {
   expect @server.send("STATION s{station} machine {precision}", station) == "OK"
 }
 
+// All that the server shows of a batch, apart from its refused reports.
+fn RealLab.accepted_lines(edit self, name: Str) -> List<Text> {
+  listings = @server.send("RECORD {name}") + "\n" + @server.send("HISTORY {name}")
+  listings.lines().filter(it => it.cut(' ').0 is not "OK" | "refused").map(it => Text(it))
+}
+
+// Returns the reply.
+fn RealLab.send_report(edit self, station: Int, report: Str) -> Text {
+  [_, name, step, weight] = report.words().list() else panic("that's a report")
+  reply = @server.send(report, station)
+  if reply == "ERR stale" or reply.starts_with("ERR conflict ") {
+    edit bottle = @bottles.get(name) else panic("that batch was queued")
+    bottle.refused[number(step)] = number(weight)
+  }
+
+  reply
+}
+
 fn RealLab.send_reports(edit self) {
   for (station, report) in replace(edit @unsent, []).reversed() {
     if @reports_on_finest { @change_scale(station, precisions[0]) }
-    reply = @server.send(report, station)
+    reply = @send_report(station, report)
     if @reports_on_finest { @change_scale(station, precisions[station]) }
     if reply == "ERR stale" { continue }
     @count_report(station, report, reply)
@@ -329,6 +348,11 @@ fn RealLab.check_counts(edit self) {
     record = @server.send("RECORD {name}")
     offsets = record.lines().filter_map(line => number(try line.strip_prefix("offset ")))
     expect offsets == [bottle.offset].filter(it => it != 0)
+    refused =
+      bottle.refused.entry_list().sorted_by(it => it.key).map(it => "refused {it.key} {it.value}")
+    before_raw = record.lines().filter(it => not it.starts_with("raw "))
+    expect before_raw.last_items(refused.size).join("\n") == refused.join("\n")
+    expect record.count("refused") == refused.size
     for material, _ in bottle.formula {
       target = bottle.target(material, bottle.size)
       expect record.contains(
@@ -506,5 +530,32 @@ test "whatever comes between its empty pours, a station is only taken off a mate
     for _ in 0..repeats { lab.undergo(:pour_and_report(station, -100)) }
 
     lab.undergo(event)
+  }
+}
+
+type StepNumber = Int where 1 <= it <= 4
+
+test "a report that's stale or in conflict is shown, and no refused one changes anything else" (
+  turns: [(Event, StepNumber, Supply)],
+) {
+  var lab = RealLab(spare_room: 400)
+  for (event, step, weight) in turns {
+    lab.undergo(event)
+    for name in ["x", "y"] {
+      // The model only takes true weights for a step that's under way.
+      is_latest = lab.server.send("HISTORY {name} {step}") == "OK 0"
+      if is_latest and lab.bottles.get(name)?.awaited is not none { continue }
+
+      before = lab.accepted_lines(name)
+      for station in 0..precisions.size {
+        for verb in ["DONE", "WEIGHED"] {
+          _ = lab.send_report(station, "{verb} {name} {step} {weight + station}")
+        }
+      }
+
+      expect lab.accepted_lines(name) == before
+    }
+
+    lab.check_counts()
   }
 }

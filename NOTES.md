@@ -24,6 +24,8 @@
 12. `QUEUE` never swaps.
 13. Changing a limit never changes my batch's targets, what's been poured, or any station's stock.
 14. A limit that got `OK` is never lost, even in a crash.
+15. A refused report never changes a batch's weights or status, or any stock, and its line survives a
+    crash.
 
 ## Other rules
 **Formulas**
@@ -103,6 +105,8 @@
 - A late report is accepted until a weighing is ordered, or the batch is canceled.
 - A report gets `ERR coarse` while its station is registered with a scale that's too coarse for the
   unconfirmed ingredient. The step stays open.
+- `ERR stale` and `ERR conflict` are only sent once their `refused` line has been saved. If it can't be,
+  the reply is `ERR down`. Repeating the accepted weight doesn't remove the line.
 - The weighing of an unconfirmed pour has the bottle's offset subtracted. If it's then lighter than the
   recorded contents by no more than a check may miss, nothing went in, and the offset stays. A lighter
   one ends the batch as `spilled`.

@@ -1,12 +1,13 @@
 // The commands that write. Each edits a draft of the State, which is discarded if it's rejected.
 import ./batches
-import ./dispatch { Assignment }
+import ./dispatch { Assignment, Report }
 import ./planning
 import ./protocol { Command }
 import ./queue_rules
+import ./rejection { Rejection }
 import ./state { State }
-import ./stations { ConnectionId }
-import ./steps { StepKey }
+import ./stations { ConnectionId, Station }
+import ./steps { RefusedReport, StepKey }
 import ./units { Name }
 
 // Returns the reply.
@@ -47,9 +48,15 @@ pub fn run(edit state: State, command: Command, connection: ConnectionId, now: M
 
   claim if succeeds and command is not :set_limit(_, _) { keeps_limits(old state, state) }
 
-  // A report that gets OK is in the history.
-  claim if succeeds and command is :acknowledge(report) {
-    state.steps.row((report.batch, report.step))?.reported == report.weight
+  // A report that gets OK is in the history. One that's stale or in conflict is kept as its step's
+  // refused report, and nothing else is.
+  claim if succeeds {
+    match command {
+      :acknowledge(report) if result.starts_with("ERR ") => is_noted(old state, state, report)
+      :acknowledge(report) => identical(state.refused, (old state).refused)
+        and state.steps.row((report.batch, report.step))?.reported == report.weight
+      else => identical(state.refused, (old state).refused)
+    }
   }
 
   match command {
@@ -63,14 +70,28 @@ pub fn run(edit state: State, command: Command, connection: ConnectionId, now: M
     :enqueue(order) => dispatch.enqueue(edit state, order)
     :set_limit(batch, limit) => dispatch.set_limit(edit state, batch, limit)
     :cancel(batch) => dispatch.cancel(edit state, batch)
-    :acknowledge(report) => {
-      dispatch.acknowledge(edit state, state.stations.on_connection(connection), report, now)
-      batch = state.batch(report.batch)
-      return "OK {batch.status.name} {batch.bottle.size}"
-    }
+    :acknowledge(report) =>
+      return take_report(edit state, state.stations.on_connection(connection), report, now)
   }
 
   "OK"
+}
+
+// Returns the reply. A report that contradicts the record may still be true, so its refusal is
+// returned as a reply too. As a failure, it would discard the draft that notes it.
+fn take_report(edit state: State, station: Station, report: Report, now: Moment) -> Text {
+  proved require state.stations.precision_of(station.name) == station.precision
+  claim if succeeds { keeps_limits(old state, state) }
+  claim if fails Rejection(rejection) { rejection is not :stale | :conflict(_) }
+
+  dispatch.acknowledge(edit state, station, report, now) catch refusal {
+    if refusal is not :stale | :conflict(_) { fail refusal }
+    state.refused.put((report.batch, report.step), RefusedReport { weight: report.weight })
+    return refusal.reply()
+  }
+
+  batch = state.batch(report.batch)
+  "OK {batch.status.name} {batch.bottle.size}"
 }
 
 pub const no_step_reply = "IDLE"
@@ -102,6 +123,13 @@ spec fn announces(state: State, connection: ConnectionId, key: StepKey, line: St
     :pour(material, amount) => line == "POUR {key.0} {key.1} {material} {amount}"
     :weigh => line == "WEIGH {key.0} {key.1}"
   }
+}
+
+spec fn is_noted(before: State, after: State, report: Report) -> Bool {
+  key = (report.batch, report.step)
+  after.refused.row(key)?.weight == report.weight
+    and after.refused.differs_only_at(before.refused, key)
+    and queue_rules.differs_only_in_refusals(before, after)
 }
 
 spec fn keeps_limits(before: State, after: State) -> Bool {

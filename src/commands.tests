@@ -836,6 +836,23 @@ test "a record shows each step's latest conflicting weight, even once the batch 
     """
 }
 
+test "refused reports follow a record's other notes, in order of step, and only in their own batch" {
+  var lab = bench_lab()
+  for _ in 1..=11 { _ = lab.send("NEXT") }
+
+  lab.expect_replies([
+    ("QUEUE t2 200 1 rose 200", "OK"),
+    ("STATION bench hand 50", "OK"),
+    ("WEIGHED t 11 7", "ERR coarse"),
+    ("WEIGHED t 10 0", "ERR stale"),
+    ("WEIGHED t 2 5", "ERR stale"),
+  ])
+  expect lab.send("WEIGHED t 3 5", on: 1) == "ERR unregistered"
+  expect lab.send("RECORD t")
+    .ends_with("\nunconfirmed rose 1000 bench\nstalled\nrefused 2 5\nrefused 10 0")
+  expect not lab.send("RECORD t2").contains("refused")
+}
+
 // ## Changing the limit
 
 fn cautious_lab() -> Lab {

@@ -130,6 +130,8 @@ pub data Report { weighed: Weighed, batch: Name, step: Int, weight: Weight }
 // A report that's sent again does nothing, so a station can safely retry.
 pub fn acknowledge(edit state: State, station: Station, report: Report, now: Moment) {
   proved require state.stations.precision_of(station.name) == station.precision
+  claim if fails { identical(state, old state) }
+  claim if succeeds and queue_rules.is_valid(old state) { queue_rules.is_valid(state) }
   claim if succeeds { queue_rules.weights_are_counted(old state, state) }
   claim if succeeds { queue_rules.abandoned_pours_are_charged(old state, state) }
 
@@ -164,18 +166,15 @@ pub fn acknowledge(edit state: State, station: Station, report: Report, now: Mom
     :bottle => batch.confirm_weighing(report.step, report.weight, precision)
   }
 
+  state.steps.put(key, Step { ..step, reported: report.weight })
   if usage is some(used) {
-    if report.weighed is :pour
-        and report.weight == 0
-        and follows_two_empty_pours(state, key, used) {
-      // The station seems to be jammed, so the pour is left for another.
+    if is_jammed(state, key, used) {
       state.stations.set_stock(used.station, used.material, 0)
     } else {
       state.stations.use_stock(used.station, used.material, used.weight)
     }
   }
 
-  state.steps.put(key, Step { ..step, reported: report.weight })
   state.batches.put(report.batch, batch)
 
   // The batch is saved first, so that the pour that was just settled is no longer set aside.
@@ -183,12 +182,20 @@ pub fn acknowledge(edit state: State, station: Station, report: Report, now: Mom
   _ = state.batches.update(report.batch, settled => settled.stay_if_needed(station, stock, now))
 }
 
-fn follows_two_empty_pours(state: State, key: StepKey, used: Usage) -> Bool {
+// Whether this step is a station's third empty pour in a row of one material.
+fn is_jammed(state: State, key: StepKey, used: Usage) -> Bool {
   (batch, number) = key
-  [number - 1, number - 2].all(earlier => {
-    state.steps.get((batch, earlier)) is some(step)
-      and step.is_empty_pour(used.station, used.material)
-  })
+  is_empty_pour(state, key, used)
+    and is_empty_pour(state, (batch, number - 1), used)
+    and is_empty_pour(state, (batch, number - 2), used)
+}
+
+fn is_empty_pour(state: State, key: StepKey, used: Usage) -> Bool {
+  step = state.steps.get(key) else return false
+  step.station == used.station
+    and step.instruction is :pour(material, _)
+    and material == used.material
+    and step.reported == 0
 }
 
 // A report is accepted from the station that was given the step, if it's of that step's kind and

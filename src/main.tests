@@ -236,6 +236,7 @@ test "when a late report races a reweighing, just one of them wins" {
       () => tasks.all(() => send("m1", "DONE t 1 1000"), () => send("m2", "NEXT")),
     )
     expect replies == ("OK passed 1000", "IDLE") or replies == ("ERR stale", "WEIGH t 2")
+    expect send("chemist", "RECORD t").contains("refused 1 1000") == (replies.0 == "ERR stale")
   })
 }
 
@@ -361,6 +362,22 @@ test "whatever fails, a cancel that's sent again takes its pour off the stock on
 
     expect send("again", "CANCEL t") == "OK"
     expect send("again", "INVENTORY m1") == "OK 1\nrose 9000"
+  })
+}
+
+test "whatever fails, a report that was told that it's stale or in conflict is in the record" {
+  with_server(() => {
+    add_machine("m1")
+    expect send("chemist", trial) == "OK"
+    expect send("m1", "NEXT") == "POUR t 1 rose 1000"
+    (earlier, refusal) = each(("NEXT", "ERR stale"), ("DONE t 1 1000", "ERR conflict 1000"))
+    expect not send("m1", earlier).starts_with("ERR")
+    reply = simulate(() => send("m1", "DONE t 1 400"))
+    expect reply == refusal or reply is "ERR down" | ""
+
+    power_loss()
+    start([])
+    expect send("later", "RECORD t").lines().has("refused 1 400") or reply != refusal
   })
 }
 

@@ -200,13 +200,16 @@ spec fn is_counted(
 // **Jams.** This step and the two before it were this station's pours of this material, and nothing
 // went in.
 spec fn ends_in_jam(state: State, name: Name, number: Size, station: Name, material: Name) -> Bool {
-  every back in 0..3 {
-    state.steps.row((name, number - back)) is some(step)
-      and step.station == station
-      and step.instruction is :pour(poured, _)
-      and poured == material
-      and step.reported == 0
-  }
+  poured_nothing(state.steps.row((name, number)), station, material)
+    and poured_nothing(state.steps.row((name, number - 1)), station, material)
+    and poured_nothing(state.steps.row((name, number - 2)), station, material)
+}
+
+spec fn poured_nothing(step: Step?, station: Name, material: Name) -> Bool {
+  step?.station == station
+    and step?.instruction is some(:pour(poured, _))
+    and poured == material
+    and step?.reported == 0
 }
 
 // The ingredient of the unconfirmed pour, or the one that a check is for.
@@ -220,6 +223,19 @@ pub spec fn suits_awaited_step(batch: Batch, precision: Int) -> Bool {
   ingredient = batch.bottle.ingredients.get(index) else return false
   target = ingredient.ordered * batch.bottle.size / batch.bottle.ordered_size
   precision * 1_000_000 <= target * batch.bottle.tolerance.units
+}
+
+// **Refused reports.** A change that notes one does nothing else, and a step that has one always
+// will.
+pub spec fn refusals_are_only_noted(before: State, after: State) -> Bool {
+  (identical(after.refused, before.refused) or differs_only_in_refusals(before, after))
+    and every key: StepKey {
+      if before.refused.row(key) is not none { after.refused.row(key) is not none }
+    }
+}
+
+pub spec fn differs_only_in_refusals(before: State, after: State) -> Bool {
+  identical(after, State { ..before, refused: after.refused })
 }
 
 // ## Swaps

@@ -31,6 +31,10 @@ pub fn lines(state: State, name: Name, batch: Batch) -> List<Text> {
   }
 
   if dispatch.is_stalled(state, batch) { record.push("stalled") }
+  for row in state.refused.all().under(name) {
+    record.push("refused {row.key().1} {row.value().weight}")
+  }
+
   record + raw_lines(bottle, state.catalog)
 }
 

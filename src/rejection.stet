@@ -1,6 +1,7 @@
 import ./units { Name, Weight }
 
-// Why a request was rejected. A rejected request changes nothing.
+// Why a request was rejected. A rejected request changes nothing, except that a report that gets
+// `stale` or `conflict` is shown in its batch's record.
 pub type Rejection =
   | unknown  // There's no such command.
   | args  // It has the wrong number of arguments.

@@ -8,7 +8,7 @@ import ./materials { Catalog }
 import ./queue_rules
 import ./stations { Stations }
 import ./rejection { Rejection }
-import ./steps { Step, StepKey }
+import ./steps { RefusedReport, Step, StepKey }
 import ./units { Amount, Name }
 
 pub data BatchIndexes {
@@ -31,6 +31,7 @@ pub data State {
   stations: Stations = Stations.new(),
   batches: store.Table<Name, Batch, store.InMemory, BatchIndexes> = store.Table(max_history: 1_000),
   steps: store.Table<StepKey, Step> = store.Table(),
+  refused: store.Table<StepKey, RefusedReport> = store.Table(),
 }
 
 pub State is store.Tables
@@ -69,6 +70,7 @@ pub State is saved_state.Stored {
       proved require queue_rules.weights_are_counted(before, after)
       proved require queue_rules.swaps_are_fixed(before, after)
       proved require queue_rules.abandoned_pours_are_charged(before, after)
+      proved require queue_rules.refusals_are_only_noted(before, after)
     }
   }
 }

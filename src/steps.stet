@@ -18,10 +18,6 @@ pub fn Step.coarser_precision(self, at_report: Amount) -> Amount {
   max(@precision else at_report, at_report)
 }
 
-pub fn Step.is_empty_pour(self, station: Name, material: Name) -> Bool {
-  @station == station and @instruction is :pour(poured, _) and poured == material and @reported == 0
-}
-
 pub fn Step.line(self) -> Text {
   instruction = match @instruction {
     :pour(material, amount) => "pour {material} {amount}"
@@ -31,3 +27,6 @@ pub fn Step.line(self) -> Text {
   outcome = if @reported is some(weight) { "reported {weight}" } else { "unreported" }
   "{@given_at} {@station} {instruction} {outcome}"
 }
+
+// The latest of a step's reports that was stale, or in conflict with the one that was accepted.
+pub data RefusedReport { weight: Weight }

@@ -202,6 +202,20 @@ test "a wait that was hung up on, or whose station has reconnected, takes no pou
   })
 }
 
+test "a station that asked several times and hung up takes no pour" {
+  with_server(() => {
+    for name in ["m1", "m2"] { add_machine(name) }
+    expect write_bytes("m1", "NEXT 600\n".repeat(each(2, 10)), 1s).bytes() == ""
+    close("m1")
+    wait(2s)
+    expect send("m2", trial) == "OK"
+    wait(1s)
+    expect send("m2", "NEXT") == "POUR t 1 rose 1000"
+    expect send("m2", "CANCEL t") == "OK"
+    expect send("m2", "INVENTORY m1") == "OK 1\nrose 10000"
+  })
+}
+
 test "a shutdown ends a wait at once" {
   with_server(() => {
     add_machine("m1")

@@ -216,6 +216,21 @@ test "a station that asked several times and hung up takes no pour" {
   })
 }
 
+const parting_requests = ["NEXT 3600", "NEXT 5", "NEXT", "DONE t 1 5", "STATION m1 machine 1"]
+type PartingRequest = Int where 0 <= it <= 4
+
+test "whatever a station sent before it hung up, it isn't left waiting" (sent: [PartingRequest]) {
+  with_server(() => {
+    add_machine("m1")
+    _ = write_bytes("m1", sent.map(it => "{parting_requests[it]}\n").join(""), 1s)
+    close("m1")
+    wait(1s)
+    expect send("chemist", trial) == "OK"
+    wait(10s)
+    expect send("chemist", "HISTORY t") == "OK 0"
+  })
+}
+
 test "a shutdown ends a wait at once" {
   with_server(() => {
     add_machine("m1")

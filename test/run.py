@@ -7,7 +7,7 @@ import socket
 import subprocess
 import time
 from concurrent.futures import ThreadPoolExecutor
-from contextlib import contextmanager
+from contextlib import contextmanager, suppress
 from fractions import Fraction
 
 PORT = int(os.environ["PORT"])
@@ -34,7 +34,8 @@ def timed(what):
 
 class Client:
     def __init__(self, *setup):
-        self.file = socket.create_connection(("127.0.0.1", PORT), timeout=60).makefile("rw")
+        self.socket = socket.create_connection(("127.0.0.1", PORT), timeout=60)
+        self.file = self.socket.makefile("rw")
         for line in setup:
             self.expect(line, "OK")
 
@@ -66,6 +67,31 @@ def kill_in_mid_pour():
         machine.expect("WEIGHED t 2 1000", "OK passed 1000")
         process.terminate()
         assert process.wait(10) == 0
+
+
+# Behind the most requests, TCP holds the close back until the server reads them.
+def hanging_up():
+    with server("hang-up"):
+        chemist = Client("MATERIAL rose")
+        for count in [2, 7000, 8000, 20_000, 200_000]:
+            bench = Client(f"STATION bench{count} hand 1", "STOCK rose 50000")
+            bench.socket.settimeout(1)
+            with suppress(TimeoutError):
+                bench.socket.sendall(b"NEXT 600\n" * count)
+            bench.file.close()
+            bench.socket.close()
+        time.sleep(3)
+        chemist.expect("QUEUE t 2000 1 rose 1000", "OK")
+        time.sleep(1)
+        assert chemist.listing("HISTORY t") == []
+
+
+def closing_only_the_sending_side():
+    with server("half-close"):
+        script = Client("MATERIAL rose", "STATION bench hand 1", "STOCK rose 50000")
+        script.socket.sendall(b"NEXT 600\n" * 3 + b"QUEUE u 2000 1 rose 1000\nNEXT 600\n")
+        script.socket.shutdown(socket.SHUT_WR)
+        assert script.file.read() == "IDLE\n" * 3 + "OK\nPOUR u 1 rose 1000\n"
 
 
 def many_stations():
@@ -224,6 +250,8 @@ def most_dilutions_that_rounding_spoils():
 
 for check in [
     kill_in_mid_pour,
+    hanging_up,
+    closing_only_the_sending_side,
     many_stations,
     largest_sizes,
     largest_batch_on_two_scales,

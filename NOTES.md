@@ -4,6 +4,9 @@
 - **Should a scale that a station only has in the middle of a step count?** A report goes by two
   scales, as the ticket says. So a bench that gets a pour on its 1 mg scale, changes to its 50 mg one,
   and changes back before `DONE`, is taken to have used the fine one. If it didn't, rule 9 can't help.
+- **May a live station's `NEXT` get `IDLE` at once, if it has sent 64 KB of further requests?** For now it
+  does. The server reads no further ahead than that, so it can't tell that station from one that has
+  hung up, and rule 16 has to hold however many `NEXT`s were sent.
 
 ## Rules that must always hold
 1. A pour that wasn't confirmed is never repeated until the bottle has been weighed again.
@@ -26,6 +29,7 @@
 14. A limit that got `OK` is never lost, even in a crash.
 15. A refused report never changes a batch's weights or status, or any stock, and its line survives a
     crash.
+16. A station that has closed its connection is never left waiting for work.
 
 ## Other rules
 **Formulas**
@@ -102,6 +106,8 @@
 - A machine has 2 minutes for a step, and a hand station 15. After that any station that's precise
   enough for the unconfirmed ingredient may be told to weigh the bottle. Disconnecting doesn't shorten
   the time, and a station that sends `NEXT` without reporting is told to weigh at once.
+- The server can't tell a station that has hung up from one that has closed only its sending side. So
+  either one's `NEXT` still takes work that's ready at once, and otherwise gets `IDLE` without waiting.
 - A late report is accepted until a weighing is ordered, or the batch is canceled.
 - A report gets `ERR coarse` while its station is registered with a scale that's too coarse for the
   unconfirmed ingredient. The step stays open.

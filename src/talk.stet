@@ -19,6 +19,9 @@ const max_line_size = 32 << 10
 // Work can become due just by time passing, so a waiting station looks for it at intervals.
 const poll_interval = 250ms
 
+// The listener reads no further ahead during a wait, and TCP can hold a close back behind the rest.
+const max_read_ahead = 64 << 10
+
 pub const options: listener.Options = listener.Options {
   idle_timeout: 1h,  // A person at a scale can be silent for a long time.
   request_read_timeout: 30s,
@@ -27,17 +30,20 @@ pub const options: listener.Options = listener.Options {
   memory_per_connection: 4 * max_line_size,
 }
 
+// The listener only reports once that a client has closed its sending side, so that's kept here.
+type Client { id: ConnectionId, has_hung_up: Bool = false }
+
 pub fn handle_connection(edit connection: listener.Connection) {
   // Whatever is sent is the latest request's reply, or else an error.
   claim before listener.Connection.send(_, bytes) {
     bytes.starts_with("ERR ") or (last respond returned reply and bytes == "{reply}\n".bytes)
   }
 
-  id = ConnectionId(Random.below(Int.max_value()))
+  var client = Client { id: ConnectionId(Random.below(Int.max_value())) }
   loop {
     connection.mark_idle()
     line = connection.read_line(max_line_size)
-    reply = respond(edit connection, id, line) catch e {
+    reply = respond(edit connection, edit client, line) catch e {
       match e {
         // The client may be speaking another protocol, so its later lines mustn't run as commands.
         Rejection(:unknown) => return connection.send("{Rejection.unknown.reply()}\n")
@@ -62,7 +68,7 @@ pub fn send_goodbye(socket: net.Conn, reason: listener.EndReason) {
   }
 }
 
-fn respond(edit connection: listener.Connection, id: ConnectionId, line: [u8]) -> Text {
+fn respond(edit connection: listener.Connection, edit client: Client, line: [u8]) -> Text {
   claim if succeeds and protocol.parse(line) returns :next(_) {
     result == commands.no_step_reply
       or any wait_for_step(_, _, _) returned given { given == result }
@@ -77,14 +83,18 @@ fn respond(edit connection: listener.Connection, id: ConnectionId, line: [u8]) -
     :query(query) => queries.run(database.state(), query)
     :command(command) => database.change(
       rules.no_caller(),
-      (state, tx) => commands.run(edit state, command, id, tx.now),
+      (state, tx) => commands.run(edit state, command, client.id, tx.now),
     )
-    :next(wait) => wait_for_step(edit connection, id, wait) else commands.no_step_reply
+    :next(wait) => wait_for_step(edit connection, edit client, wait) else commands.no_step_reply
   }
 }
 
 // Returns none if the time runs out, the station hangs up or the server is stopping.
-fn wait_for_step(edit connection: listener.Connection, id: ConnectionId, wait: Duration) -> Text? {
+fn wait_for_step(
+  edit connection: listener.Connection,
+  edit client: Client,
+  wait: Duration,
+) -> Text? {
   // A station is only told of a step once the change that gave it out has been saved.
   claim if succeeds and result is some(line) {
     any saved_state.Database<State>.change<Text?>(_, _) returned saved { saved == line }
@@ -97,14 +107,24 @@ fn wait_for_step(edit connection: listener.Connection, id: ConnectionId, wait: D
   deadline = Clock.monotonic() + wait
   var lookout = Lookout()
   loop {
-    if take_step(edit lookout, id) is some(reply) { return reply }
+    if take_step(edit lookout, client.id) is some(reply) { return reply }
     remaining = deadline - Clock.monotonic()
-    if remaining <= 0s { return none }
+    if remaining <= 0s or client.has_hung_up { return none }
 
     connection.flush()
-    ending = connection.wait_for(tasks.Notify.new(), min(remaining, poll_interval), () => false)
-    if ending is :peer_closed or listener.is_draining() { return none }
+    is_there = client.stays_for(edit connection, 0s)
+      and client.stays_for(edit connection, min(remaining, poll_interval))
+    if not is_there or listener.is_draining() { return none }
   }
+}
+
+// Waits, and returns false if the client has hung up, or has sent so much that it might have.
+fn Client.stays_for(edit self, edit connection: listener.Connection, pause: Duration) -> Bool {
+  if connection.wait_for(tasks.Notify.new(), pause, () => false) is :peer_closed {
+    @has_hung_up = true
+  }
+
+  not @has_hung_up and connection.buffered_size() < max_read_ahead
 }
 
 // Looking first keeps idle stations out of the way of other writers. The change looks again.

@@ -93,6 +93,13 @@ def closing_only_the_sending_side():
         script.socket.shutdown(socket.SHUT_WR)
         assert script.file.read() == "IDLE\n" * 3 + "OK\nPOUR u 1 rose 1000\n"
 
+        script = Client("STATION other hand 1")
+        with ThreadPoolExecutor(1) as pool:
+            replies = pool.submit(script.file.read)
+            script.socket.sendall(b"NEXT 600\n" * 50_000)
+            script.socket.shutdown(socket.SHUT_WR)
+            assert replies.result() == "IDLE\n" * 50_000
+
 
 def many_stations():
     materials = [f"m{i}" for i in range(8)]

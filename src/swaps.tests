@@ -264,3 +264,49 @@ test "with nothing to swap, a tie in the rounding goes as it does for QUEUE" {
   setup = ["BLEND thirds {each("rose 1 dpg 1 hedione 1", "dpg 1 hedione 1 rose 1")}"]
   expect diluted("0 thirds 3001", setup) == outcome_of("QUEUE t 15000 2 thirds 3001", setup)
 }
+
+// ## Premixes that gain from others
+
+test "a premix is judged with what it gains when rounding has another broken down" {
+  var setup = List<Text>()
+  for it in ["iris", "cedar"] { setup += ["MATERIAL {it}", "STOCK {it} 50000"] }
+
+  // Each dilution comes to 99.6 mg, and is rounded down.
+  setup += [
+    "STOCK musk 50000",
+    "BLEND mix rose-10 996 rose-1 996 iris 2007 cedar 2007 musk 2007 dpg 1987",
+  ]
+  (request, neat) = each(
+    ("QUEUE t 2000 1 mix 1000", ""),
+    ("QUEUE t 2000 1 mix 1000 rose 500", ", rose 500"),
+    ("DILUTE t 2000 1 dpg 0 mix 1000", ""),
+  )
+  expect outcome_of(request, setup.map(it => it[..]))
+    == "rose-10 109, cedar 201, iris 201, musk 201, dpg 288{neat}"
+}
+
+test "a fraction of a milligram can be gain enough" {
+  // The rose-10 goes from 99.6 mg to 99.9, which is rounded up.
+  setup = [
+    "MATERIAL iris",
+    "STOCK iris 50000",
+    "STOCK musk 50000",
+    "DILUTION faint rose-10 0.3 dpg",
+    "STOCK faint 50000",
+    "BLEND mix rose-10 996 faint 996 iris 2007 hedione 2007 musk 2007 dpg 1987",
+  ]
+  expect outcome_of("QUEUE t 2000 1 mix 1000", setup).starts_with("rose-10 100, ")
+}
+
+test "a material that the rounding after swaps spoils is judged again when it gains" {
+  var setup = List<Text>()
+  for it in ["a", "b", "c"] {
+    setup += ["MATERIAL {it}", "DILUTION {it}-1 {it} 1 dpg", "STOCK {it}-1 50000"]
+  }
+
+  // The first two come to 49.5 mg, and the three swaps take the spare milligrams that they had.
+  (kept, broken_down) = each(("rose-10", "rose-1"), ("rose", "rose-10"))
+  setup.push("BLEND mix {kept} 495000 {broken_down} 495000 a 4966 b 4967 c 4967 dpg 8995100")
+  expect diluted("0 mix 1000", setup.map(it => it[..]))
+    == "a-1 50, b-1 50, c-1 50, {kept} 54, dpg 796, swap a a-1, swap b b-1, swap c c-1"
+}

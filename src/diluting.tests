@@ -92,11 +92,15 @@ fn Model.expand(edit self, formula: [(Int, Int)]) {
       continue
     }
 
-    @shares[at] = exact(0)
-    recipe = copy @entries[at].recipe
-    for (of, parts) in recipe {
-      @shares[of] = @shares[of].plus(share.times(exact(parts)).per(exact(recipe.sum(it => it.1))))
-    }
+    @break_down(at)
+  }
+}
+
+fn Model.break_down(edit self, at: Int) {
+  share = replace(edit @shares[at], exact(0))
+  recipe = copy @entries[at].recipe
+  for (of, parts) in recipe {
+    @shares[of] = @shares[of].plus(share.times(exact(parts)).per(exact(recipe.sum(it => it.1))))
   }
 }
 
@@ -312,5 +316,57 @@ test "a diluted formula is made of the same, and has the swaps that exact fracti
   } else {
     expect is_accepted
     model.check_choices(targets, record)
+  }
+}
+
+// ## Shares that rounding can tip
+
+// However the rounding fell, a material is poured as it is if its whole share could be either way.
+// For any other premix, the server's choice is followed.
+fn Model.check_nothing_is_passed_over(edit self, record: Str, formula: [(Int, Int)]) {
+  targets = @targets_in(record)
+  for (at, amount) in formula { @shares[at] = exact(amount) }
+
+  for at in reverse 1..@entries.size {
+    share = copy @shares[at]
+    if @can_pour(at, share.floor()) and @can_pour(at, share.ceiling()) {
+      expect targets[at] >= share.floor() and not record.contains("\nswap {names[at]} ")
+    } else if targets[at] == 0 {
+      @break_down(at)
+    }
+  }
+}
+
+// A premix of an earlier material, whose share is just under the 50 mg that the bench can weigh.
+type Hundredths = Int where 4_950 <= it <= 4_975
+data Borderline { of: Position, parts: Choice, share: Hundredths }
+
+test "however rounding tips the others, a premix that can be poured isn't broken down" (
+  premixes: [Borderline; 5],
+  trace: Hundredths,
+) {
+  var model = Model { least: 0 }
+  for _ in 0..raw_materials { model.define([], 90_000) }
+
+  var accord = List<(Int, Int)>()
+  for it in premixes {
+    earlier = [1] + accord.map(part => part.0)
+    accord.push((model.entries.size, it.share))
+    model.define([(earlier[it.of % earlier.size], 1), (0, parts_choices[it.parts])], 90_000)
+  }
+
+  // DILUTE swaps a trace for this dilution, which then competes for a spare milligram.
+  model.define([(2, 500), (0, trace + 20 - 500)], 90_000)
+  (request, last) = each(("QUEUE t 90000 2", (2, 6_080)), ("DILUTE t 90000 2 s 0", (2, 500)))
+  accord.push(last)
+  model.define(accord + [(0, 100_000 - accord.sum(it => it.1))], 0)
+
+  formula = [(9, 1_000), (1, 500)]
+  var lab = model.to_lab()
+  reply = lab.send("{request} {words_for(formula)}")
+  if reply == "OK" {
+    model.check_nothing_is_passed_over(lab.send("RECORD t"), formula)
+  } else {
+    expect reply == "ERR unpourable m 5"
   }
 }

@@ -36,6 +36,9 @@
 - A material's definition never changes, and can only name materials that are already defined.
 - A formula is expanded once, when it's queued. A blend or a dilution stays premixed if the stations
   that are precise enough for it have enough between them.
+- A premix is judged by its whole share, including what it gains when other premixes are broken down.
+  It's broken down if rounding leaves that share unpourable. Once that has happened to two of its
+  shares, any other has to be pourable whichever way it's rounded.
 - A premix that's poured whole is one ingredient, so the tolerance applies to it and not to its parts.
 - A material that's reached in several ways is one ingredient. Fractions of a milligram are rounded
   once, by largest remainder, so the ingredients add up to the formula's total.
@@ -61,7 +64,8 @@
 - Solvent that comes to 0 mg isn't an ingredient. Any other that's left has to be pourable.
 - After swaps, a spare milligram goes first to a share that can only be poured if it's rounded up, and
   last to one that can only be poured if it's rounded down. A material that's still left unpourable is
-  swapped, expanded or passed over. If that fails, a formula that `QUEUE` accepts gets no swaps at all.
+  swapped, expanded or passed over, and is judged again if its share changes. If that fails, a formula
+  that `QUEUE` accepts gets no swaps at all.
 - With no swap, a formula that `QUEUE` accepts gets the same ingredients from `DILUTE`.
 - Strengths, or amounts of solvent, that agree to about 14 digits count as equal. A dilution that would
   come to over a tonne can't be supplied.

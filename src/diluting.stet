@@ -44,13 +44,15 @@ fn plan_swaps(formula: Formula, diluting: Diluting, catalog: Catalog, stations: 
   dilutions = Dilutions(catalog, solvent)
 
   // Rounding can leave a material with a weight that the stations just fail to supply. The formula
-  // is then worked out again, without that material.
+  // is then worked out again, without that material unless its share changes.
   var shelf = Shelf { tolerance: formula.tolerance }
   loop {
-    expanded = expand(formula, catalog, stations, Set.of(shelf.lacking.keys())).shares
-    raw = expanded
-      .filter(it => not catalog.is_premix(it.0))
-      .map(((material, weight)) => (material, shelf.lacking.get(material) else weight))
+    Expansion { exact, shares: expanded, .. } =
+      expand(formula, catalog, stations, copy shelf.spoiled)
+    raw = expanded.filter(it => not catalog.is_premix(it.0)).map(((material, weight)) => {
+      (material, shelf.spoiled.weight_of(material, exact.get(material)) else weight)
+    })
+
     var mix = Mix(formula.amounts, expanded.map(it => it.0), solvent, catalog)
     mix.dilute(
       unpourable_in(raw, formula, stations),
@@ -66,7 +68,7 @@ fn plan_swaps(formula: Formula, diluting: Diluting, catalog: Catalog, stations: 
     match unpourable_in(shares, formula, stations) {
       [] => return Plan { bottle: new_bottle(shares, formula), swaps: mix.swaps() }
       [(material, weight)] if material == solvent => fail Rejection.unpourable(material, weight)
-      unpourable => shelf.do_without(unpourable.filter(it => it.0 != solvent))
+      unpourable => shelf.do_without(unpourable.filter(it => it.0 != solvent), exact)
     }
   }
 }
@@ -75,23 +77,19 @@ fn plan_swaps(formula: Formula, diluting: Diluting, catalog: Catalog, stations: 
 type Shelf {
   tolerance: Tolerance,
   supplies: Map<Name, Supply> = Map(),  // those that have been looked up so far
-  lacking: Map<Name, Weight> = Map(),   // each with the weight that rounding left it
+  spoiled: Spoiled = Spoiled {},
   retries: Size = 0,
 }
 
-fn Shelf.do_without(edit self, spoiled: [(Name, Weight)]) {
-  for (material, weight) in spoiled { @lacking[material] = weight }
-
+fn Shelf.do_without(edit self, unpourable: [(Name, Weight)], exact: Map<Name, FineWeight>) {
+  @spoiled.add(unpourable, exact)
   @retries += 1
 }
 
 fn Shelf.offers(edit self, material: Name, share: FineWeight, stations: Stations) -> Bool {
-  if @lacking.has(material) { return false }
   edit supply = @supplies.get_or_insert_by(material, () => stations.supply_of(material))
-
-  // There may be thousands of dilutions that rounding would spoil in turn. So after two tries, a
-  // share has to be pourable whichever way it's rounded.
-  roundings: [Round] = if @retries < 2 { [:half_up] } else { [:floor, :ceiling] }
+  is_hopeful = @retries < max_tries and @spoiled.count(material) == 0
+  roundings = if is_hopeful { to_nearest } else { either_way }
   roundings.all(it => {
     Weight.of(share.to_int(it)) is some(weight) and supply.covers(weight, @tolerance)
   })

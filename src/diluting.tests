@@ -355,18 +355,14 @@ test "however rounding tips the others, a premix that can be poured isn't broken
     model.define([(earlier[it.of % earlier.size], 1), (0, parts_choices[it.parts])], 90_000)
   }
 
-  // DILUTE swaps a trace for this dilution, which then competes for a spare milligram.
-  model.define([(2, 500), (0, trace + 20 - 500)], 90_000)
+  // DILUTE swaps a trace for this dilution, which then has first call on a spare milligram.
+  model.define([(2, 500), (0, trace + 26 - 500)], 90_000)
   (request, last) = each(("QUEUE t 90000 2", (2, 6_080)), ("DILUTE t 90000 2 s 0", (2, 500)))
   accord.push(last)
   model.define(accord + [(0, 100_000 - accord.sum(it => it.1))], 0)
 
   formula = [(9, 1_000), (1, 500)]
   var lab = model.to_lab()
-  reply = lab.send("{request} {words_for(formula)}")
-  if reply == "OK" {
-    model.check_nothing_is_passed_over(lab.send("RECORD t"), formula)
-  } else {
-    expect reply == "ERR unpourable m 5"
-  }
+  expect lab.send("{request} {words_for(formula)}") == "OK"
+  model.check_nothing_is_passed_over(lab.send("RECORD t"), formula)
 }

@@ -304,9 +304,13 @@ test "a material that the rounding after swaps spoils is judged again when it ga
     setup += ["MATERIAL {it}", "DILUTION {it}-1 {it} 1 dpg", "STOCK {it}-1 50000"]
   }
 
-  // The first two come to 49.5 mg, and the three swaps take the spare milligrams that they had.
-  (kept, broken_down) = each(("rose-10", "rose-1"), ("rose", "rose-10"))
-  setup.push("BLEND mix {kept} 495000 {broken_down} 495000 a 4966 b 4967 c 4967 dpg 8995100")
+  // Two pours come to 49.5 mg, and those three dilutions take the spare milligrams.
+  (parts, kept, swap) = each(
+    ("rose-10 495000 rose-1 495000 dpg 8995100", "rose-10", ""),
+    ("rose 495000 rose-10 495000 dpg 8995100", "rose", ""),
+    ("rose 49500 rose-1 495000 dpg 9440600", "rose-10", ", swap rose rose-10"),
+  )
+  setup.push("BLEND mix {parts} a 4966 b 4967 c 4967")
   expect diluted("0 mix 1000", setup.map(it => it[..]))
-    == "a-1 50, b-1 50, c-1 50, {kept} 54, dpg 796, swap a a-1, swap b b-1, swap c c-1"
+    == "a-1 50, b-1 50, c-1 50, {kept} 54, dpg 796, swap a a-1, swap b b-1, swap c c-1{swap}"
 }

@@ -1,4 +1,4 @@
-// The commands that write. Each edits a draft of the State, which is discarded if it's rejected.
+// The commands that write. Each edits a draft of the State, which is discarded if it fails.
 import ./batches
 import ./dispatch { Assignment, Report }
 import ./planning

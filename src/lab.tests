@@ -15,7 +15,7 @@ pub fn Lab.new(lines: [Str]) -> Lab {
   lab
 }
 
-// Returns the reply to a request on a numbered connection. A rejected request's draft is discarded.
+// Returns the reply to a request on a numbered connection. A failed request's draft is discarded.
 pub fn Lab.send(edit self, line: Str, on: Int = 0) -> Text {
   var draft = copy @state
   reply = respond(edit draft, line, ConnectionId(on), @now) catch e { return e.reply() }

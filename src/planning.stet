@@ -39,8 +39,6 @@ data Expansion {
 // That only tells against the share that it had then, which grows as other premixes are expanded.
 type Spoiled { tries: Map<Name, List<Try>> = Map() }
 
-// A dilution that was only swapped in had no share.
-
 // The share is the one before any swaps, which a dilution needn't have.
 data Try { share: FineWeight?, weight: Weight }
 

@@ -112,6 +112,8 @@ fn wait_for_step(
     if remaining <= 0s or client.has_hung_up { return none }
 
     connection.flush()
+
+    // Looking with no pause first saves one for each request of a long backlog.
     is_there = client.stays_for(edit connection, 0s)
       and client.stays_for(edit connection, min(remaining, poll_interval))
     if not is_there or listener.is_draining() { return none }

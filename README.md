@@ -75,7 +75,7 @@ then n lines.
 | `LIMIT batch mg` | Raise or lower an open batch's limit, even while a step is under way |
 | `CANCEL batch` | Give a batch up |
 | `BATCHES` | List the open batches and their statuses, oldest first |
-| `RECORD batch` | List its composition so far, which is final once it has ended |
+| `RECORD batch` | List its composition so far, which is final once it has ended, and any refused reports |
 | `HISTORY batch [after-step]` | List its steps and their reports, 1,000 at a time |
 | `INVENTORY station` | List its stock |
 | `STATION name machine\|hand precision` | Make this connection that station. The precision is its scale's step, in mg |
@@ -98,7 +98,16 @@ more than the size, when an ingredient is heavy within its tolerance or a check 
 
 A `WEIGH` either settles a pour that was never confirmed, or is a *check*. A bottle is checked before
 a pour if it was recently weighed on a scale that's too coarse for that ingredient. What the check
-finds beyond the recorded contents is the bottle's *offset*, which is put down to no ingredient.
+finds beyond the recorded contents is the bottle's *offset*, which is put down to no ingredient. A report
+goes by the coarser of two scales: its station's when the step was given, and when it's accepted.
+
+When a `DONE` of 0 is accepted, and the batch's two steps before it were pours of the same material, by
+the same station, each with a `DONE` of 0, that station's stock of that material becomes 0. Another
+station can then have the pour, or the record says `stalled`. `STOCK` restores the count. **This catches
+no other kind of jam,** such as a machine that reports 1 mg each time, or never reports at all.
+
+Once a station has hung up, none of its `NEXT`s waits. A script that closes only its sending side still
+gets its replies, and work that's ready at once. Nor does a `NEXT` wait with 64 KB of requests behind it.
 
 An open batch is `ready`, `pouring` or `weighing`. It ends as `passed`, `no_room` (it can't be
 corrected within the limit), `spilled` (it weighed less than what had gone in, or a check missed by
@@ -106,7 +115,12 @@ too much either way) or `canceled`. After its ingredients, a record may have `of
 0, `unconfirmed material mg station`, and `stalled` if no station has the stock or the precision to go
 on.
 
-A rejected request gets `ERR word …` and changes nothing. src/rejection.stet explains the words.
+When a `DONE` or `WEIGHED` gets `ERR stale` or `ERR conflict`, the record gains `refused step mg`, even
+if the batch has ended. A step has one such line at most, with its latest refused weight. They come in
+order of step, just before the `raw` lines. **Such a batch can still pass.** The refused weight isn't
+counted, though it may be the true one, so look for these lines before you trust a bottle.
+
+Any other rejected request gets `ERR word …` and changes nothing. src/rejection.stet explains the words.
 The server closes the connection after `ERR unknown`, `ERR long` (a line over 32 KB),
 `ERR full connections` and `ERR down` (it couldn't save), and after an hour of silence. After
 `ERR down` or no reply, reconnect, send `STATION` again if you're one, and repeat the request. A
@@ -118,10 +132,11 @@ finer rules.
 pours.** A lost pour is measured from all the weights since the latest check, and their errors are
 counted as its ingredient. That can still pass a bad batch.
 
-The proofs go by the weights and the stock that stations report, and take weights that were saved
-before the program had checks as exact. They take the store's word for its tables and its disk, and
-that the saved history was written by this code. They don't cover reading a request's words, or rule
-out a panic, which ends that connection. Three more gaps apply to several of the rules below:
+The proofs go by the weights and the stock that stations report, and take weights that were saved before
+the program had checks as exact. A step that was saved without its station's precision goes by the one
+at its report. They take the store's word for its tables and its disk, and that the saved history was
+written by this code. They don't cover reading a request's words, or rule out a panic, which ends that
+connection. Three more gaps apply to several of the rules below:
 - That the server offers a station its work, or gets as far as accepting a request, is only tested.
 - A station's precision is the one that's saved for it. That `STATION` saves it is only tested.
 - Room to finish a batch is counted in single milligrams, whatever the scales and the stock. So a batch
@@ -142,7 +157,7 @@ no check.
   contents are within the limit. It's marked as soon as a weight makes that so.
 - A pour is a multiple of its station's precision, and no more than that station's count of stock.
   The scale is precise enough for the ingredient, for a weighing as well as for a pour, both when
-  the step is given and when its weight is counted.
+  the step is given and when its weight is counted. The weight goes by the coarser of the two.
 - No pour is given, or is ever unconfirmed, while a recent weight came from a scale that's too coarse
   for its ingredient. A check is only begun if there's such a weight.
 - A check changes no ingredient's weight, nor the size or any stock. It ends the batch as `spilled`
@@ -152,12 +167,15 @@ no check.
   exactly when it's light by more than a check may miss.
 - A bottle starts empty, and apart from its limit, only a step's first report changes it. What went in
   is added to the unconfirmed pour's own ingredient, and taken off the stock of the station that poured
-  it. The report changes no other ingredient's weight, and no other count.
+  it. The report changes no other ingredient's weight, and no other count. A third empty pour in a row
+  takes that count to 0, as described above.
 - When a batch is canceled or spilled with a pour unconfirmed, the amount that was asked for comes off
   the stock of the station that was to pour it, to no less than 0. Canceling again takes nothing off.
+- A change that notes a refused report changes nothing else, and a step that has one always will.
 - A batch's swaps never change once it's queued.
 - In the history, a pour only follows a step whose weight was reported. A report never changes, and
-  nor does a batch that has ended. These three are also checked on every change, before it's saved.
+  nor does a batch that has ended, though its record can gain refused reports. These three are also
+  checked on every change, before it's saved.
 
 **Proved of requests and replies** (src/commands.stet, src/dispatch.stet, src/planning.stet,
 src/diluting.stet, src/rounding.stet, src/talk.stet):
@@ -165,6 +183,9 @@ src/diluting.stet, src/rounding.stet, src/talk.stet):
   amount that the batch decided on. It's sent only once it has been saved, and so is a write's `OK`.
 - A station's report is accepted if the batch is waiting for it and the scale is still precise
   enough. It's saved with the weight that was given. Sent again, it's accepted and changes nothing.
+- A report that's refused as stale or in conflict is saved as its step's refused weight, before the
+  reply is sent. No other command, and no accepted report, changes one. Which refusal a report gets,
+  and that the other refusals leave no line, is only tested.
 - Apart from a report or a cancel in mid-pour, only a station's own `STOCK` changes its count. It
   isn't asked for what has been set aside for its unconfirmed pours. Finding all of those pours is
   only tested.
@@ -196,7 +217,7 @@ src/diluting.stet, src/rounding.stet, src/talk.stet):
 **Only tested:**
 - Which premixes are expanded, that each ingredient is within a milligram of its exact share, and the
   record's `raw` lines. src/records.tests compares them with exact fractions, for drawn catalogs of
-  up to six premixes.
+  up to six premixes, and src/diluting.tests draws shares that rounding can tip.
 - Which swaps `DILUTE` makes, that they keep the weight of every raw material, and that `PREVIEW` shows
   the same. Shares and strengths are worked out to about 18 digits, and src/diluting.tests compares
   them with exact fractions, for drawn catalogs of seven premixes.
@@ -204,6 +225,8 @@ src/diluting.stet, src/rounding.stet, src/talk.stet):
   of every reply but `POUR` and `WEIGH`. src/dispatch.tests runs unreliable stations, with three
   scales, scarce stock and changing limits, against a model of the real bottles.
 - That on scales that round, what's counted for a pour is only out by the errors of those that are
-  precise enough for it, and no weighing ends a sound batch as `spilled` (src/batches.tests).
-- That steps, reports and limits survive crashes and disk faults, and that racing stations get one step
-  between them (src/main.tests). test/run.py runs the built server at its limits.
+  precise enough for it, and no weighing ends a sound batch as `spilled`, even if a station changes
+  scales in mid-step (src/batches.tests).
+- That a station that has hung up isn't left waiting (src/main.tests, test/run.py).
+- That steps, reports, refused reports and limits survive crashes and disk faults, and that racing
+  stations get one step between them (src/main.tests). test/run.py runs the built server at its limits.

@@ -1,13 +1,5 @@
 # Notes
 
-## Open questions about the spec
-- **Should a scale that a station only has in the middle of a step count?** A report goes by two
-  scales, as the ticket says. So a bench that gets a pour on its 1 mg scale, changes to its 50 mg one,
-  and changes back before `DONE`, is taken to have used the fine one. If it didn't, rule 9 can't help.
-- **May a live station's `NEXT` get `IDLE` at once, if it has sent 64 KB of further requests?** For now it
-  does. The server reads no further ahead than that, so it can't tell that station from one that has
-  hung up, and rule 16 has to hold however many `NEXT`s were sent.
-
 ## Rules that must always hold
 1. A pour that wasn't confirmed is never repeated until the bottle has been weighed again.
 2. I'm never asked to take material out of a bottle.
@@ -19,7 +11,8 @@
 7. A weight that the server has accepted is counted once, and is never lost, even in a crash.
 8. Every pour of a batch that ends comes off its station's stock exactly once.
 9. The error of a scale that's too coarse for an ingredient is never counted as that ingredient, even if
-   I change scales before reporting.
+   I change scales before reporting. This covers two scales: my station's when the step was given, and
+   when its report is accepted. One that it has only in between doesn't count.
 10. Swaps never change what my formula is made of. Before rounding, it has just as much of every raw
     material, solvent included. After rounding, it has my total, and each ingredient is within a
     milligram of its share.
@@ -112,6 +105,8 @@
   the time, and a station that sends `NEXT` without reporting is told to weigh at once.
 - The server can't tell a station that has hung up from one that has closed only its sending side. So
   either one's `NEXT` still takes work that's ready at once, and otherwise gets `IDLE` without waiting.
+- A `NEXT` with 64 KB of requests behind it may get `IDLE` at once, even from a live station. The server
+  reads no further ahead than that, so it couldn't see a hang-up.
 - A late report is accepted until a weighing is ordered, or the batch is canceled.
 - A report gets `ERR coarse` while its station is registered with a scale that's too coarse for the
   unconfirmed ingredient. The step stays open.

@@ -123,6 +123,34 @@ test "a batch that can't be queued is told why" {
   }
 }
 
+test "a request to dilute is refused for its name, its solvent, its total and then its materials" {
+  var lab = bench_lab()
+  verb = each("DILUTE", "PREVIEW")
+  lab.expect_replies([
+    ("{verb} t 100 1 ipm 0 iris 500", "ERR exists t"),
+    ("{verb} u 100 1 ipm 0 iris 500", "ERR missing ipm"),
+    ("{verb} u 100 1 dpg 0 iris 500", "ERR overflow"),
+    ("{verb} u 500 1 dpg 0 iris 500", "ERR missing iris"),
+  ])
+}
+
+test "planning rounds a station's stock down to a multiple of its precision" {
+  var lab = bench_lab("STATION bench hand 10")
+  lab.expect_replies([
+    ("STOCK rose 999", "OK"),
+    ("QUEUE t 2000 1 rose 1000", "OK"),
+    ("QUEUE u 2000 1 rose 1001", "ERR unpourable rose 1001"),
+    ("DILUTION rose-20 rose 20 dpg", "OK"),
+    ("STOCK rose-20 999", "OK"),
+  ])
+  expect lab.send("PREVIEW u 9000 1 dpg 0 rose 200 dpg 5000").lines().has("swap rose rose-20")
+
+  larger = "PREVIEW u 9000 1 dpg 0 rose 201 dpg 5000"
+  lab.expect_replies([(larger, "ERR unpourable rose 201"), ("STOCK rose-20 1000", "OK")])
+  record = lab.send(larger)
+  expect record.contains(" rose-20 target 1005 ") and record.contains(" dpg target 4196 ")
+}
+
 // ## Pouring
 
 const trial = "QUEUE t 5000 1 rose 3000 musk-10 1000"
@@ -399,6 +427,18 @@ test "an unconfirmed pour is set aside from its station's stock until it's settl
     expect lab.send(settle, on: 1).starts_with("OK")
     expect lab.send("NEXT") == next
   }
+}
+
+test "stock that's only set aside doesn't stall a batch" {
+  var lab = bench_lab("STOCK rose 1000")
+  lab.expect_replies([
+    ("QUEUE t 2000 1 rose 1000", "OK"),
+    ("QUEUE u 2000 1 rose 1000", "OK"),
+    ("NEXT", "POUR t 1 rose 1000"),
+  ])
+  expect not lab.is_stalled("u")
+  lab.expect_replies([("DONE t 1 1000", "OK passed 1000"), ("BATCHES", "OK 1\nu ready")])
+  expect lab.is_stalled("u")
 }
 
 test "a late report is accepted if no weighing has been ordered" {
@@ -708,6 +748,21 @@ test "a weighing that was given on a coarse scale widens what the next check may
   ])
 }
 
+test "a scale that a station has only in mid-step doesn't count, unless it reports on that one" {
+  var lab = bench_lab("QUEUE t 15000 1 dpg 10000 rose 100")
+  (at_report, next) = each((1, "POUR t 2 rose 100"), (50, "WEIGH t 2"))
+  lab.expect_replies([
+    ("STOCK rose 0", "OK"),
+    ("NEXT", "POUR t 1 dpg 10000"),
+    ("STATION bench hand 50", "OK"),
+    ("STATION bench hand {at_report}", "OK"),
+    ("DONE t 1 10000", "OK ready 10100"),
+    ("STATION bench hand 1", "OK"),
+    ("STOCK rose 50000", "OK"),
+    ("NEXT", next),
+  ])
+}
+
 test "a step that was saved without its scale goes by the one that it's reported on" {
   var lab = lab_in_coarse_pour()
   _ = lab.state.steps.update(("t", 1), step => { step.precision = none })
@@ -805,6 +860,23 @@ test "a report that comes too late is shown in the record, and the batch can sti
   ])
   expect lab.send("RECORD t").contains("\nrefused 1 1000\nraw dpg 3000 75.0000%\n")
   expect lab.send("HISTORY t").contains(" doser pour rose 1000 unreported\n")
+}
+
+test "a weight that was typed too low is put right by weighing the bottle in place of its top-up" {
+  var lab = bench_lab()
+  lab.expect_replies([
+    ("NEXT", "POUR t 1 rose 1000"),
+    ("DONE t 1 100", "OK ready 4000"),
+    ("DONE t 1 1000", "ERR conflict 100"),
+    ("NEXT", "POUR t 2 rose 900"),
+    ("NEXT", "WEIGH t 3"),
+    ("WEIGHED t 3 1000", "OK ready 4000"),
+    ("NEXT", "POUR t 4 dpg 3000"),
+    ("DONE t 4 3000", "OK passed 4000"),
+    ("INVENTORY bench", "OK 2\ndpg 47000\nrose 49000"),
+  ])
+  record = lab.send("RECORD t")
+  expect record.lines().has("refused 1 1000") and record.lines().has("raw rose 1000 25.0000%")
 }
 
 test "a record shows each step's latest conflicting weight, even once the batch has ended" {

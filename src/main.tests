@@ -42,6 +42,19 @@ test "a mistake in a command keeps the connection, but a line that isn't one clo
   })
 }
 
+test "every command is known by its first word, in capitals, whatever follows it" {
+  with_server(() => {
+    bare_words = "MATERIAL BLEND DILUTION SHOW QUEUE DILUTE PREVIEW LIMIT CANCEL RECORD HISTORY"
+      + " INVENTORY STATION STOCK DONE WEIGHED"
+    for line in bare_words.words().list() + ["BATCHES t", "NEXT 1 2"] {
+      expect send("client", line) == "ERR args"
+    }
+
+    reply = write_bytes("client", each("\n", "batches\n"), 1s)
+    expect reply.bytes() == "ERR unknown\n" and reply.is_closed()
+  })
+}
+
 // ## Waiting for work
 
 fn receive(connection: Str) -> Text {

@@ -42,55 +42,46 @@ fn plan_swaps(formula: Formula, diluting: Diluting, catalog: Catalog, stations: 
 
   Diluting { solvent, least } = diluting
   dilutions = Dilutions(catalog, solvent)
-
-  // Rounding can leave a material with a weight that the stations just fail to supply. The formula
-  // is then worked out again, without that material unless its share changes.
   var shelf = Shelf { tolerance: formula.tolerance }
-  loop {
-    Expansion { exact, shares: expanded, .. } =
-      expand(formula, catalog, stations, copy shelf.spoiled)
-    raw = expanded.filter(it => not catalog.is_premix(it.0)).map(((material, weight)) => {
-      (material, shelf.spoiled.weight_of(material, exact.get(material)) else weight)
+  retries.until_unspoiled(Spoiled(), spoiled => {
+    expansion = expand(formula, catalog, stations, spoiled)
+    var mix = Mix(formula.amounts, expansion.shares.map(it => it.0), solvent, catalog)
+    mix.dilute(must_swap(expansion, spoiled, catalog), least, dilutions, (material, share) => {
+      spoiled.allows(:swap, material, share, it => shelf.covers(material, it, stations))
     })
-
-    var mix = Mix(formula.amounts, expanded.map(it => it.0), solvent, catalog)
-    mix.dilute(
-      unpourable_in(raw, formula, stations),
-      least,
-      dilutions,
-      (material, share) => shelf.offers(material, share, stations),
-    )
 
     shares = mix.round(
       formula.amounts.sum(it => it.1),
       (material, weight) => stations.can_supply(material, weight, formula.tolerance),
     )
     match unpourable_in(shares, formula, stations) {
-      [] => return Plan { bottle: new_bottle(shares, formula), swaps: mix.swaps() }
+      [] => :planned(Plan { bottle: new_bottle(shares, formula), swaps: mix.swaps() })
       [(material, weight)] if material == solvent => fail Rejection.unpourable(material, weight)
-      unpourable => shelf.do_without(unpourable.filter(it => it.0 != solvent), exact)
+      unpourable => :spoiled(unpourable.filter(it => it.0 != solvent), expansion.exact)
     }
-  }
-}
-
-// What swaps may draw on.
-type Shelf {
-  tolerance: Tolerance,
-  supplies: Map<Name, Supply> = Map(),  // those that have been looked up so far
-  spoiled: Spoiled = Spoiled {},
-  retries: Size = 0,
-}
-
-fn Shelf.do_without(edit self, unpourable: [(Name, Weight)], exact: Map<Name, FineWeight>) {
-  @spoiled.add(unpourable, exact)
-  @retries += 1
-}
-
-fn Shelf.offers(edit self, material: Name, share: FineWeight, stations: Stations) -> Bool {
-  edit supply = @supplies.get_or_insert_by(material, () => stations.supply_of(material))
-  is_hopeful = @retries < max_tries and @spoiled.count(material) == 0
-  roundings = if is_hopeful { to_nearest } else { either_way }
-  roundings.all(it => {
-    Weight.of(share.to_int(it)) is some(weight) and supply.covers(weight, @tolerance)
   })
+}
+
+// Returns the raw materials that can't be poured neat, each with the weight for its refusal.
+//
+// The expansion was rounded without swaps, so it can show a share as pourable that an earlier try's
+// rounding spoiled. That try's weight counts instead, or the same try would be made for ever.
+fn must_swap(expansion: Expansion, spoiled: Spoiled, catalog: Catalog) -> List<(Name, Weight)> {
+  claim every it in result { not catalog.is_premix(it.0) }
+
+  unpourable = Map.of_pairs(expansion.unpourable)
+  expansion.exact
+    .filter_map((material, share) => {
+      weight = try (spoiled.weight_of(material, share) else unpourable.get(material))
+      (material, weight)
+    })
+    .filter(it => not catalog.is_premix(it.0))
+}
+
+// The stock that has been looked up so far.
+type Shelf { tolerance: Tolerance, supplies: Map<Name, Supply> = Map() }
+
+fn Shelf.covers(edit self, material: Name, weight: Weight, stations: Stations) -> Bool {
+  edit supply = @supplies.get_or_insert_by(material, () => stations.supply_of(material))
+  supply.covers(weight, @tolerance)
 }

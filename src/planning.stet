@@ -5,6 +5,7 @@ import ./bottles { Bottle, Tolerance }
 import ./dilutions { Dilutions }
 import ./materials { Catalog, FineWeight }
 import ./rejection { Rejection }
+import ./retries { Spoiled }
 import ./stations { Stations, Supply }
 import ./swaps { Mix, Swap }
 import ./units { Amount, Name, Weight }
@@ -22,7 +23,7 @@ pub fn plan(formula: Formula, catalog: Catalog, stations: Stations) -> Bottle {
   // A formula is never refused for want of something that could be made from its components.
   claim if fails Rejection.unpourable(material, _) { not catalog.is_premix(material) }
 
-  Expansion { shares, unpourable, .. } = expand(formula, catalog, stations, Spoiled {})
+  Expansion { shares, unpourable, .. } = expand(formula, catalog, stations, Spoiled())
   if unpourable.first() is some((material, weight)) { fail Rejection.unpourable(material, weight) }
 
   new_bottle(shares, formula)
@@ -35,38 +36,12 @@ data Expansion {
   unpourable: List<(Name, Weight)>,
 }
 
-// Each time that rounding has left a material with a weight that the stations just fail to supply.
-// That only tells against the share that it had then, which grows as other premixes are expanded.
-type Spoiled { tries: Map<Name, List<Try>> = Map() }
-
-// The share is the one before any swaps, which a dilution needn't have.
-data Try { share: FineWeight?, weight: Weight }
-
-fn Spoiled.add(edit self, unpourable: [(Name, Weight)], exact: Map<Name, FineWeight>) {
-  for (material, weight) in unpourable {
-    @tries.get_or_insert(material, []).push(Try { share: exact.get(material), weight })
-  }
-}
-
-fn Spoiled.count(self, material: Name) -> Size { @tries.get(material)?.size else 0 }
-
-// Returns the weight that this share was left with, if it has been spoiled.
-fn Spoiled.weight_of(self, material: Name, share: FineWeight?) -> Weight? {
-  (try @tries.get(material)).first_where(it => it.share == share)?.weight
-}
-
-// Rounding could spoil thousands of shares in turn. So after two tries, a share has to be pourable
-// whichever way it's rounded.
-const max_tries = 2
-const to_nearest: [Round] = [:half_up]
-const either_way: [Round] = [:floor, :ceiling]
-
-// A premix whose share has been `spoiled` is expanded whatever the stations have.
+// Tries until every premix that's left can be poured. What these tries spoil isn't passed back.
 fn expand(
   formula: Formula,
   catalog: Catalog,
   stations: Stations,
-  take spoiled: Spoiled,
+  take earlier: Spoiled,
 ) -> Expansion {
   claim if succeeds {
     result.shares.sum(it => it.1) == formula.amounts.sum(it => it.1)
@@ -82,21 +57,22 @@ fn expand(
   if total > formula.limit { fail Rejection.overflow }
   amounts = formula.amounts.map(((material, amount)) => (material, Int(amount)))
 
-  // Rounding can leave a premix with a share that the stations just fail to supply. The formula is
-  // then worked out again, with that premix expanded too.
-  loop {
-    exact = catalog.expand(amounts, (material, share) => {
-      roundings = if spoiled.count(material) < max_tries { to_nearest } else { either_way }
-      spoiled.weight_of(material, share) is none
-        and roundings.all(it => stations.can_supply(material, share.to_int(it), formula.tolerance))
+  retries.until_unspoiled(earlier, spoiled => {
+    exact = catalog.expand(amounts, (premix, share) => {
+      spoiled.allows(
+        :keep_premixed,
+        premix,
+        share,
+        it => stations.can_supply(premix, it, formula.tolerance),
+      )
     })
 
     shares = share_out(exact, total)
     unpourable = unpourable_in(shares, formula, stations)
     premixes = unpourable.filter(it => catalog.is_premix(it.0))
-    if premixes.is_empty() { return Expansion { exact, shares, unpourable } }
-    spoiled.add(premixes, exact)
-  }
+    if not premixes.is_empty() { return :spoiled(premixes, exact) }
+    :planned(Expansion { exact, shares, unpourable })
+  })
 }
 
 fn unpourable_in(

@@ -42,12 +42,17 @@ fn plan_swaps(formula: Formula, diluting: Diluting, catalog: Catalog, stations: 
 
   Diluting { solvent, least } = diluting
   dilutions = Dilutions(catalog, solvent)
-  var shelf = Shelf { tolerance: formula.tolerance }
+  var stock = StockCache(stations)
   retries.until_unspoiled(Spoiled(), spoiled => {
     expansion = expand(formula, catalog, stations, spoiled)
     var mix = Mix(formula.amounts, expansion.shares.map(it => it.0), solvent, catalog)
     mix.dilute(must_swap(expansion, spoiled, catalog), least, dilutions, (material, share) => {
-      spoiled.allows(:swap, material, share, it => shelf.covers(material, it, stations))
+      spoiled.allows(
+        :swap,
+        material,
+        share,
+        it => stock.can_supply(material, it, formula.tolerance),
+      )
     })
 
     shares = mix.round(
@@ -76,12 +81,4 @@ fn must_swap(expansion: Expansion, spoiled: Spoiled, catalog: Catalog) -> List<(
       (material, weight)
     })
     .filter(it => not catalog.is_premix(it.0))
-}
-
-// The stock that has been looked up so far.
-type Shelf { tolerance: Tolerance, supplies: Map<Name, Supply> = Map() }
-
-fn Shelf.covers(edit self, material: Name, weight: Weight, stations: Stations) -> Bool {
-  edit supply = @supplies.get_or_insert_by(material, () => stations.supply_of(material))
-  supply.covers(weight, @tolerance)
 }

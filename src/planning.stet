@@ -6,7 +6,7 @@ import ./dilutions { Dilutions }
 import ./materials { Catalog, FineWeight }
 import ./rejection { Rejection }
 import ./retries { Spoiled }
-import ./stations { Stations, Supply }
+import ./stations { Stations, StockCache }
 import ./swaps { Mix, Swap }
 import ./units { Amount, Name, Weight }
 

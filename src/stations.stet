@@ -162,38 +162,53 @@ pub fn Stations.inventory_of(self, station: Name, materials: [Name]) -> Map<Name
   Map.of_pairs(materials.filter_map(it => (it, (try @stock.get((station, it))).amount)))
 }
 
-// Whether the stations that are precise enough have enough between them to reach the tolerance.
-pub fn Stations.can_supply(self, material: Name, target: Weight, tolerance: Tolerance) -> Bool {
-  var needed = target - bottles.allowance(target, tolerance)
-  for row in @stock.all_with_key(it => it.material, material) {
-    source = @source(row.key().0, row.value())
-    if not bottles.is_precise_enough(source.precision, target, tolerance) { continue }
-    needed -= source.in_whole_steps
-    if needed <= 0 { return true }
-  }
+// ## Supply
 
-  false
-}
-
-// One station's stock of a material.
-data Source { precision: Amount, in_whole_steps: Weight }
+// One station's stock of a material, rounded down to a multiple of its precision.
+data Source { precision: Amount, pourable: Weight }
 
 fn Stations.source(self, station: Name, holding: Holding) -> Source {
   precision = @registrations.get(station)?.precision else panic("only a station has stock")
-  Source { precision, in_whole_steps: holding.amount / precision * precision }
+  Source { precision, pourable: holding.amount / precision * precision }
 }
 
-// All the stock of one material, for judging many weights without looking it up each time.
-pub type Supply { sources: List<Source> }
+// A weight that's wanted, and how much has been found toward it.
+type Need { target: Weight, tolerance: Tolerance, found: Int = 0 }
 
-pub fn Stations.supply_of(self, material: Name) -> Supply {
-  rows = @stock.all_with_key(it => it.material, material)
-  Supply { sources: rows.map(row => @source(row.key().0, row.value())) }
+// The one rule of supply: a need is met once the stations that are precise enough have enough
+// between them to reach the tolerance.
+fn Need.is_met_after(edit self, source: Source) -> Bool {
+  if not bottles.is_precise_enough(source.precision, @target, @tolerance) { return false }
+  @found += source.pourable
+  @found >= @target - bottles.allowance(@target, @tolerance)
 }
 
-// Gives the same answer as `Stations.can_supply`.
-pub fn Supply.covers(self, target: Weight, tolerance: Tolerance) -> Bool {
-  allowed = bottles.allowance(target, tolerance)
-  usable = @sources.sum(it => if it.precision <= allowed { Int(it.in_whole_steps) } else { 0 })
-  usable > 0 and usable >= target - allowed
+// A thousand stations can stock a material, so this looks up no more of them than it has to.
+pub fn Stations.can_supply(self, material: Name, target: Weight, tolerance: Tolerance) -> Bool {
+  var need = Need { target, tolerance }
+  @stock
+    .all_with_key(it => it.material, material)
+    .any(row => need.is_met_after(@source(row.key().0, row.value())))
+}
+
+// Looks each material up just once, for the search for swaps, which can judge millions of weights.
+pub type StockCache { stations: read Stations, sources: Map<Name, List<Source>> = Map() }
+
+pub fn StockCache.new(stations: Stations) -> StockCache { StockCache { stations } }
+
+pub fn StockCache.can_supply(
+  edit self,
+  material: Name,
+  target: Weight,
+  tolerance: Tolerance,
+) -> Bool {
+  var need = Need { target, tolerance }
+  stations = @stations
+  @sources
+    .get_or_insert_by(material, () => stations.sources_of(material))
+    .any(source => need.is_met_after(source))
+}
+
+fn Stations.sources_of(self, material: Name) -> List<Source> {
+  @stock.all_with_key(it => it.material, material).map(row => @source(row.key().0, row.value()))
 }

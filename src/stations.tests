@@ -1,8 +1,22 @@
-type Step = Int where 1 <= it <= 20
+type Precision = Int where 1 <= it <= 20
 type Count = Int where 0 <= it <= 500
 
-test "a material's supply covers just the weights that the stations can supply" (
-  stocks: [(Step, Count); 3],
+// The slow model, at 2%: each station that's precise enough pours for as long as it can.
+fn could_be_poured(stocks: [(Precision, Count)], target: Int) -> Bool {
+  var poured = 0
+  for (precision, count) in stocks {
+    var left = Int(count)
+    while precision * 100 <= target * 2 and left >= precision {
+      left -= precision
+      poured += precision
+    }
+  }
+
+  poured > 0 and poured * 100 >= target * 98
+}
+
+test "with or without a cache, the stations can supply just the weights that they could pour" (
+  stocks: [(Precision, Count); 3],
 ) {
   var stations = Stations.new()
   for number, (precision, count) in stocks {
@@ -10,8 +24,11 @@ test "a material's supply covers just the weights that the stations can supply" 
     stations.set_stock("s{number}", "rose", count)
   }
 
-  supply = stations.supply_of("rose")
+  var cache = StockCache(stations)
   for weight in 0..=1_600 {
-    expect supply.covers(weight, 2) == stations.can_supply("rose", weight, 2)
+    expected = could_be_poured(stocks, weight)
+    expect stations.can_supply("rose", weight, 2) == expected
+    expect cache.can_supply("rose", weight, 2) == expected
+    expect not cache.can_supply("musk", weight, 2)
   }
 }

@@ -116,13 +116,13 @@ pub fn Batch.cancel(edit self) -> Usage? {
   if not @status.is_open { fail Rejection.ended }
   @status = :canceled
   @check_for = none
-  @presumed_usage()
+  @presumed_usage(try @unconfirmed)
 }
 
 // A pour that will never be settled may be in the bottle. So it stays on the record, and its
 // station is taken to have used all that it was asked for.
-fn Batch.presumed_usage(self) -> Usage? {
-  Delivery { pour, station } = try @unconfirmed
+fn Batch.presumed_usage(self, delivery: Delivery) -> Usage {
+  Delivery { pour, station } = delivery
   Usage { station, material: @bottle.ingredients[pour.ingredient].material, weight: pour.amount }
 }
 
@@ -243,7 +243,7 @@ pub fn Batch.confirm_pour(edit self, step: Int, weight: Weight, precision: Amoun
 // Takes the weight of all that's in the bottle, less its offset, and puts any gain down to the
 // unconfirmed pour. A loss that the scales' steps can explain means that nothing went in, and a
 // larger one is a spill.
-pub fn Batch.confirm_weighing(edit self, step: Int, contents: Weight, precision: Amount) -> Usage? {
+pub fn Batch.confirm_weighing(edit self, step: Int, contents: Weight, precision: Amount) -> Usage {
   proved require @check_for is none
   claim succeeds
     == (step == old @steps
@@ -261,15 +261,14 @@ pub fn Batch.confirm_weighing(edit self, step: Int, contents: Weight, precision:
 
   claim if succeeds {
     gain = max(contents - old @bottle.offset - old @bottle.contents(), 0)
-    result is some(usage)
-      and if @status is :spilled {
-        @bottle == old @bottle
-          and @unconfirmed == old @unconfirmed
-          and @unconfirmed is some(delivery)
-          and is_charged(old self, usage, delivery.pour.amount)
-      } else {
-        is_settled(old self, self, gain) and is_charged(old self, usage, gain)
-      }
+    if @status is :spilled {
+      @bottle == old @bottle
+        and @unconfirmed == old @unconfirmed
+        and @unconfirmed is some(delivery)
+        and is_charged(old self, result, delivery.pour.amount)
+    } else {
+      is_settled(old self, self, gain) and is_charged(old self, result, gain)
+    }
   }
 
   claim if succeeds { has_new_weight(old self, self, precision) }
@@ -281,7 +280,7 @@ pub fn Batch.confirm_weighing(edit self, step: Int, contents: Weight, precision:
   gain = contents - @bottle.expected_weight()
   if gain < -allowed_miss {
     @status = :spilled
-    return @presumed_usage()
+    return @presumed_usage(@unconfirmed else panic("a pour is under way"))
   }
 
   @settle(max(gain, 0))

@@ -244,6 +244,16 @@ test "a bottle stays for a minute with a station that has more to pour into it" 
   expect lab.send("NEXT") == "POUR t 3 musk-10 100"
 }
 
+test "a pour that has just been reported isn't set aside, so the rest of the stock keeps the bottle" {
+  var lab = stocked_lab(["STOCK rose 1000", "QUEUE t 2000 1 rose 1000"])
+  lab.expect_replies([("NEXT", "POUR t 1 rose 1000"), ("DONE t 1 400", "OK ready 1000")])
+  lab.expect_replies(
+    [("STATION m machine 1", "OK"), ("STOCK rose 4000", "OK"), ("NEXT", "IDLE")],
+    on: 1,
+  )
+  expect lab.send("NEXT") == "POUR t 2 rose 600"
+}
+
 test "a station finishes the bottle that it has before it takes an older one" {
   var lab = stocked_lab([trial, "QUEUE u 5000 1 rose 3000 musk-10 1000"])
   lab.expect_replies(

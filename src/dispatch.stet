@@ -97,7 +97,7 @@ pub fn assign(edit state: State, station: Station, now: Moment) -> Assignment? {
 
   // What's set aside for the station's other bottles isn't asked for again.
   claim if succeeds and result is some(Assignment { instruction: :pour(material, amount), .. }) {
-    amount + (old state).set_aside(station.name, material)
+    amount + (old state).set_aside(station.name, material, settled: none)
       <= (old state).stations.stock_of(station.name, material)
   }
 
@@ -127,6 +127,8 @@ pub fn assign(edit state: State, station: Station, now: Moment) -> Assignment? {
 pub type Weighed = pour | bottle
 pub data Report { weighed: Weighed, batch: Name, step: Int, weight: Weight }
 
+pub fn Report.key(self) -> StepKey { (@batch, @step) }
+
 // A report that's sent again does nothing, so a station can safely retry.
 pub fn acknowledge(edit state: State, station: Station, report: Report, now: Moment) {
   proved require state.stations.precision_of(station.name) == station.precision
@@ -147,17 +149,30 @@ pub fn acknowledge(edit state: State, station: Station, report: Report, now: Mom
   claim if queue_rules.is_valid(old state) { succeeds == is_acceptable(old state, station, report) }
 
   var batch = state.batch(report.batch)
-  key = (report.batch, report.step)
-  step = state.steps.get(key) else fail Rejection.step
-  is_same_kind = (step.instruction is :weigh) == (report.weighed is :bottle)
-  if step.station != station.name or not is_same_kind { fail Rejection.step }
+  step = step_reported_on(state, station, report)
   if step.reported is some(weight) {
     if weight == report.weight { return }
     fail Rejection.conflict(weight)
   }
 
-  precision = step.coarser_precision(station.precision)
-  usage: Usage? = match report.weighed {
+  usage = confirm(edit batch, report, step.coarser_precision(station.precision))
+  state.steps.put(report.key(), Step { ..step, reported: report.weight })
+  if usage is some(used) { charge_stock(edit state, report.key(), used) }
+  batch.stay_if_needed(station, state.free_stock(station.name, settled: report.batch), now)
+  state.batches.put(report.batch, batch)
+}
+
+// Fails unless the station was given this step, and the report is of the step's kind.
+fn step_reported_on(state: State, station: Station, report: Report) -> Step {
+  step = state.steps.get(report.key()) else fail Rejection.step
+  is_same_kind = (step.instruction is :weigh) == (report.weighed is :bottle)
+  if step.station != station.name or not is_same_kind { fail Rejection.step }
+  step
+}
+
+// Counts the weight in the batch. Returns the stock that was used, which is none for a check.
+fn confirm(edit batch: Batch, report: Report, precision: Amount) -> Usage? {
+  match report.weighed {
     :pour => batch.confirm_pour(report.step, report.weight, precision)
     :bottle if batch.check_for is not none => {
       batch.confirm_check(report.step, report.weight, precision)
@@ -165,21 +180,15 @@ pub fn acknowledge(edit state: State, station: Station, report: Report, now: Mom
     }
     :bottle => batch.confirm_weighing(report.step, report.weight, precision)
   }
+}
 
-  state.steps.put(key, Step { ..step, reported: report.weight })
-  if usage is some(used) {
-    if is_jammed(state, key, used) {
-      state.stations.set_stock(used.station, used.material, 0)
-    } else {
-      state.stations.use_stock(used.station, used.material, used.weight)
-    }
+// Takes what this step used off its station's count, or all of that count if the station is jammed.
+fn charge_stock(edit state: State, key: StepKey, used: Usage) {
+  if is_jammed(state, key, used) {
+    state.stations.set_stock(used.station, used.material, 0)
+  } else {
+    state.stations.use_stock(used.station, used.material, used.weight)
   }
-
-  state.batches.put(report.batch, batch)
-
-  // The batch is saved first, so that the pour that was just settled is no longer set aside.
-  stock = state.free_stock(station.name)
-  _ = state.batches.update(report.batch, settled => settled.stay_if_needed(station, stock, now))
 }
 
 // Whether this step is a station's third empty pour in a row of one material.

@@ -3,28 +3,34 @@ part of state
 
 // What a station can be asked for. Its unconfirmed pours are still in its count, but may be in
 // their bottles, so they're set aside until a weight settles them.
-pub fn State.free_stock(self, station: Name) -> Map<Name, Amount> {
+//
+// `settled` is a batch whose pour has just been settled, though its saved row doesn't say so yet.
+pub fn State.free_stock(self, station: Name, settled: Name? = none) -> Map<Name, Amount> {
   claim succeeds == (@stations.precision_of(station) is not none)
   claim if succeeds {
     every material: Name {
       (result.get(material) else 0)
-        == max(@stations.stock_of(station, material) - @set_aside(station, material), 0)
+        == max(@stations.stock_of(station, material) - @set_aside(station, material, settled), 0)
     }
   }
 
   var stock = @stations.inventory(station)
-  spec var left = @batches.rows_with(it => it.pourer, station)
+  spec var left = @batches_in_doubt(station, settled)
   for row in @batches.all_with_key(it => it.pourer, station) {
-    invariant every name: Name { identical(left.get(name), _rest.rows_left().get(name)) }
+    invariant every name: Name {
+      identical(left.get(name), if name == settled { none } else { _rest.rows_left().get(name) })
+    }
+
     invariant every material: Name {
       (stock.get(material) else 0) == max(
         @stations.stock_of(station, material)
-          - @set_aside(station, material)
+          - @set_aside(station, material, settled)
           + total_in_doubt(left, material),
         0,
       )
     }
 
+    if row.key() == settled { continue }
     batch = row.value()
     pour = batch.unconfirmed?.pour else panic("only an unconfirmed pour has a pourer")
     material = batch.bottle.ingredients[pour.ingredient].material
@@ -51,10 +57,15 @@ pub fn State.free_stock(self, station: Name) -> Map<Name, Amount> {
 
 // The total of a station's unconfirmed pours of a material, in batches that are still open. That
 // the index finds every one of them is only tested.
-pub spec fn State.set_aside(self, station: Name, material: Name) -> Int {
+pub spec fn State.set_aside(self, station: Name, material: Name, settled: Name?) -> Int {
   claim result >= 0
 
-  total_in_doubt(@batches.rows_with(it => it.pourer, station), material)
+  total_in_doubt(@batches_in_doubt(station, settled), material)
+}
+
+spec fn State.batches_in_doubt(self, station: Name, settled: Name?) -> SpecMap<Name, Batch> {
+  rows = @batches.rows_with(it => it.pourer, station)
+  if settled is some(name) { rows.without(name) } else { rows }
 }
 
 spec fn total_in_doubt(batches: SpecMap<Name, Batch>, material: Name) -> Int {

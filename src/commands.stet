@@ -1,5 +1,5 @@
 // The commands that write. Each edits a draft of the State, which is discarded if it fails.
-import ./batches
+import ./batches { Status }
 import ./dispatch { Assignment, Report }
 import ./planning
 import ./protocol { Command }
@@ -8,10 +8,25 @@ import ./rejection { Rejection }
 import ./state { State }
 import ./stations { ConnectionId, Station }
 import ./steps { RefusedReport, StepKey }
-import ./units { Name }
+import ./units { Amount, Name }
 
-// Returns the reply.
-pub fn run(edit state: State, command: Command, connection: ConnectionId, now: Moment) -> Text {
+// What came of a command whose draft is to be saved.
+pub type Outcome =
+  | done
+  | accepted(status: Status, size: Amount)  // A report was accepted, and this is its batch now.
+  | noted(Rejection)  // A report was refused, and its batch's record now says so.
+
+pub fn Outcome.reply(self) -> Text {
+  claim result.starts_with("ERR ") == (self is :noted(_))
+
+  match self {
+    :done => "OK"
+    :accepted(status, size) => "OK {status.name} {size}"
+    :noted(refusal) => refusal.reply()
+  }
+}
+
+pub fn run(edit state: State, command: Command, connection: ConnectionId, now: Moment) -> Outcome {
   // **Stock.** Apart from a report or a cancel in mid-pour, only a station's own STOCK changes its
   // count.
   claim if succeeds {
@@ -52,7 +67,7 @@ pub fn run(edit state: State, command: Command, connection: ConnectionId, now: M
   // refused report, and nothing else is.
   claim if succeeds {
     match command {
-      :acknowledge(report) if result.starts_with("ERR ") => is_noted(old state, state, report)
+      :acknowledge(report) if result is :noted(_) => is_noted(old state, state, report)
       :acknowledge(report) => identical(state.refused, (old state).refused)
         and state.steps.row((report.batch, report.step))?.reported == report.weight
       else => identical(state.refused, (old state).refused)
@@ -74,24 +89,24 @@ pub fn run(edit state: State, command: Command, connection: ConnectionId, now: M
       return take_report(edit state, state.stations.on_connection(connection), report, now)
   }
 
-  "OK"
+  :done
 }
 
-// Returns the reply. A report that contradicts the record may still be true, so its refusal is
-// returned as a reply too. As a failure, it would discard the draft that notes it.
-fn take_report(edit state: State, station: Station, report: Report, now: Moment) -> Text {
+// A report that contradicts the record may still be true, so it's noted. Any other refusal is a
+// failure, which leaves no trace.
+fn take_report(edit state: State, station: Station, report: Report, now: Moment) -> Outcome {
   proved require state.stations.precision_of(station.name) == station.precision
   claim if succeeds { keeps_limits(old state, state) }
   claim if fails Rejection(rejection) { rejection is not :stale | :conflict(_) }
 
   dispatch.acknowledge(edit state, station, report, now) catch refusal {
     if refusal is not :stale | :conflict(_) { fail refusal }
-    state.refused.put((report.batch, report.step), RefusedReport { weight: report.weight })
-    return refusal.reply()
+    state.refused.put(report.key(), RefusedReport { weight: report.weight })
+    return :noted(refusal)
   }
 
   batch = state.batch(report.batch)
-  "OK {batch.status.name} {batch.bottle.size}"
+  :accepted(batch.status, batch.bottle.size)
 }
 
 pub const no_step_reply = "IDLE"

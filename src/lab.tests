@@ -31,7 +31,7 @@ pub fn Lab.expect_replies(edit self, exchanges: [(Str, Str)], on: Int = 0) {
 fn respond(edit state: State, line: Str, connection: ConnectionId, now: Moment) -> Text {
   match protocol.parse(line) {
     :query(query) => queries.run(state, query)
-    :command(command) => commands.run(edit state, command, connection, now)
+    :command(command) => commands.run(edit state, command, connection, now).reply()
     :next(_) => commands.next_step(edit state, connection, now) else commands.no_step_reply
   }
 }

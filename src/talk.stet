@@ -83,7 +83,7 @@ fn respond(edit connection: listener.Connection, edit client: Client, line: [u8]
     :query(query) => queries.run(database.state(), query)
     :command(command) => database.change(
       rules.no_caller(),
-      (state, tx) => commands.run(edit state, command, client.id, tx.now),
+      (state, tx) => commands.run(edit state, command, client.id, tx.now).reply(),
     )
     :next(wait) => wait_for_step(edit connection, edit client, wait) else commands.no_step_reply
   }

@@ -78,7 +78,7 @@ then n lines.
 | `RECORD batch` | List its composition so far, which is final once it has ended, and any refused reports |
 | `HISTORY batch [after-step]` | List its steps and their reports, 1,000 at a time |
 | `INVENTORY station` | List its stock |
-| `STATION name machine\|hand precision` | Make this connection that station. The precision is its scale's step, in mg |
+| `STATION name machine\|hand precision` | Make this connection that station. The precision is its scale's smallest increment, in mg |
 
 | A station may send | To |
 |-|-|
@@ -140,7 +140,7 @@ connection. Three more gaps apply to several of the rules below:
 - That the server offers a station its work, or gets as far as accepting a request, is only tested.
 - A station's precision is the one that's saved for it. That `STATION` saves it is only tested.
 - Room to finish a batch is counted in single milligrams, whatever the scales and the stock. So a batch
-  that has room can still stall, as when a lower `LIMIT` leaves less than one step of a coarse scale.
+  that has room can still stall, as when a lower `LIMIT` leaves less than one increment of a coarse scale.
 
 A bottle's *recent weights* are those reported from its latest check on, or all of them if it has had
 no check.
@@ -206,8 +206,8 @@ src/diluting.stet, src/rounding.stet, src/talk.stet):
 - A batch only ends as `no_room` if it can't be finished at its size, or at any larger size up to its
   limit. A batch that could be finished as it is isn't enlarged.
 - A bottle has a pour for any station that's precise enough for a short ingredient and has at least
-  one step of it, if that step would leave room for the others. A check may have to come first.
-- An enlargement picks a size that fits in whole steps of each ingredient's scale, if any size up to
+  one increment of it, if that step would leave room for the others. A check may have to come first.
+- An enlargement picks a size that fits in whole increments of each ingredient's scale, if any size up to
   the limit does. This only covers scales that are precise enough at the size that it picks.
 - If a bottle fits like that, the pours that are worked out for it finish it, so long as the stations
   stay stocked and pour just what they're asked for, and its offset and limit don't change. This

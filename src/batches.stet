@@ -25,17 +25,22 @@ pub data Delivery { pour: Pour, station: Name }
 // Until this time, no other station is given the bottle.
 pub data Hold { station: Name, until: Moment }
 
-// The scales' steps behind a bottle's accepted reports, from its latest check on. Weights that were
+// The precisions behind a bottle's accepted reports, from its latest check on. Weights that were
 // saved before these were kept aren't in them, and so are taken as exact.
-pub data RecentWeights { coarsest_step: Weight = 0, sum_of_steps: Size = 0 }
+pub data RecentWeights { coarsest_precision: Weight = 0, sum_of_precisions: Size = 0 }
+
+pub RecentWeights is store.Row {
+  coarsest_precision as "coarsest_step"
+  sum_of_precisions as "sum_of_steps"
+}
 
 fn RecentWeights.add(edit self, precision: Amount) {
-  @coarsest_step = max(@coarsest_step, precision)
-  @sum_of_steps += precision
+  @coarsest_precision = max(@coarsest_precision, precision)
+  @sum_of_precisions += precision
 }
 
 // How far from the record a weighing on this scale may be, with nothing but the scales to blame.
-fn RecentWeights.allowed_miss(self, precision: Amount) -> Int { precision + @sum_of_steps }
+fn RecentWeights.allowed_miss(self, precision: Amount) -> Int { precision + @sum_of_precisions }
 
 pub type Batch {
   pub readonly serial: Size,  // its place in the queue
@@ -150,7 +155,8 @@ pub fn Batch.task_for(self, station: Station, stock: Map<Name, Amount>, now: Mom
 // A lost pour is measured from the recent weights, so their error would be counted as its
 // ingredient.
 fn Batch.needs_check(self, ingredient: Size) -> Bool {
-  Amount.of(@recent.coarsest_step) is some(step) and not @bottle.can_weigh(ingredient, step)
+  Amount.of(@recent.coarsest_precision) is some(precision)
+    and not @bottle.can_weigh(ingredient, precision)
 }
 
 // A weighing or a check can decide how much of one ingredient went in, so it has to be as precise
@@ -241,7 +247,7 @@ pub fn Batch.confirm_pour(edit self, step: Int, weight: Weight, precision: Amoun
 }
 
 // Takes the weight of all that's in the bottle, less its offset, and puts any gain down to the
-// unconfirmed pour. A loss that the scales' steps can explain means that nothing went in, and a
+// unconfirmed pour. A loss that the scales can explain means that nothing went in, and a
 // larger one is a spill.
 pub fn Batch.confirm_weighing(edit self, step: Int, contents: Weight, precision: Amount) -> Usage {
   proved require @check_for is none
@@ -255,7 +261,7 @@ pub fn Batch.confirm_weighing(edit self, step: Int, contents: Weight, precision:
 
   claim if succeeds {
     (@status is :spilled)
-      == (contents - old @bottle.offset + precision + old @recent.sum_of_steps
+      == (contents - old @bottle.offset + precision + old @recent.sum_of_precisions
         < old @bottle.contents())
   }
 
@@ -287,7 +293,7 @@ pub fn Batch.confirm_weighing(edit self, step: Int, contents: Weight, precision:
 }
 
 // Takes the weight of all that's in the bottle as what later weighings are measured from, unless it
-// misses by more than the scales' steps can explain.
+// misses by more than the scales can explain.
 pub fn Batch.confirm_check(edit self, step: Int, contents: Weight, precision: Amount) {
   proved require @check_for is not none
   claim succeeds == (step == old @steps and (old self).can_be_settled_with(precision))
@@ -296,7 +302,7 @@ pub fn Batch.confirm_check(edit self, step: Int, contents: Weight, precision: Am
 
   @check_report(step, :weighing, precision)
   allowed_miss = @recent.allowed_miss(precision)
-  @recent = RecentWeights { coarsest_step: precision, sum_of_steps: precision }
+  @recent = RecentWeights { coarsest_precision: precision, sum_of_precisions: precision }
   @check_for = none
   @hold = none
   if (contents - @bottle.expected_weight()).abs() > allowed_miss {
@@ -343,22 +349,22 @@ pub spec fn is_settled(before: Batch, after: Batch, weight: Int) -> Bool {
     and (after.status is :passed) == after.bottle.is_finished()
 }
 
-// A weight from a scale with this step has joined the recent ones.
+// A weight from a scale with this precision has joined the recent ones.
 pub spec fn has_new_weight(before: Batch, after: Batch, precision: Int) -> Bool {
-  after.recent.coarsest_step == max(before.recent.coarsest_step, precision)
-    and after.recent.sum_of_steps == before.recent.sum_of_steps + precision
+  after.recent.coarsest_precision == max(before.recent.coarsest_precision, precision)
+    and after.recent.sum_of_precisions == before.recent.sum_of_precisions + precision
 }
 
 // **Checks.** A check changes nothing in the bottle but its offset, which takes up all of the
 // earlier scales' error. So its own weight is the only recent one.
 pub spec fn is_checked(before: Batch, after: Batch, weight: Int, precision: Int) -> Bool {
   found = weight - before.bottle.contents()
-  is_spill = (found - before.bottle.offset).abs() > precision + before.recent.sum_of_steps
+  is_spill = (found - before.bottle.offset).abs() > precision + before.recent.sum_of_precisions
   bottles.differs_only_in_offset(before.bottle, after.bottle)
     and after.bottle.offset == (if is_spill { before.bottle.offset } else { found })
     and (if is_spill { after.status is :spilled } else { after.status is :ready | :no_room })
-    and after.recent.coarsest_step == precision
-    and after.recent.sum_of_steps == precision
+    and after.recent.coarsest_precision == precision
+    and after.recent.sum_of_precisions == precision
     and after.unconfirmed is none
     and after.steps == before.steps
 }

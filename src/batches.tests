@@ -41,8 +41,8 @@ fn Workshop.recorded(edit self, material: Str) -> (Int, Int) {
 }
 
 fn Workshop.read_scale(edit self, scale: Int, weight: Int) -> Int {
-  step = precisions[scale]
-  reading = (weight + step / 2) / step * step
+  precision = precisions[scale]
+  reading = (weight + precision / 2) / precision * precision
   @errors[scale] += (reading - weight).abs()
   reading
 }

@@ -23,7 +23,7 @@ pub fn allowance(target: Weight, tolerance: Tolerance) -> Weight {
   target * tolerance.units / hundred_percent
 }
 
-// A scale can weigh an ingredient only if one of its steps is within the ingredient's tolerance.
+// A scale can weigh an ingredient only if its precision is within the ingredient's tolerance.
 pub fn is_precise_enough(precision: Amount, target: Weight, tolerance: Tolerance) -> Bool {
   claim result == (precision * 1_000_000 <= target * tolerance.units)
 
@@ -150,7 +150,7 @@ fn Bottle.spare_room(self) -> Int {
 }
 
 // The room that would be left if every short ingredient were brought up to its target. Any scale
-// that's precise enough can do with that, since one of its steps is within the tolerance.
+// that's precise enough can do with that, since its precision is within the tolerance.
 fn Bottle.room_beyond_targets(self) -> Int {
   @capacity() - @ingredients.sum(it => @full_weight(it))
 }
@@ -203,18 +203,19 @@ pub fn Bottle.next_pour(self, precision: Amount, stock: Map<Name, Amount>) -> Po
     }
   }
 
-  // On any scale, a pour is only refused if not one step of it could be made.
+  // On any scale, a pour is only refused if not one increment of it could be made.
   claim if @can_finish() and result is none {
     every it in @ingredients {
-      is_on_target(self, it) or not can_take_a_step(self, it, precision, stock)
+      is_on_target(self, it) or not can_take_an_increment(self, it, precision, stock)
     }
   }
 
-  // Whichever scales the other ingredients need, a pour never takes the room for their whole steps.
+  // Whichever scales the other ingredients need, a pour never takes the room for their whole
+  // increments.
   claim every scales: Scales {
     if result is some(pour)
-        and can_finish_in_steps(self, scales)
-        and step_for(@ingredients[pour.ingredient], scales) == precision {
+        and can_finish_in_increments(self, scales)
+        and precision_for(@ingredients[pour.ingredient], scales) == precision {
       leaves_room(self, pour, scales)
     }
   } by {
@@ -233,26 +234,26 @@ pub fn Bottle.next_pour(self, precision: Amount, stock: Map<Name, Amount>) -> Po
 
     // The others may need coarse scales, so leave room for their whole targets if that's possible.
     most = max(
-      @need_in_steps(ingredient, precision),
+      @need_in_increments(ingredient, precision),
       target - ingredient.poured + @room_beyond_targets(),
     )
-    steps = min(min(aim - ingredient.poured, most), in_stock) / precision
+    increments = min(min(aim - ingredient.poured, most), in_stock) / precision
 
     // The pour is within its aim, and the spare room allows for all that's already in the bottle.
-    prove 0 < steps * precision <= aim - ingredient.poured
+    prove 0 < increments * precision <= aim - ingredient.poured
     prove @contents() + @least(ingredient) - ingredient.poured + @spare_room() <= @capacity() by {
       prove @ingredients.sum(it => max(it.poured, @least(it)) - it.poured)
         >= @least(ingredient) - ingredient.poured
     }
 
-    return Pour { ingredient: index, amount: steps * precision }
+    return Pour { ingredient: index, amount: increments * precision }
   }
 
   none
 }
 
-// The least that brings a short ingredient within tolerance, in whole steps of this scale.
-fn Bottle.need_in_steps(self, ingredient: Ingredient, precision: Amount) -> Int {
+// The least that brings a short ingredient within tolerance, in whole increments of this scale.
+fn Bottle.need_in_increments(self, ingredient: Ingredient, precision: Amount) -> Int {
   require ingredient.ordered <= @ordered_size
 
   (@least(ingredient) - ingredient.poured).ceil_div(precision) * precision
@@ -277,8 +278,9 @@ pub spec fn suits(bottle: Bottle, pour: Pour, precision: Amount, stock: Map<Name
     and precision * 1_000_000 <= target * bottle.tolerance.units
 }
 
-// The station could weigh out one step of this ingredient, and the others would still have room.
-spec fn can_take_a_step(
+// The station could weigh out one increment of this ingredient, and the others would still have
+// room.
+spec fn can_take_an_increment(
   bottle: Bottle,
   ingredient: Ingredient,
   precision: Amount,
@@ -346,19 +348,19 @@ pub fn Bottle.add(edit self, index: Size, weight: Weight) {
     if @can_finish_at(size) { @can_finish() }
   }
 
-  // It isn't made too large for its scales' whole steps, if any other size would fit them.
+  // It isn't made too large for its scales' whole increments, if any other size would fit them.
   claim every scales: Scales, size: Amount {
     if old @size <= size <= @limit
-        and fits_in_steps(Bottle { ..self, size }, scales)
+        and fits_in_increments(Bottle { ..self, size }, scales)
         and has_precise_scales(self, scales) {
-      fits_in_steps(self, scales)
+      fits_in_increments(self, scales)
     }
   } by {
     if @size <= size {
-      smaller_size_needs_fewer_steps(self, Bottle { ..self, size }, scales)
+      smaller_size_needs_fewer_increments(self, Bottle { ..self, size }, scales)
     } else {
       prove @room_beyond_targets() >= 0
-      whole_steps_fit_within_targets(self, scales)
+      whole_increments_fit_within_targets(self, scales)
     }
   }
 

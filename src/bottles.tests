@@ -49,7 +49,7 @@ test "in a tight bottle, a later pour aims low to make up for an earlier one" {
   expect not bottle.is_finished() and not bottle.can_finish()
 }
 
-test "in a tight bottle, a coarse scale leaves room for the whole steps that the others need" {
+test "in a tight bottle, a coarse scale leaves room for the whole increments that the others need" {
   var bottle = bottle_of([200, 200, 211], 611, 5)
   bottle.add(0, 204)
   expect bottle.asks(precision: 8) == (1, 192)
@@ -76,7 +76,7 @@ test "with less room, the batch grows just enough to bring the overshoot within 
   expect smaller.size == 4_000 and not smaller.can_finish()
 }
 
-test "an enlargement leaves room for a coarse scale's whole steps" {
+test "an enlargement leaves room for a coarse scale's whole increments" {
   var bottle = bottle_of([100, 1_000, 5_000, 10_000], 32_361)
   for (index, weight) in [(1, 1_999), (3, 20_189), (0, 201)] { bottle.add(index, weight) }
 
@@ -154,8 +154,8 @@ test "a batch is given up exactly when a search of every size can't save it" (
   }
 }
 
-// The slow model: adds steps of this scale to each ingredient until it's within tolerance.
-fn Bottle.could_end_in_steps(self, precision: Int, percent: Int) -> Bool {
+// The slow model: adds increments of this scale to each ingredient until it's within tolerance.
+fn Bottle.could_end_in_increments(self, precision: Int, percent: Int) -> Bool {
   var total = 0
   for ingredient in @ingredients {
     target = ingredient.ordered * @size / @ordered_size
@@ -191,7 +191,7 @@ test "after an overshoot, any scale that could finish the bottle does, however t
   for limit in total..total * 5 / 4 by 7 {
     var bottle = bottle_of([a, b, c], limit, 5)
     bottle.add(overshot, bottle.ingredients[overshot].ordered + excess)
-    could_finish = bottle.could_end_in_steps(precision, 5)
+    could_finish = bottle.could_end_in_increments(precision, 5)
     if bottle.can_finish() { bottle.pour_all(precision) }
     expect bottle.is_finished() == could_finish
   }

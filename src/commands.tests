@@ -341,7 +341,7 @@ test "a station that lost track of a pour weighs the bottle, which decides what 
   }
 }
 
-test "a lost pour's weighing may be light by its own step and each recent weight's" {
+test "a lost pour's weighing may be light by its own precision and each recent weight's" {
   var lab = stocked_lab(["STOCK dpg 50000", "MATERIAL hedione", "STOCK hedione 50000"])
   (weight, outcome, next) =
     each((297, "OK ready 600", "POUR t 5 dpg 300"), (296, "OK spilled 600", "IDLE"))
@@ -549,7 +549,7 @@ test "a lost pour's weighing that's a little light leaves the offset as it was" 
   expect lab.send("RECORD t").lines().has("offset 20")
 }
 
-test "a check may miss by its own step and each recent weight's, and a larger miss is a spill" {
+test "a check may miss by its own precision and each recent weight's, and a larger miss is a spill" {
   for (weight, status, offset) in [
     (9_948, "spilled", 0),
     (9_949, "ready", -51),
@@ -568,7 +568,7 @@ test "a check may miss by its own step and each recent weight's, and a larger mi
   }
 }
 
-test "a second check is measured from the first, and forgets the steps before it" {
+test "a second check is measured from the first, and forgets the scales before it" {
   var lab = two_scale_lab()
   lab.expect_replies([("NEXT", "POUR t 1 dpg 10000"), ("DONE t 1 5000", "OK ready 10100")], on: 1)
   lab.now += 1m

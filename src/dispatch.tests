@@ -28,7 +28,7 @@ type RealBottle {
   contents: Map<Text, Int> = Map(),  // apart from a pour that's in doubt
   doubt: Doubt? = none,
   awaited: Int? = none,  // the station that has its latest step to report
-  recent_steps: List<Int> = [],  // of the scales behind its recent weights
+  recent_precisions: List<Int> = [],  // of the scales behind its recent weights
   empty_pours: List<(Int, Text)> = [],  // its latest steps, as far back as each had a DONE of 0
   drift: Int = 0,  // what it really weighs beyond its contents and a pour that's in doubt
   offset: Int = 0,  // how much of that its latest check found
@@ -53,7 +53,7 @@ fn RealBottle.suits(self, material: Str, precision: Int) -> Bool {
 
 fn RealBottle.needs_check(self, material: Str) -> Bool {
   not is_within(@poured(material), @target(material, @size))
-    and @recent_steps.any(step => not @suits(material, step))
+    and @recent_precisions.any(it => not @suits(material, it))
 }
 
 // Whether adding to the bottle could make a batch of this size.
@@ -90,8 +90,8 @@ fn RealBottle.lowest_limit(self) -> Int {
   trial.limit
 }
 
-// Whether this scale could finish the bottle by itself, in whole steps.
-fn RealBottle.can_end_in_steps(self, precision: Int) -> Bool {
+// Whether this scale could finish the bottle by itself, in whole increments.
+fn RealBottle.can_end_in_increments(self, precision: Int) -> Bool {
   var total = 0
   for material, _ in @formula {
     target = @target(material, @size)
@@ -258,17 +258,17 @@ fn RealLab.count_report(edit self, station: Int, report: Str, reply: Str) {
   [verb, name, _, weight] = report.words().list() else panic("that's a report")
   edit bottle = @bottles.get(name) else panic("that batch was queued")
   expect bottle.awaited.take() == station
-  step = precisions[station]
+  precision = precisions[station]
   expected = if verb == "DONE" { 0 } else { bottle.contents.values().sum() + bottle.offset }
   gain = number(weight) - expected
   miss = if bottle.doubt is none { gain.abs() } else { -gain }
-  is_spill = miss > step + bottle.recent_steps.sum()
+  is_spill = miss > precision + bottle.recent_precisions.sum()
   if is_spill {
     expect reply == "OK spilled {bottle.size}"
     @abandon(name, "spilled")
   } else if bottle.doubt.take() is some(doubt) {
     counted = max(gain, 0)
-    bottle.recent_steps.push(step)
+    bottle.recent_precisions.push(precision)
     bottle.contents.get_or_insert(doubt.material, 0) += counted
     bottle.drift += doubt.poured - counted
     bottle.check_outcome(reply)
@@ -282,7 +282,7 @@ fn RealLab.count_report(edit self, station: Int, report: Str, reply: Str) {
     if bottle.empty_pours.last_items(3).count(it => it == source) == 3 { @count[source] = 0 }
     @charge(doubt, counted)
   } else {
-    bottle.recent_steps = [step]
+    bottle.recent_precisions = [precision]
     bottle.offset += gain
     bottle.check_outcome(reply)
   }
@@ -422,7 +422,7 @@ fn RealLab.finish_with(edit self, station: Int) {
   var to_finish = Set<Text>()
   for _ in 0..5 * @bottles.size {
     for name, bottle in @bottles {
-      if bottle.doubt is none and bottle.can_end_in_steps(precisions[station]) {
+      if bottle.doubt is none and bottle.can_end_in_increments(precisions[station]) {
         to_finish.add(name)
       }
     }

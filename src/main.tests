@@ -183,7 +183,7 @@ fn pour_a_little_heavy() {
   expect send("m1", "DONE t 1 1010") == "OK ready 4000"
 }
 
-test "a waiting station gets a top-up once a higher limit has room for its scale's step" {
+test "a waiting station gets a top-up once a higher limit has room for one increment of its scale" {
   with_server(() => {
     pour_a_little_heavy()
     expect send("m1", "NEXT") == "POUR t 2 dpg 3000"

@@ -42,7 +42,7 @@ spec fn has_orderly_steps(state: State) -> Bool {
 spec fn has_measurable_pours(state: State) -> Bool {
   every name: Name {
     if state.batches.row(name) is some(batch) and batch.unconfirmed is not none {
-      suits_awaited_step(batch, batch.recent.coarsest_step)
+      suits_awaited_step(batch, batch.recent.coarsest_precision)
     }
   }
 }
@@ -104,7 +104,8 @@ pub spec fn is_safe_step(before: State, after: State, name: Name, step: Step) ->
   if step.precision != precision { return false }
   target = ingredient.ordered * was.bottle.size / was.bottle.ordered_size
   if precision * 1_000_000 > target * was.bottle.tolerance.units { return false }
-  has_coarse_weight = was.recent.coarsest_step * 1_000_000 > target * was.bottle.tolerance.units
+  has_coarse_weight =
+    was.recent.coarsest_precision * 1_000_000 > target * was.bottle.tolerance.units
   match step.instruction {
     :weigh if ingredient_at_stake(was) is none => has_coarse_weight and now.unconfirmed is none
     :weigh => now.unconfirmed == was.unconfirmed and now.check_for == was.check_for
@@ -180,7 +181,7 @@ spec fn is_counted(
     reported
   }
 
-  if gain < -(precision + was.recent.sum_of_steps) {
+  if gain < -(precision + was.recent.sum_of_precisions) {
     return now.status is :spilled
       and now.bottle == was.bottle
       and now.unconfirmed == was.unconfirmed
@@ -217,7 +218,7 @@ spec fn ingredient_at_stake(batch: Batch) -> Size? {
   batch.unconfirmed?.pour.ingredient else batch.check_for
 }
 
-// One step of the scale is within the tolerance of the ingredient that's at stake.
+// The scale's precision is within the tolerance of the ingredient that's at stake.
 pub spec fn suits_awaited_step(batch: Batch, precision: Int) -> Bool {
   index = ingredient_at_stake(batch) else return false
   ingredient = batch.bottle.ingredients.get(index) else return false

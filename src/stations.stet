@@ -12,7 +12,7 @@ pub table Kind | patience: Duration {
   hand         | 15m
 }
 
-// `precision` is the step of the station's scale.
+// A station's scale weighs in whole increments, and `precision` is the weight of one.
 pub data Station { name: Name, kind: Kind, precision: Amount }
 
 // A random number that stands for one TCP connection.

@@ -241,7 +241,7 @@ pub fn Batch.confirm_pour(edit self, step: Int, weight: Weight, precision: Amoun
   claim if succeeds { has_new_weight(old self, self, precision) }
   claim if fails { self == old self }
 
-  @check_report(step, :pouring, precision)
+  @validate_report(step, :pouring, precision)
   @recent.add(precision)
   @settle(weight)
 }
@@ -280,7 +280,7 @@ pub fn Batch.confirm_weighing(edit self, step: Int, contents: Weight, precision:
   claim if succeeds { has_new_weight(old self, self, precision) }
   claim if fails { self == old self }
 
-  @check_report(step, :weighing, precision)
+  @validate_report(step, :weighing, precision)
   allowed_miss = @recent.allowed_miss(precision)
   @recent.add(precision)
   gain = contents - @bottle.expected_weight()
@@ -300,7 +300,7 @@ pub fn Batch.confirm_check(edit self, step: Int, contents: Weight, precision: Am
   claim if succeeds { is_checked(old self, self, contents, precision) }
   claim if fails { self == old self }
 
-  @check_report(step, :weighing, precision)
+  @validate_report(step, :weighing, precision)
   allowed_miss = @recent.allowed_miss(precision)
   @recent = RecentWeights { coarsest_precision: precision, sum_of_precisions: precision }
   @check_for = none
@@ -314,8 +314,9 @@ pub fn Batch.confirm_check(edit self, step: Int, contents: Weight, precision: Am
   @status = if @bottle.can_finish() { :ready } else { :no_room }
 }
 
-// The scale is checked again, since a station can change it after being given a step.
-fn Batch.check_report(self, step: Int, awaited: Status, precision: Amount) {
+// Fails unless the batch is waiting for this report. The scale is judged again, since a station can
+// change it after being given a step.
+fn Batch.validate_report(self, step: Int, awaited: Status, precision: Amount) {
   if step != @steps or @status != awaited { fail Rejection.stale }
   if not @can_be_settled_with(precision) { fail Rejection.coarse }
 }

@@ -126,7 +126,7 @@ pub fn Bottle.can_weigh(self, index: Size, precision: Amount) -> Bool {
   is_precise_enough(precision, @target(@ingredients[index]), @tolerance)
 }
 
-fn Bottle.least(self, ingredient: Ingredient) -> Int {
+fn Bottle.lightest_allowed(self, ingredient: Ingredient) -> Int {
   require ingredient.ordered <= @ordered_size
 
   target = @target(ingredient)
@@ -146,7 +146,7 @@ pub fn Bottle.verdict(self, ingredient: Ingredient) -> Verdict {
 
 // The room that would be left if every short ingredient were brought just within tolerance.
 fn Bottle.spare_room(self) -> Int {
-  @capacity() - @ingredients.sum(it => max(it.poured, @least(it)))
+  @capacity() - @ingredients.sum(it => max(it.poured, @lightest_allowed(it)))
 }
 
 // The room that would be left if every short ingredient were brought up to its target. Any scale
@@ -229,7 +229,7 @@ pub fn Bottle.next_pour(self, precision: Amount, stock: Map<Name, Amount>) -> Po
     if not is_precise_enough(precision, target, @tolerance) { continue }
 
     // In a tight bottle, aim below the target, to leave room for the other ingredients.
-    aim = min(target, @least(ingredient) + @spare_room())
+    aim = min(target, @lightest_allowed(ingredient) + @spare_room())
     if aim - ingredient.poured < precision { continue }
 
     // The others may need coarse scales, so leave room for their whole targets if that's possible.
@@ -241,9 +241,10 @@ pub fn Bottle.next_pour(self, precision: Amount, stock: Map<Name, Amount>) -> Po
 
     // The pour is within its aim, and the spare room allows for all that's already in the bottle.
     prove 0 < increments * precision <= aim - ingredient.poured
-    prove @contents() + @least(ingredient) - ingredient.poured + @spare_room() <= @capacity() by {
-      prove @ingredients.sum(it => max(it.poured, @least(it)) - it.poured)
-        >= @least(ingredient) - ingredient.poured
+    prove @contents() + @lightest_allowed(ingredient) - ingredient.poured + @spare_room()
+        <= @capacity() by {
+      prove @ingredients.sum(it => max(it.poured, @lightest_allowed(it)) - it.poured)
+        >= @lightest_allowed(ingredient) - ingredient.poured
     }
 
     return Pour { ingredient: index, amount: increments * precision }
@@ -256,7 +257,7 @@ pub fn Bottle.next_pour(self, precision: Amount, stock: Map<Name, Amount>) -> Po
 fn Bottle.need_in_increments(self, ingredient: Ingredient, precision: Amount) -> Int {
   require ingredient.ordered <= @ordered_size
 
-  (@least(ingredient) - ingredient.poured).ceil_div(precision) * precision
+  (@lightest_allowed(ingredient) - ingredient.poured).ceil_div(precision) * precision
 }
 
 // **Safe pours.** A pour adds material, and passes neither the limit nor the ingredient's share.
@@ -304,7 +305,7 @@ pub fn Bottle.lowest_limit(self, under_way: Pour?) -> Int {
   if under_way is some(pour) {
     // The spare room already allows for as much as brings the ingredient just within tolerance.
     ingredient = @ingredients[pour.ingredient]
-    needed += max(pour.amount - max(@least(ingredient) - ingredient.poured, 0), 0)
+    needed += max(pour.amount - max(@lightest_allowed(ingredient) - ingredient.poured, 0), 0)
   }
 
   max(@size, needed)
@@ -466,7 +467,8 @@ proof fn smaller_size_needs_less_room(bottle: Bottle, smaller: Int, larger: Int)
     >= Bottle { ..bottle, size: larger }.spare_room()
 
   prove every it in bottle.ingredients {
-    Bottle { ..bottle, size: smaller }.least(it) <= Bottle { ..bottle, size: larger }.least(it)
+    Bottle { ..bottle, size: smaller }.lightest_allowed(it)
+      <= Bottle { ..bottle, size: larger }.lightest_allowed(it)
   }
 }
 

@@ -111,7 +111,7 @@ proof fn whole_increments_fit_within_targets(bottle: Bottle, scales: Scales) {
     <= bottle.capacity() - bottle.room_beyond_targets()
 
   prove every it in bottle.ingredients {
-    max(it.poured, bottle.least(it)) == lightest_ending(bottle, it)
+    max(it.poured, bottle.lightest_allowed(it)) == lightest_ending(bottle, it)
   }
 
   prove every it in bottle.ingredients {
@@ -136,7 +136,7 @@ proof fn modest_pour_leaves_room(bottle: Bottle, pour: Pour, scales: Scales) {
   claim leaves_room(bottle, pour, scales)
 
   whole_increments_fit_within_targets(bottle, scales)
-  prove bottle.least(ingredient) == lightest_ending(bottle, ingredient)
+  prove bottle.lightest_allowed(ingredient) == lightest_ending(bottle, ingredient)
   prove ingredient.poured + bottle.need_in_increments(ingredient, precision)
     == ending_in_increments(bottle, ingredient, scales)
   prove bottle.ingredients.sum(

@@ -31,48 +31,65 @@ pub type Command =
 pub fn parse(line: [u8]) -> Request {
   text = line.utf8() else fail Rejection.unknown
   words = text.words().list()
-  match words[..] {
-    ["MATERIAL", name] => :command(:define(parse_name(name), []))
-    ["BLEND", name, ..] => :command(:define(parse_name(name), parse_recipe(words[2..])))
-    ["DILUTION", name, material, strength, solvent] => {
+  verb = words.first() else fail Rejection.unknown
+  args = words[1..]
+  match verb {
+    "MATERIAL" => :command(:define(parse_only_name(args), []))
+    "BLEND" => {
+      [name, ..] = args else fail Rejection.args
+      :command(:define(parse_name(name), parse_recipe(args[1..])))
+    }
+    "DILUTION" => {
+      [name, material, strength, solvent] = args else fail Rejection.args
       recipe =
         materials.dilution(parse_name(material), parse_strength(strength), parse_name(solvent))
       :command(:define(parse_name(name), recipe))
     }
-    ["STATION", name, kind, precision] => :command(:register(Station {
-      name: parse_name(name),
-      kind: Kind.from_name(kind) else fail Rejection.bad("kind"),
-      precision: parse_amount(precision),
-    }))
-    ["STOCK", material, weight] => :command(:set_stock(parse_name(material), parse_weight(weight)))
-    ["QUEUE", name, limit, tolerance, ..] => :command(:enqueue(Order {
-      batch: parse_name(name),
-      formula: parse_formula(limit, tolerance, words[4..]),
-    }))
-    ["DILUTE", ..] => :command(:enqueue(parse_diluted_order(words[1..])))
-    ["LIMIT", name, limit] => :command(:set_limit(parse_name(name), parse_amount(limit)))
-    ["CANCEL", name] => :command(:cancel(parse_name(name)))
-    ["NEXT"] => :next(0s)
-    ["NEXT", seconds] => :next(parse_wait(seconds))
-    ["DONE", batch, step, weight] =>
-      :command(:acknowledge(parse_report(:pour, batch, step, weight)))
-    ["WEIGHED", batch, step, weight] =>
-      :command(:acknowledge(parse_report(:bottle, batch, step, weight)))
-    ["BATCHES"] => :query(:batches)
-    ["RECORD", name] => :query(:record(parse_name(name)))
-    ["PREVIEW", ..] => :query(:preview(parse_diluted_order(words[1..])))
-    ["HISTORY", name] => :query(:history(parse_name(name), 0))
-    ["HISTORY", name, after] => :query(:history(parse_name(name), parse_number(after, "step")))
-    ["INVENTORY", name] => :query(:inventory(parse_name(name)))
-    ["SHOW", name] => :query(:show(parse_name(name)))
-    [word, ..] if is_command(word) => fail Rejection.args
+    "STATION" => :command(:register(parse_station(args)))
+    "STOCK" => {
+      [material, weight] = args else fail Rejection.args
+      :command(:set_stock(parse_name(material), parse_weight(weight)))
+    }
+    "QUEUE" => :command(:enqueue(parse_order(args)))
+    "DILUTE" => :command(:enqueue(parse_diluted_order(args)))
+    "LIMIT" => {
+      [name, limit] = args else fail Rejection.args
+      :command(:set_limit(parse_name(name), parse_amount(limit)))
+    }
+    "CANCEL" => :command(:cancel(parse_only_name(args)))
+    "NEXT" => match args {
+      [] => :next(0s)
+      [seconds] => :next(parse_wait(seconds))
+      else => fail Rejection.args
+    }
+    "DONE" => :command(:acknowledge(parse_report(:pour, args)))
+    "WEIGHED" => :command(:acknowledge(parse_report(:bottle, args)))
+    "BATCHES" => if args.is_empty() { :query(:batches) } else { fail Rejection.args }
+    "RECORD" => :query(:record(parse_only_name(args)))
+    "PREVIEW" => :query(:preview(parse_diluted_order(args)))
+    "HISTORY" => match args {
+      [name] => :query(:history(parse_name(name), 0))
+      [name, after] => :query(:history(parse_name(name), parse_number(after, "step")))
+      else => fail Rejection.args
+    }
+    "INVENTORY" => :query(:inventory(parse_only_name(args)))
+    "SHOW" => :query(:show(parse_only_name(args)))
     else => fail Rejection.unknown
   }
 }
 
-fn is_command(word: Str) -> Bool {
-  word is "MATERIAL" | "BLEND" | "DILUTION" | "SHOW" | "STATION" | "STOCK" | "INVENTORY" | "QUEUE"
-    | "BATCHES" | "RECORD" | "NEXT" | "DONE" | "WEIGHED" | "LIMIT" | "CANCEL" | "HISTORY"
+fn parse_only_name(args: [Str]) -> Name {
+  [name] = args else fail Rejection.args
+  parse_name(name)
+}
+
+fn parse_station(args: [Str]) -> Station {
+  [name, kind, precision] = args else fail Rejection.args
+  Station {
+    name: parse_name(name),
+    kind: Kind.from_name(kind) else fail Rejection.bad("kind"),
+    precision: parse_amount(precision),
+  }
 }
 
 fn parse_formula(limit: Str, tolerance: Str, amounts: [Str]) -> Formula {
@@ -83,16 +100,22 @@ fn parse_formula(limit: Str, tolerance: Str, amounts: [Str]) -> Formula {
   }
 }
 
-fn parse_diluted_order(words: [Str]) -> Order {
-  [name, limit, tolerance, solvent, least, ..] = words else fail Rejection.args
+fn parse_order(args: [Str]) -> Order {
+  [name, limit, tolerance, ..] = args else fail Rejection.args
+  Order { batch: parse_name(name), formula: parse_formula(limit, tolerance, args[3..]) }
+}
+
+fn parse_diluted_order(args: [Str]) -> Order {
+  [name, limit, tolerance, solvent, least, ..] = args else fail Rejection.args
   Order {
     batch: parse_name(name),
-    formula: parse_formula(limit, tolerance, words[5..]),
+    formula: parse_formula(limit, tolerance, args[5..]),
     diluting: Diluting { solvent: parse_name(solvent), least: parse_weight(least) },
   }
 }
 
-fn parse_report(weighed: Weighed, batch: Str, step: Str, weight: Str) -> Report {
+fn parse_report(weighed: Weighed, args: [Str]) -> Report {
+  [batch, step, weight] = args else fail Rejection.args
   Report {
     weighed,
     batch: parse_name(batch),

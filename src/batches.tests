@@ -1,6 +1,6 @@
 // Makes a batch on scales that round to their steps, and compares its record with what really went
 // in. Nothing here knows when the server has a bottle weighed, or how it uses the weight.
-import ./lab { Lab }
+import ./lab { IngredientLine, ingredients_in, Lab, number }
 
 const precisions = [1, 10, 50]
 
@@ -27,17 +27,9 @@ fn Workshop.new() -> Workshop {
   Workshop { server }
 }
 
-fn number(word: Str) -> Int { word.to_int() else panic("that's a number") }
-
-// Returns what the record allows an ingredient to miss by, and what it says was poured.
-fn Workshop.recorded(edit self, material: Str) -> (Int, Int) {
-  record = @server.send("RECORD t")
-  for line in record.lines() {
-    words = line.words().list()
-    if line.starts_with("ingredient {material} ") { return (number(words[5]), number(words[7])) }
-  }
-
-  panic("that's an ingredient")
+fn Workshop.recorded(edit self, material: Str) -> IngredientLine {
+  ingredients_in(@server.send("RECORD t")).first_where(it => it.material == material)
+    else panic("that's an ingredient")
 }
 
 fn Workshop.read_scale(edit self, scale: Int, weight: Int) -> Int {
@@ -55,7 +47,7 @@ fn Workshop.change_scale(edit self, station: Int, scale: Int) {
 // may be to blame if the wrong weight is counted, and the bottle never seems to have been spilled.
 fn Workshop.settle(edit self, station: Int, report: Str) {
   (material, real_weight) = @in_doubt.take() else panic("there's a pour to settle")
-  (allowed, before) = @recorded(material)
+  IngredientLine { allowed, poured: before, .. } = @recorded(material)
   var excusable = 0
   for scale, precision in precisions {
     if precision <= allowed { excusable += @errors[scale] }
@@ -63,7 +55,7 @@ fn Workshop.settle(edit self, station: Int, report: Str) {
 
   reply = @server.send(report, station)
   expect reply.starts_with("OK") and not reply.starts_with("OK spilled")
-  expect (@recorded(material).1 - before - real_weight).abs() <= excusable
+  expect (@recorded(material).poured - before - real_weight).abs() <= excusable
 }
 
 type StationNumber = Int where 0 <= it <= 2

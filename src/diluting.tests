@@ -1,7 +1,7 @@
 // Dilutes formulas from drawn catalogs, and compares the outcome with a model that follows the
 // rules in NOTES.md in exact fractions.
 import big { Nat }
-import ./lab { Lab }
+import ./lab { ingredients_in, Lab }
 
 // ## Fractions
 
@@ -206,10 +206,9 @@ fn Model.dilute(edit self, formula: [(Int, Int)]) -> Text? {
 // By each material's position, with 0 for one that isn't an ingredient.
 fn Model.targets_in(self, record: Str) -> List<Int> {
   var targets = List.filled(@entries.size, 0)
-  for line in record.lines() {
-    ["ingredient", name, "target", target, ..] = line.words().list() else continue
-    at = names.find(name) else panic("that's a material")
-    targets[at] = target.to_int() else panic("that's a number")
+  for it in ingredients_in(record) {
+    at = names.find(it.material) else panic("that's a material")
+    targets[at] = it.target
     expect @can_pour(at, targets[at])
   }
 

@@ -1,6 +1,6 @@
 // Runs unreliable stations against a model of three real bottles. The model knows only what's said
 // in the protocol and what really went in, and checks the rules in NOTES.md from that.
-import ./lab { Lab }
+import ./lab { Lab, number }
 
 const precisions = [1, 5, 20]
 const percent = 2  // every batch's tolerance
@@ -163,8 +163,6 @@ fn RealLab.queue(edit self, name: Str, order: Str, take expanded: List<(Text, In
   expect @server.send("QUEUE {name} {size + spare} {percent} {order}") == "OK"
   @bottles[name] = RealBottle { formula: Map.of_pairs(expanded), limit: size + spare, size }
 }
-
-fn number(word: Str) -> Int { word.to_int() else panic("that's a number") }
 
 // How far a station's pours went past what's set aside or charged, which the server can't know.
 fn RealLab.unreported_excess(self, station: Int, material: Str) -> Int {

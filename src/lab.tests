@@ -35,3 +35,26 @@ fn respond(edit state: State, line: Str, connection: ConnectionId, now: Moment) 
     :next(_) => commands.next_step(edit state, connection, now) else commands.no_step_reply
   }
 }
+
+// ## Reading replies
+
+pub fn number(word: Str) -> Int { word.to_int() else panic("that's a number") }
+
+pub data IngredientLine { material: Text, target: Int, allowed: Int, poured: Int }
+
+// Reads a record's `ingredient` lines, and expects no material to have two.
+pub fn ingredients_in(record: Str) -> List<IngredientLine> {
+  ingredients = record.lines().filter(it => it.starts_with("ingredient ")).map(line => {
+    [_, material, "target", target, "allowed", allowed, "poured", poured, _] =
+      line.words().list() else panic("that's an ingredient's line: {line}")
+    IngredientLine {
+      material,
+      target: number(target),
+      allowed: number(allowed),
+      poured: number(poured),
+    }
+  })
+
+  expect Set.of(ingredients.map(it => it.material)).size == ingredients.size
+  ingredients
+}

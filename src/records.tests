@@ -1,7 +1,7 @@
 // Queues and pours formulas from drawn catalogs, and compares their records with a model that works
 // in exact fractions. The model knows only what's said in the protocol.
 import big { Integer }
-import ./lab { Lab }
+import ./lab { ingredients_in, Lab, number }
 
 const raw_materials = 3
 
@@ -83,8 +83,6 @@ fn Model.is_near(self, millionths: Int, share: Integer, margin: Int) -> Bool {
   @scale.mul_int(millionths).sub(share.mul_int(1_000_000)).abs().compare(@scale.mul_int(margin)) < 0
 }
 
-fn number(word: Str) -> Int { word.to_int() else panic("that's a number") }
-
 fn position_of(material: Str) -> Int { number(material.trim_prefix("m")) }
 
 // Reads a number with up to six decimal places.
@@ -93,12 +91,12 @@ fn millionths(word: Str) -> Int {
   number("{whole}{(fraction else "").pad_end(6, '0')}")
 }
 
-// Returns one column of the record's lines of this kind, in millionths, by the material's position.
-fn column(record: Str, kind: Str, index: Int) -> Map<Int, Int> {
+// Returns one column of the record's `raw` lines, in millionths, by the material's position.
+fn raw_column(record: Str, index: Int) -> Map<Int, Int> {
   var values = Map<Int, Int>()
   for line in record.lines() {
     words = line.words().list()
-    if words[0] != kind { continue }
+    if words[0] != "raw" { continue }
     at = position_of(words[1])
     expect not values.has(at)
     values[at] = millionths(words[index].trim_suffix("%"))
@@ -108,7 +106,7 @@ fn column(record: Str, kind: Str, index: Int) -> Map<Int, Int> {
 }
 
 fn Model.check_ingredients(self, record: Str, formula: [(Int, Int)]) {
-  targets = column(record, "ingredient", 3)
+  targets = Map.of(ingredients_in(record), it => (position_of(it.material), 1_000_000 * it.target))
   expect targets.values().sum() == 1_000_000 * formula.sum(it => it.1)
 
   // A premix of just under 2 mg may be rounded either way, so the server's choice is followed.
@@ -123,8 +121,8 @@ fn Model.check_ingredients(self, record: Str, formula: [(Int, Int)]) {
 }
 
 fn Model.check_raw_lines(self, record: Str, poured: [(Int, Int)]) {
-  weights = column(record, "raw", 2)
-  percents = column(record, "raw", 3)
+  weights = raw_column(record, 2)
+  percents = raw_column(record, 3)
   contents = poured.sum(it => it.1)
   expect weights.values().sum() == 1_000_000 * contents and record.contains(" contents {contents} ")
   for at, share in @shares(poured, (_, _) => false) {

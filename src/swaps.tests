@@ -1,4 +1,4 @@
-import ./lab { Lab }
+import ./lab { ingredients_in, Lab }
 
 const shelf: List<Str> = [
   "MATERIAL dpg",
@@ -28,11 +28,7 @@ fn outcome_of(request: Str, setup: [Str] = []) -> Text {
   record = if reply == "OK" { lab.send("RECORD t") } else { reply }
   expect preview is none or preview == record
   if reply != "OK" { return reply }
-  targets = record.lines().filter_map(line => {
-    ["ingredient", material, "target", target, ..] = line.words().list() else return none
-    "{material} {target}"
-  })
-
+  targets = ingredients_in(record).map(it => "{it.material} {it.target}")
   (targets + record.lines().filter(it => it.starts_with("swap ")).map(it => Text(it))).join(", ")
 }
 

@@ -16,6 +16,10 @@ fn send(connection: Str, request: Str) -> Text {
   write_bytes(connection, "{request}\n", 10s).bytes().utf8_lossy().trim_end()
 }
 
+fn expect_ok(connection: Str, requests: [Str]) {
+  for request in requests { expect send(connection, request) == "OK" }
+}
+
 test "a material survives a power failure" {
   with_server(() => {
     expect send("chemist", "SHOW iris") == "ERR missing iris"
@@ -63,25 +67,27 @@ fn receive(connection: Str) -> Text {
 
 // Registers a machine on a connection of the same name, with 10 g of rose.
 fn add_machine(name: Str) {
-  for request in ["MATERIAL rose", "STATION {name} machine 1", "STOCK rose 10000"] {
-    expect send(name, request) == "OK"
-  }
+  expect_ok(name, ["MATERIAL rose", "STATION {name} machine 1", "STOCK rose 10000"])
 }
 
 const trial = "QUEUE t 2000 1 rose 1000"
 
+// Leaves m1 with the trial's pour to report.
+fn begin_first_pour() {
+  add_machine("m1")
+  expect send("chemist", trial) == "OK"
+  expect send("m1", "NEXT") == "POUR t 1 rose 1000"
+}
+
 // Leaves batch t with a 50 mg machine's dpg in it, and its rose for m1 to pour.
 fn pour_on_coarse_scale() {
   add_machine("m1")
-  for request in [
+  expect_ok("big", [
     "MATERIAL dpg",
     "STATION big machine 50",
     "STOCK dpg 100000",
     "QUEUE t 15000 1 dpg 10000 rose 100",
-  ] {
-    expect send("big", request) == "OK"
-  }
-
+  ])
   expect send("big", "NEXT") == "POUR t 1 dpg 10000"
   expect send("big", "DONE t 1 10000") == "OK ready 10100"
 }
@@ -89,14 +95,12 @@ fn pour_on_coarse_scale() {
 // Gives m1 what it needs to pour a trace of rose from its dilution.
 fn stock_a_dilution() {
   add_machine("m1")
-  for request in [
+  expect_ok("m1", [
     "MATERIAL dpg",
     "DILUTION rose-10 rose 10 dpg",
     "STOCK dpg 10000",
     "STOCK rose-10 10000",
-  ] {
-    expect send("m1", request) == "OK"
-  }
+  ])
 }
 
 const trace_order = "t 15000 2 dpg 0 rose 5 dpg 3995"
@@ -128,9 +132,8 @@ test "a waiting station gets a batch when it's queued, or IDLE when its time is 
 
 test "when a machine dies in mid-pour, a waiting one is told to weigh the bottle" {
   with_server(() => {
-    for name in ["m1", "m2"] { add_machine(name) }
-    expect send("chemist", trial) == "OK"
-    expect send("m1", "NEXT") == "POUR t 1 rose 1000"
+    add_machine("m2")
+    begin_first_pour()
     close("m1")
 
     expect send("m2", "NEXT 600") == ""
@@ -146,7 +149,7 @@ test "when a machine dies in mid-pour, a waiting one is told to weigh the bottle
 test "a waiting station gets another batch once its unconfirmed pour is found not to have gone in" {
   with_server(() => {
     for name in ["m1", "m2"] { add_machine(name) }
-    for request in [trial, "QUEUE u 2000 1 rose 1000"] { expect send("chemist", request) == "OK" }
+    expect_ok("chemist", [trial, "QUEUE u 2000 1 rose 1000"])
     expect send("m1", "STOCK rose 1000") == "OK"
     expect send("m1", "NEXT") == "POUR t 1 rose 1000"
     wait(2m)
@@ -175,10 +178,7 @@ test "a waiting station gets a pour as soon as another is found to be jammed" {
 // Leaves batch t with its rose 10 mg heavy, and its 3,000 mg of dpg for m1 to pour.
 fn pour_a_little_heavy() {
   add_machine("m1")
-  for request in ["MATERIAL dpg", "STOCK dpg 10000", "QUEUE t 4200 1 rose 1000 dpg 3000"] {
-    expect send("m1", request) == "OK"
-  }
-
+  expect_ok("m1", ["MATERIAL dpg", "STOCK dpg 10000", "QUEUE t 4200 1 rose 1000 dpg 3000"])
   expect send("m1", "NEXT") == "POUR t 1 rose 1000"
   expect send("m1", "DONE t 1 1010") == "OK ready 4000"
 }
@@ -269,9 +269,8 @@ test "when stations ask at once, only one gets the pour" {
 
 test "when a late report races a reweighing, just one of them wins" {
   with_server(() => {
-    for name in ["m1", "m2"] { add_machine(name) }
-    expect send("chemist", trial) == "OK"
-    expect send("m1", "NEXT") == "POUR t 1 rose 1000"
+    add_machine("m2")
+    begin_first_pour()
     wait(2m)
     replies = simulate(
       only: [],
@@ -284,9 +283,7 @@ test "when a late report races a reweighing, just one of them wins" {
 
 test "when a report races a cancel, the pour comes off the stock once" {
   with_server(() => {
-    add_machine("m1")
-    expect send("chemist", trial) == "OK"
-    expect send("m1", "NEXT") == "POUR t 1 rose 1000"
+    begin_first_pour()
     (report, cancel) = simulate(
       only: [],
       () => tasks.all(() => send("m1", "DONE t 1 400"), () => send("chemist", "CANCEL t")),
@@ -356,9 +353,7 @@ test "whatever fails, a pour that a station heard of isn't repeated without a we
 
 test "whatever fails, an accepted weight is kept, and one that's sent again counts once" {
   with_server(() => {
-    add_machine("m1")
-    expect send("chemist", trial) == "OK"
-    expect send("m1", "NEXT") == "POUR t 1 rose 1000"
+    begin_first_pour()
     reply = simulate(() => send("m1", "DONE t 1 400"))
 
     expect send("again", "STATION m1 machine 1") == "OK"
@@ -374,9 +369,8 @@ test "whatever fails, an accepted weight is kept, and one that's sent again coun
 
 test "whatever fails, a weighing counts once, in the bottle and in the pourer's stock" {
   with_server(() => {
-    for name in ["m1", "m2"] { add_machine(name) }
-    expect send("chemist", trial) == "OK"
-    expect send("m1", "NEXT") == "POUR t 1 rose 1000"
+    add_machine("m2")
+    begin_first_pour()
     wait(2m)
     expect send("m2", "NEXT") == "WEIGH t 2"
     reply = simulate(() => send("m2", "WEIGHED t 2 400"))
@@ -397,9 +391,7 @@ test "whatever fails, a weighing counts once, in the bottle and in the pourer's 
 
 test "whatever fails, a cancel that's sent again takes its pour off the stock once" {
   with_server(() => {
-    add_machine("m1")
-    expect send("chemist", trial) == "OK"
-    expect send("m1", "NEXT") == "POUR t 1 rose 1000"
+    begin_first_pour()
     _ = simulate(() => send("chemist", "CANCEL t"))
 
     expect send("again", "CANCEL t") == "OK"
@@ -409,9 +401,7 @@ test "whatever fails, a cancel that's sent again takes its pour off the stock on
 
 test "whatever fails, a report that was told that it's stale or in conflict is in the record" {
   with_server(() => {
-    add_machine("m1")
-    expect send("chemist", trial) == "OK"
-    expect send("m1", "NEXT") == "POUR t 1 rose 1000"
+    begin_first_pour()
     (earlier, refusal) = each(("NEXT", "ERR stale"), ("DONE t 1 1000", "ERR conflict 1000"))
     expect not send("m1", earlier).starts_with("ERR")
     reply = simulate(() => send("m1", "DONE t 1 400"))
@@ -465,15 +455,12 @@ test "a check and its offset survive a restart between any two requests" {
 test "the scale that a step was given on survives a restart" {
   with_server(() => {
     add_machine("m1")
-    for request in [
+    expect_ok("m1", [
       "MATERIAL dpg",
       "STOCK dpg 50000",
       "QUEUE t 15000 1 dpg 10000 rose 100",
       "STATION m1 machine 50",
-    ] {
-      expect send("m1", request) == "OK"
-    }
-
+    ])
     expect send("m1", "NEXT") == "POUR t 1 dpg 10000"
 
     power_loss()

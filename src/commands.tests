@@ -1,4 +1,4 @@
-import ./lab { Lab }
+import ./lab { bench_lab, Lab, lab_in_mid_pour, musk_10, tight_trial, trial }
 
 // ## Materials
 
@@ -80,22 +80,9 @@ test "there can be a thousand stations, and then only those can register" {
 
 // ## Queueing
 
-// Connection 0 is a hand station, precise to 1 mg, with plenty of rose and musk-10.
-fn stocked_lab(lines: [Str] = []) -> Lab {
-  setup: List<Str> = [
-    "MATERIAL rose",
-    "MATERIAL musk",
-    "MATERIAL dpg",
-    "DILUTION musk-10 musk 10 dpg",
-    "STATION bench hand 1",
-    "STOCK rose 50000",
-    "STOCK musk-10 50000",
-  ]
-  Lab(setup + lines)
-}
-
 test "a queued batch has a record of its targets" {
-  var lab = stocked_lab(["QUEUE z 5000 0.5 rose 3000 musk-10 1000", "QUEUE a 200 1 rose 200"])
+  var lab =
+    bench_lab(musk_10 + ["QUEUE z 5000 0.5 rose 3000 musk-10 1000", "QUEUE a 200 1 rose 200"])
   expect lab.send("BATCHES") == "OK 2\nz ready\na ready"
   expect lab.send("RECORD z") == """
     OK 4
@@ -107,7 +94,7 @@ test "a queued batch has a record of its targets" {
 }
 
 test "a batch that can't be queued is told why" {
-  var lab = stocked_lab(["QUEUE a 200 1 rose 200"])
+  var lab = bench_lab(musk_10 + ["QUEUE a 200 1 rose 200"])
   for (line, reply) in [
     ("QUEUE a 200 1 rose 200", "ERR exists a"),
     ("QUEUE b 200 1", "ERR args"),
@@ -124,7 +111,7 @@ test "a batch that can't be queued is told why" {
 }
 
 test "a request to dilute is refused for its name, its solvent, its total and then its materials" {
-  var lab = bench_lab()
+  var lab = bench_lab([tight_trial])
   verb = each("DILUTE", "PREVIEW")
   lab.expect_replies([
     ("{verb} t 100 1 ipm 0 iris 500", "ERR exists t"),
@@ -135,7 +122,7 @@ test "a request to dilute is refused for its name, its solvent, its total and th
 }
 
 test "planning rounds a station's stock down to a multiple of its precision" {
-  var lab = bench_lab("STATION bench hand 10")
+  var lab = bench_lab(["STATION bench hand 10"])
   lab.expect_replies([
     ("STOCK rose 999", "OK"),
     ("QUEUE t 2000 1 rose 1000", "OK"),
@@ -153,10 +140,8 @@ test "planning rounds a station's stock down to a multiple of its precision" {
 
 // ## Pouring
 
-const trial = "QUEUE t 5000 1 rose 3000 musk-10 1000"
-
 test "an overshoot enlarges the batch, and the record has what really went in" {
-  var lab = stocked_lab([trial])
+  var lab = bench_lab(musk_10 + ["QUEUE t 5000 1 rose 3000 musk-10 1000"])
   lab.expect_replies([
     ("NEXT", "POUR t 1 musk-10 1000"),
     ("DONE t 1 1004", "OK ready 4000"),
@@ -166,7 +151,7 @@ test "an overshoot enlarges the batch, and the record has what really went in" {
     ("DONE t 3 95", "OK passed 4400"),
     ("NEXT", "IDLE"),
     ("BATCHES", "OK 0"),
-    ("INVENTORY bench", "OK 2\nmusk-10 48901\nrose 46700"),
+    ("INVENTORY bench", "OK 3\ndpg 50000\nmusk-10 48901\nrose 46700"),
   ])
   expect lab.send("RECORD t") == """
     OK 7
@@ -181,19 +166,19 @@ test "an overshoot enlarges the batch, and the record has what really went in" {
 }
 
 test "an overshoot that the bottle has no room for ends the batch" {
-  var lab = stocked_lab([trial])
+  var lab = bench_lab([trial])
   weight = each(1_263, 1_000_000_000)
   lab.expect_replies([
-    ("NEXT", "POUR t 1 musk-10 1000"),
+    ("NEXT", "POUR t 1 dpg 1000"),
     ("DONE t 1 {weight}", "OK no_room 4000"),
     ("NEXT", "IDLE"),
   ])
-  expect lab.send("RECORD t").contains("musk-10 target 1000 allowed 10 poured {weight} over")
+  expect lab.send("RECORD t").contains("dpg target 1000 allowed 10 poured {weight} over")
 }
 
 test "a report counts once, and only from the station that was given the step" {
-  var lab = stocked_lab([trial])
-  expect lab.send("NEXT") == "POUR t 1 musk-10 1000"
+  var lab = bench_lab([trial])
+  expect lab.send("NEXT") == "POUR t 1 dpg 1000"
   lab.expect_replies(
     [
       ("DONE t 1 9", "ERR unregistered"),
@@ -206,24 +191,24 @@ test "a report counts once, and only from the station that was given the step" {
     ("DONE t 2 400", "ERR step"),
     ("DONE u 1 400", "ERR missing u"),
     ("DONE t 1 400", "OK ready 4000"),
-    ("NEXT", "POUR t 2 musk-10 600"),
+    ("NEXT", "POUR t 2 dpg 600"),
     ("DONE t 1 400", "OK pouring 4000"),
     ("DONE t 1 401", "ERR conflict 400"),
-    ("INVENTORY bench", "OK 2\nmusk-10 49600\nrose 50000"),
+    ("INVENTORY bench", "OK 2\ndpg 49600\nrose 50000"),
   ])
 }
 
 test "each station gets the oldest batch that its stock and precision suit, one pour to a bottle" {
-  var lab = stocked_lab([trial, "QUEUE small 900 1 rose 900", "QUEUE large 2000 1 rose 2000"])
-  expect lab.send("NEXT") == "POUR t 1 musk-10 1000"
+  var lab = bench_lab([trial, "QUEUE small 900 1 rose 900", "QUEUE large 2000 1 rose 2000"])
+  expect lab.send("NEXT") == "POUR t 1 dpg 1000"
   lab.expect_replies(
     [
       ("STATION doser machine 10", "OK"),
-      ("STOCK musk-10 5000", "OK"),
+      ("STOCK dpg 5000", "OK"),
       ("STOCK rose 1505", "OK"),
       ("NEXT", "POUR large 1 rose 1500"),
       ("DONE large 1 1510", "OK ready 2000"),
-      ("INVENTORY doser", "OK 1\nmusk-10 5000"),
+      ("INVENTORY doser", "OK 1\ndpg 5000"),
       ("NEXT", "IDLE"),
     ],
     on: 1,
@@ -231,8 +216,8 @@ test "each station gets the oldest batch that its stock and precision suit, one 
 }
 
 test "a bottle stays for a minute with a station that has more to pour into it" {
-  var lab = stocked_lab([trial])
-  lab.expect_replies([("NEXT", "POUR t 1 musk-10 1000"), ("DONE t 1 1000", "OK ready 4000")])
+  var lab = bench_lab([trial])
+  lab.expect_replies([("NEXT", "POUR t 1 dpg 1000"), ("DONE t 1 1000", "OK ready 4000")])
   lab.expect_replies(
     [("STATION m machine 1", "OK"), ("STOCK rose 4000", "OK"), ("NEXT", "IDLE")],
     on: 1,
@@ -240,12 +225,12 @@ test "a bottle stays for a minute with a station that has more to pour into it" 
   lab.now += 1m
   lab.expect_replies([("NEXT", "POUR t 2 rose 3000"), ("DONE t 2 3300", "OK ready 4400")], on: 1)
 
-  // The machine has no musk-10, so it lets go at once.
-  expect lab.send("NEXT") == "POUR t 3 musk-10 100"
+  // The machine has no dpg, so it lets go at once.
+  expect lab.send("NEXT") == "POUR t 3 dpg 100"
 }
 
 test "a pour that has just been reported isn't set aside, so the rest of the stock keeps the bottle" {
-  var lab = stocked_lab(["STOCK rose 1000", "QUEUE t 2000 1 rose 1000"])
+  var lab = bench_lab(["STOCK rose 1000", "QUEUE t 2000 1 rose 1000"])
   lab.expect_replies([("NEXT", "POUR t 1 rose 1000"), ("DONE t 1 400", "OK ready 1000")])
   lab.expect_replies(
     [("STATION m machine 1", "OK"), ("STOCK rose 4000", "OK"), ("NEXT", "IDLE")],
@@ -255,27 +240,21 @@ test "a pour that has just been reported isn't set aside, so the rest of the sto
 }
 
 test "a station finishes the bottle that it has before it takes an older one" {
-  var lab = stocked_lab([trial, "QUEUE u 5000 1 rose 3000 musk-10 1000"])
+  var lab = bench_lab([trial, "QUEUE u 5000 1 rose 3000 dpg 1000"])
   lab.expect_replies(
-    [
-      ("STATION m machine 1", "OK"),
-      ("STOCK musk-10 1000", "OK"),
-      ("NEXT", "POUR t 1 musk-10 1000"),
-    ],
+    [("STATION m machine 1", "OK"), ("STOCK dpg 1000", "OK"), ("NEXT", "POUR t 1 dpg 1000")],
     on: 1,
   )
-  lab.expect_replies([("NEXT", "POUR u 1 musk-10 1000"), ("DONE u 1 1000", "OK ready 4000")])
+  lab.expect_replies([("NEXT", "POUR u 1 dpg 1000"), ("DONE u 1 1000", "OK ready 4000")])
   expect lab.send("DONE t 1 1000", on: 1) == "OK ready 4000"
   expect lab.send("NEXT") == "POUR u 2 rose 3000"
 }
 
-fn Lab.is_stalled(edit self, batch: Str) -> Bool { @send("RECORD {batch}").lines().has("stalled") }
-
 test "a batch stalls when its stock runs out, and goes on after a refill" {
-  var lab = stocked_lab([trial, "STOCK rose 0"])
+  var lab = bench_lab([trial, "STOCK rose 0"])
   expect not lab.is_stalled("t")
   lab.expect_replies([
-    ("NEXT", "POUR t 1 musk-10 1000"),
+    ("NEXT", "POUR t 1 dpg 1000"),
     ("DONE t 1 1000", "OK ready 4000"),
     ("NEXT", "IDLE"),
   ])
@@ -285,22 +264,22 @@ test "a batch stalls when its stock runs out, and goes on after a refill" {
 }
 
 test "a top-up that only fits in fine steps waits for a fine station" {
-  var lab = stocked_lab(["STATION bench hand 10", "QUEUE t 4000 1 rose 3000 musk-10 1000"])
+  var lab = bench_lab(["STATION bench hand 10", "QUEUE t 4000 1 rose 3000 dpg 1000"])
   lab.expect_replies([
-    ("NEXT", "POUR t 1 musk-10 1000"),
+    ("NEXT", "POUR t 1 dpg 1000"),
     ("DONE t 1 985", "OK ready 4000"),
-    ("STOCK musk-10 0", "OK"),
+    ("STOCK dpg 0", "OK"),
     ("NEXT", "POUR t 2 rose 3000"),
     ("DONE t 2 3008", "OK ready 4000"),
-    ("STOCK musk-10 500", "OK"),
+    ("STOCK dpg 500", "OK"),
     ("NEXT", "IDLE"),
   ])
   expect lab.is_stalled("t")
-  lab.expect_replies([("STATION bench hand 1", "OK"), ("NEXT", "POUR t 3 musk-10 7")])
+  lab.expect_replies([("STATION bench hand 1", "OK"), ("NEXT", "POUR t 3 dpg 7")])
 }
 
 test "in a tight bottle, a fine station leaves room for a coarse one's top-up" {
-  var lab = stocked_lab(["STATION doser machine 10", "STOCK dpg 9000"])
+  var lab = bench_lab(musk_10 + ["STOCK dpg 0", "STATION doser machine 10", "STOCK dpg 9000"])
   lab.expect_replies(
     [("STATION bench hand 1", "OK"), ("QUEUE t 7575 1 dpg 1000 musk-10 3100 rose 3400", "OK")],
     on: 1,
@@ -314,17 +293,6 @@ test "in a tight bottle, a fine station leaves room for a coarse one's top-up" {
 
 // ## Unconfirmed pours
 
-// The bottle has 1,000 mg in it, and the bench has been asked for 3,000 mg of rose.
-fn lab_in_mid_pour() -> Lab {
-  var lab = stocked_lab([trial])
-  lab.expect_replies([
-    ("NEXT", "POUR t 1 musk-10 1000"),
-    ("DONE t 1 1000", "OK ready 4000"),
-    ("NEXT", "POUR t 2 rose 3000"),
-  ])
-  lab
-}
-
 test "a station that lost track of a pour weighs the bottle, which decides what follows" {
   for (contents, outcome, next) in [
     (997, "OK spilled 4000", "IDLE"),
@@ -333,7 +301,7 @@ test "a station that lost track of a pour weighs the bottle, which decides what 
     (1_000, "OK ready 4000", "POUR t 4 rose 3000"),
     (2_200, "OK ready 4000", "POUR t 4 rose 1800"),
     (4_000, "OK passed 4000", "IDLE"),
-    (4_300, "OK ready 4400", "POUR t 4 musk-10 100"),
+    (4_300, "OK ready 4400", "POUR t 4 dpg 100"),
     (5_001, "OK no_room 4000", "IDLE"),
   ] {
     var lab = lab_in_mid_pour()
@@ -342,7 +310,7 @@ test "a station that lost track of a pour weighs the bottle, which decides what 
 }
 
 test "a lost pour's weighing may be light by its own precision and each recent weight's" {
-  var lab = stocked_lab(["STOCK dpg 50000", "MATERIAL hedione", "STOCK hedione 50000"])
+  var lab = bench_lab(["MATERIAL hedione", "STOCK hedione 50000"])
   (weight, outcome, next) =
     each((297, "OK ready 600", "POUR t 5 dpg 300"), (296, "OK spilled 600", "IDLE"))
   lab.expect_replies([
@@ -359,12 +327,12 @@ test "a lost pour's weighing may be light by its own precision and each recent w
 }
 
 test "a station that lost track of a pour weighs that bottle before it goes back to another" {
-  var lab = stocked_lab([trial, "QUEUE u 2000 1 musk-10 1000"])
+  var lab = bench_lab([trial, "QUEUE u 2000 1 dpg 1000"])
   lab.expect_replies([
-    ("NEXT", "POUR t 1 musk-10 1000"),
+    ("NEXT", "POUR t 1 dpg 1000"),
     ("DONE t 1 1000", "OK ready 4000"),
     ("STOCK rose 0", "OK"),
-    ("NEXT", "POUR u 1 musk-10 1000"),
+    ("NEXT", "POUR u 1 dpg 1000"),
     ("STOCK rose 5000", "OK"),
     ("NEXT", "WEIGH u 2"),
     ("WEIGHED u 2 1000", "OK passed 1000"),
@@ -412,7 +380,7 @@ test "what a weighing finds comes out of the stock of the station that poured it
       ("STATION other hand 1", "OK"),
       ("NEXT", "WEIGH t 3"),
       ("WEIGHED t 3 1500", "OK ready 4000"),
-      ("INVENTORY bench", "OK 2\nmusk-10 49000\nrose 49500"),
+      ("INVENTORY bench", "OK 2\ndpg 49000\nrose 49500"),
     ],
     on: 1,
   )
@@ -432,7 +400,7 @@ test "an unconfirmed pour is set aside from its station's stock until it's settl
       ("NEXT", "POUR u 1 rose 500"),
       ("DONE u 1 500", "OK ready 2000"),
       ("NEXT", "IDLE"),
-      ("INVENTORY bench", "OK 2\nmusk-10 49000\nrose 3000"),
+      ("INVENTORY bench", "OK 2\ndpg 49000\nrose 3000"),
     ])
     expect lab.send(settle, on: 1).starts_with("OK")
     expect lab.send("NEXT") == next
@@ -440,12 +408,8 @@ test "an unconfirmed pour is set aside from its station's stock until it's settl
 }
 
 test "stock that's only set aside doesn't stall a batch" {
-  var lab = bench_lab("STOCK rose 1000")
-  lab.expect_replies([
-    ("QUEUE t 2000 1 rose 1000", "OK"),
-    ("QUEUE u 2000 1 rose 1000", "OK"),
-    ("NEXT", "POUR t 1 rose 1000"),
-  ])
+  var lab = bench_lab(["STOCK rose 1000", "QUEUE t 2000 1 rose 1000", "QUEUE u 2000 1 rose 1000"])
+  expect lab.send("NEXT") == "POUR t 1 rose 1000"
   expect not lab.is_stalled("u")
   lab.expect_replies([("DONE t 1 1000", "OK passed 1000"), ("BATCHES", "OK 1\nu ready")])
   expect lab.is_stalled("u")
@@ -458,7 +422,7 @@ test "a late report is accepted if no weighing has been ordered" {
 }
 
 test "a station that has changed to a scale that's too coarse can't settle a pour" {
-  // On a 1 g scale, the empty bottle would look as if it still had its musk-10.
+  // On a 1 g scale, the empty bottle would look as if it still had its dpg.
   var emptied = lab_in_mid_pour()
   emptied.expect_replies([
     ("NEXT", "WEIGH t 3"),
@@ -482,15 +446,9 @@ test "a station that has changed to a scale that's too coarse can't settle a pou
 
 // Connection 0 is a 1 mg bench with the rose, and connection 1 is a 50 mg machine with the dpg.
 fn two_scale_lab(limit: Int = 15_000) -> Lab {
-  var lab = Lab(["MATERIAL dpg", "MATERIAL rose", "STATION bench hand 1", "STOCK rose 1000"])
-  for line in [
-    "STATION big machine 50",
-    "STOCK dpg 100000",
-    "QUEUE t {limit} 1 dpg 10000 rose 100",
-  ] {
-    expect lab.send(line, on: 1) == "OK"
-  }
-
+  var lab = bench_lab(["STOCK dpg 0", "STOCK rose 1000"])
+  lab.expect_ok(["STATION big machine 50", "STOCK dpg 100000"], on: 1)
+  expect lab.send("QUEUE t {limit} 1 dpg 10000 rose 100") == "OK"
   lab
 }
 
@@ -714,27 +672,12 @@ test "a bottle stays with a station whose next pour needs a check, but a lost st
 
 // ## Changing scales in mid-step
 
-// Connection 0 is a 1 mg bench, with 50 g each of rose and dpg.
-fn bench_lab(order: Str = "QUEUE t 4200 1 rose 1000 dpg 3000") -> Lab {
-  Lab([
-    "MATERIAL rose",
-    "MATERIAL dpg",
-    "STATION bench hand 1",
-    "STOCK rose 50000",
-    "STOCK dpg 50000",
-    order,
-  ])
-}
-
-// The bench has been given the dpg on its 50 mg scale, which is too coarse for the rose.
-fn lab_in_coarse_pour() -> Lab {
-  var lab = bench_lab("QUEUE t 15000 1 dpg 10000 rose 100")
-  lab.expect_replies([("STATION bench hand 50", "OK"), ("NEXT", "POUR t 1 dpg 10000")])
-  lab
-}
+// A 50 mg scale will do for its dpg, but is too coarse for its rose.
+const uneven_trial = "QUEUE t 15000 1 dpg 10000 rose 100"
 
 test "a pour that was given on a coarse scale calls for a check, though it's reported on a fine one" {
-  var lab = lab_in_coarse_pour()
+  var lab = bench_lab([uneven_trial, "STATION bench hand 50"])
+  expect lab.send("NEXT") == "POUR t 1 dpg 10000"
   lab.expect_replies([
     ("STATION bench hand 1", "OK"),
     ("DONE t 1 10000", "OK ready 10100"),
@@ -748,7 +691,8 @@ test "a pour that was given on a coarse scale calls for a check, though it's rep
 }
 
 test "a weighing that was given on a coarse scale widens what the next check may miss" {
-  var lab = lab_in_coarse_pour()
+  var lab = bench_lab([uneven_trial, "STATION bench hand 50"])
+  expect lab.send("NEXT") == "POUR t 1 dpg 10000"
   lab.expect_replies([
     ("NEXT", "WEIGH t 2"),
     ("STATION bench hand 1", "OK"),
@@ -759,7 +703,7 @@ test "a weighing that was given on a coarse scale widens what the next check may
 }
 
 test "a scale that a station has only in mid-step doesn't count, unless it reports on that one" {
-  var lab = bench_lab("QUEUE t 15000 1 dpg 10000 rose 100")
+  var lab = bench_lab([uneven_trial])
   (at_report, next) = each((1, "POUR t 2 rose 100"), (50, "WEIGH t 2"))
   lab.expect_replies([
     ("STOCK rose 0", "OK"),
@@ -774,7 +718,8 @@ test "a scale that a station has only in mid-step doesn't count, unless it repor
 }
 
 test "a step that was saved without its scale goes by the one that it's reported on" {
-  var lab = lab_in_coarse_pour()
+  var lab = bench_lab([uneven_trial, "STATION bench hand 50"])
+  expect lab.send("NEXT") == "POUR t 1 dpg 10000"
   _ = lab.state.steps.update(("t", 1), step => { step.precision = none })
   (precision, next) = each((1, "POUR t 2 rose 100"), (50, "WEIGH t 2"))
   lab.expect_replies([
@@ -787,18 +732,9 @@ test "a step that was saved without its scale goes by the one that it's reported
 
 // ## Jams
 
-// Connection 1 is a 1 mg machine, with the same stock as the bench.
-fn lab_with_doser() -> Lab {
-  var lab = bench_lab()
-  for line in ["STATION doser machine 1", "STOCK rose 50000", "STOCK dpg 50000"] {
-    expect lab.send(line, on: 1) == "OK"
-  }
-
-  lab
-}
-
 test "a machine that pours nothing three times running leaves the bottle to another station" {
-  var lab = lab_with_doser()
+  var lab = bench_lab([tight_trial])
+  lab.add_stocked_station("doser machine 1", on: 1)
   lab.expect_replies([("NEXT", "POUR t 1 rose 1000"), ("DONE t 1 1000", "OK ready 4000")], on: 1)
   for step in 2..=4 {
     expect lab.send("INVENTORY doser") == "OK 2\ndpg 50000\nrose 49000"
@@ -815,7 +751,7 @@ test "a machine that pours nothing three times running leaves the bottle to anot
 }
 
 test "only empty pours in a row are a jam, which stalls the batch until there's a recount" {
-  var lab = bench_lab()
+  var lab = bench_lab([tight_trial])
   for at, weight in [0, 0, 400, 0, 0] {
     expect lab.send("NEXT").starts_with("POUR t {at + 1} rose ")
     expect lab.send("DONE t {at + 1} {weight}") == "OK ready 4000"
@@ -840,7 +776,7 @@ test "only empty pours in a row are a jam, which stalls the batch until there's 
 }
 
 test "a station that's still jammed after a recount is taken off the material at once" {
-  var lab = bench_lab()
+  var lab = bench_lab([tight_trial])
   for step in 1..=4 {
     lab.expect_replies([
       ("STOCK rose 5000", "OK"),
@@ -854,7 +790,8 @@ test "a station that's still jammed after a recount is taken off the material at
 // ## Refused reports
 
 test "a report that comes too late is shown in the record, and the batch can still pass" {
-  var lab = lab_with_doser()
+  var lab = bench_lab([tight_trial])
+  lab.add_stocked_station("doser machine 1", on: 1)
   expect lab.send("NEXT", on: 1) == "POUR t 1 rose 1000"
   lab.now += 2m
   lab.expect_replies([("NEXT", "WEIGH t 2"), ("WEIGHED t 2 0", "OK ready 4000")])
@@ -873,7 +810,7 @@ test "a report that comes too late is shown in the record, and the batch can sti
 }
 
 test "a weight that was typed too low is put right by weighing the bottle in place of its top-up" {
-  var lab = bench_lab()
+  var lab = bench_lab([tight_trial])
   lab.expect_replies([
     ("NEXT", "POUR t 1 rose 1000"),
     ("DONE t 1 100", "OK ready 4000"),
@@ -890,7 +827,8 @@ test "a weight that was typed too low is put right by weighing the bottle in pla
 }
 
 test "a record shows each step's latest conflicting weight, even once the batch has ended" {
-  var lab = lab_with_doser()
+  var lab = bench_lab([tight_trial])
+  lab.add_stocked_station("doser machine 1", on: 1)
   lab.expect_replies([
     ("NEXT", "POUR t 1 rose 1000"),
     ("DONE t 1 1000", "OK ready 4000"),
@@ -919,7 +857,7 @@ test "a record shows each step's latest conflicting weight, even once the batch 
 }
 
 test "refused reports follow a record's other notes, in order of step, and only in their own batch" {
-  var lab = bench_lab()
+  var lab = bench_lab([tight_trial])
   for _ in 1..=11 { _ = lab.send("NEXT") }
 
   lab.expect_replies([
@@ -937,19 +875,15 @@ test "refused reports follow a record's other notes, in order of step, and only 
 
 // ## Changing the limit
 
-fn cautious_lab() -> Lab {
-  stocked_lab(["STOCK dpg 50000", "QUEUE t 4200 1 rose 1000 dpg 3000"])
-}
-
 test "anyone can change a limit, which shows in the record but not in the history" {
-  var lab = cautious_lab()
+  var lab = bench_lab([tight_trial])
   lab.expect_replies([("LIMIT t 6000", "OK"), ("LIMIT t 6000", "OK"), ("HISTORY t", "OK 0")], on: 1)
   record = lab.send("RECORD t")
   expect record.lines().has("bottle ordered 4000 size 4000 contents 0 limit 6000 tolerance 1")
 }
 
 test "a higher limit gives an overshoot room, and can come down again as far as the new size" {
-  var lab = cautious_lab()
+  var lab = bench_lab([tight_trial])
   lab.expect_replies([
     ("LIMIT t 6000", "OK"),
     ("NEXT", "POUR t 1 rose 1000"),
@@ -963,7 +897,7 @@ test "a higher limit gives an overshoot room, and can come down again as far as 
 }
 
 test "a higher limit doesn't bring back a batch that ran out of room" {
-  var lab = cautious_lab()
+  var lab = bench_lab([tight_trial])
   lab.expect_replies([
     ("NEXT", "POUR t 1 rose 1000"),
     ("DONE t 1 1100", "OK no_room 4000"),
@@ -973,7 +907,7 @@ test "a higher limit doesn't bring back a batch that ran out of room" {
 }
 
 test "the report of a step that was under way is judged by the new limit" {
-  var pouring = cautious_lab()
+  var pouring = bench_lab([tight_trial])
   pouring.expect_replies([
     ("NEXT", "POUR t 1 rose 1000"),
     ("LIMIT t 6000", "OK"),
@@ -981,7 +915,7 @@ test "the report of a step that was under way is judged by the new limit" {
     ("DONE t 1 1100", "OK ready 4400"),
   ])
 
-  var weighing = cautious_lab()
+  var weighing = bench_lab([tight_trial])
   weighing.expect_replies([
     ("NEXT", "POUR t 1 rose 1000"),
     ("NEXT", "WEIGH t 2"),
@@ -999,7 +933,7 @@ test "a step that's under way keeps its time when the limit changes" {
 }
 
 test "a lower limit leaves an overshoot less room" {
-  var lowered = cautious_lab()
+  var lowered = bench_lab([tight_trial])
   lowered.expect_replies([
     ("LIMIT t 3999", "ERR overflow"),
     ("LIMIT t 4000", "OK"),
@@ -1007,12 +941,12 @@ test "a lower limit leaves an overshoot less room" {
     ("DONE t 1 1040", "OK no_room 4000"),
   ])
 
-  var unchanged = cautious_lab()
+  var unchanged = bench_lab([tight_trial])
   unchanged.expect_replies([("NEXT", "POUR t 1 rose 1000"), ("DONE t 1 1040", "OK ready 4160")])
 }
 
 test "a higher limit doesn't enlarge a batch, but lets a pour reach its target" {
-  var lab = cautious_lab()
+  var lab = bench_lab([tight_trial])
   lab.expect_replies([("NEXT", "POUR t 1 rose 1000"), ("DONE t 1 1060", "OK ready 4200")])
   var unchanged = copy lab
   expect unchanged.send("NEXT") == "POUR t 2 dpg 3140"
@@ -1023,7 +957,7 @@ test "a higher limit doesn't enlarge a batch, but lets a pour reach its target" 
 }
 
 test "a limit that can't be set is told why" {
-  var lab = cautious_lab()
+  var lab = bench_lab([tight_trial])
   lab.expect_replies([
     ("LIMIT t", "ERR args"),
     ("LIMIT t 5000 1", "ERR args"),
@@ -1041,7 +975,7 @@ test "a limit that can't be set is told why" {
 }
 
 test "a limit has to hold an unconfirmed pour, until it's settled" {
-  var lab = cautious_lab()
+  var lab = bench_lab([tight_trial])
   lab.expect_replies([
     ("NEXT", "POUR t 1 rose 1000"),
     ("DONE t 1 1010", "OK ready 4000"),
@@ -1058,21 +992,22 @@ test "a limit has to hold an unconfirmed pour, until it's settled" {
 }
 
 test "a limit has to hold what's in the bottle, and the least that would finish it" {
-  var lab = stocked_lab(["QUEUE t 5000 1 rose 3000 musk-10 1000", "STOCK musk-10 0"])
+  var lab = bench_lab([trial, "STOCK dpg 0"])
   lab.expect_replies([
     ("NEXT", "POUR t 1 rose 3000"),
     ("DONE t 1 3030", "OK ready 4000"),
     ("LIMIT t 4019", "ERR overflow"),
     ("LIMIT t 4020", "OK"),
-    ("STOCK musk-10 1000", "OK"),
-    ("NEXT", "POUR t 2 musk-10 990"),
+    ("STOCK dpg 1000", "OK"),
+    ("NEXT", "POUR t 2 dpg 990"),
     ("DONE t 2 990", "OK passed 4000"),
   ])
 }
 
 test "a limit has to leave room to finish after the pour that's under way" {
-  var lab =
-    stocked_lab(["STOCK dpg 100", "QUEUE t 5000 1 dpg 100 musk-10 1000 rose 3000", "STOCK dpg 0"])
+  var lab = bench_lab(
+    musk_10 + ["STOCK dpg 100", "QUEUE t 5000 1 dpg 100 musk-10 1000 rose 3000", "STOCK dpg 0"]
+  )
   lab.expect_replies([
     ("NEXT", "POUR t 1 musk-10 1000"),
     ("DONE t 1 1010", "OK ready 4100"),
@@ -1128,12 +1063,12 @@ test "a canceled batch gets no more steps, and its record keeps the unconfirmed 
 }
 
 test "a station isn't asked again for what it poured into a canceled batch" {
-  var lab = stocked_lab(["STOCK rose 1000", "QUEUE t 2000 1 rose 1000", "QUEUE u 2000 1 rose 1000"])
+  var lab = bench_lab(["STOCK rose 1000", "QUEUE t 2000 1 rose 1000", "QUEUE u 2000 1 rose 1000"])
   lab.expect_replies([
     ("NEXT", "POUR t 1 rose 1000"),
     ("CANCEL t", "OK"),
     ("NEXT", "IDLE"),
-    ("INVENTORY bench", "OK 1\nmusk-10 50000"),
+    ("INVENTORY bench", "OK 1\ndpg 50000"),
     ("STOCK rose 1000", "OK"),
     ("NEXT", "POUR u 1 rose 1000"),
   ])
@@ -1151,7 +1086,7 @@ test "a pour that's never settled comes off its own station's stock, once" {
   lab.expect_replies([
     ("DONE t 2 3000", "ERR stale"),
     ("BATCHES", "OK 0"),
-    ("INVENTORY bench", "OK 2\nmusk-10 49000\nrose 47000"),
+    ("INVENTORY bench", "OK 2\ndpg 49000\nrose 47000"),
     ("INVENTORY other", "OK 1\nrose 7000"),
   ])
 }
@@ -1161,7 +1096,7 @@ test "a pour that's never settled takes a count to no less than 0" {
   lab.expect_replies([
     ("STOCK rose 2999", "OK"),
     ("CANCEL t", "OK"),
-    ("INVENTORY bench", "OK 1\nmusk-10 49000"),
+    ("INVENTORY bench", "OK 1\ndpg 49000"),
   ])
 }
 
@@ -1183,14 +1118,14 @@ test "the history lists each step and its report" {
   ])
   expect lab.send("HISTORY t") == """
     OK 3
-    1 1970-01-01T00:00:00.000Z bench pour musk-10 1000 reported 1000
+    1 1970-01-01T00:00:00.000Z bench pour dpg 1000 reported 1000
     2 1970-01-01T00:00:00.000Z bench pour rose 3000 unreported
     3 1970-01-01T00:05:00.000Z bench weigh reported 4001
     """
 }
 
 test "a long history comes in pages" {
-  var lab = stocked_lab([trial])
+  var lab = bench_lab([trial])
   for _ in 0..1_001 { _ = lab.send("NEXT") }
 
   expect lab.send("HISTORY t").starts_with("OK 1000\n1 ")
@@ -1201,6 +1136,8 @@ test "a long history comes in pages" {
 // ## Odd input
 
 test "every command has an answer for extreme numbers" {
+  var start = lab_in_mid_pour()
+  start.expect_ok(musk_10 + [each("STOCK dpg 0", "STOCK dpg 49000")])
   extremes: List<Str> = ["0", "1", "50", "1e-4", "1e999", "1000000000", "9223372036854775807"]
   for first in extremes {
     for second in extremes {
@@ -1216,7 +1153,7 @@ test "every command has an answer for extreme numbers" {
         "DONE t {first} {second}",
         "DONE t 2 {second}",
       ] {
-        var lab = lab_in_mid_pour()
+        var lab = copy start
         for request in [line, "RECORD t", "NEXT", "WEIGHED t 3 {first}", "RECORD t", "NEXT"] {
           expect lab.send(request).cut(' ').0 is "OK" | "ERR" | "POUR" | "WEIGH" | "IDLE"
         }

@@ -10,8 +10,7 @@ pub type Lab { pub state: State = State {}, pub now: Moment = Moment.epoch() }
 // Returns a lab that has accepted each of these requests.
 pub fn Lab.new(lines: [Str]) -> Lab {
   var lab = Lab {}
-  for line in lines { expect lab.send(line).starts_with("OK") }
-
+  lab.expect_ok(lines)
   lab
 }
 
@@ -28,6 +27,10 @@ pub fn Lab.expect_replies(edit self, exchanges: [(Str, Str)], on: Int = 0) {
   for (line, reply) in exchanges { expect @send(line, on) == reply }
 }
 
+pub fn Lab.expect_ok(edit self, lines: [Str], on: Int = 0) {
+  for line in lines { expect @send(line, on) == "OK" }
+}
+
 fn respond(edit state: State, line: Str, connection: ConnectionId, now: Moment) -> Text {
   match protocol.parse(line) {
     :query(query) => queries.run(state, query)
@@ -36,7 +39,46 @@ fn respond(edit state: State, line: Str, connection: ConnectionId, now: Moment) 
   }
 }
 
+// ## The usual lab
+
+pub const trial = "QUEUE t 5000 1 rose 3000 dpg 1000"
+pub const tight_trial = "QUEUE t 4200 1 rose 1000 dpg 3000"
+
+// These give a station a third material, which is a premix.
+pub const musk_10: List<Str> = [
+  "MATERIAL musk",
+  "DILUTION musk-10 musk 10 dpg",
+  "STOCK musk-10 50000",
+]
+
+// Connection 0 is a 1 mg bench with 50 g each of rose and dpg, and has then sent these requests.
+pub fn bench_lab(lines: [Str]) -> Lab {
+  var lab = Lab(["MATERIAL rose", "MATERIAL dpg"])
+  lab.add_stocked_station("bench hand 1", on: 0)
+  lab.expect_ok(lines)
+  lab
+}
+
+pub fn Lab.add_stocked_station(edit self, station: Str, on: Int) {
+  @expect_ok(["STATION {station}", "STOCK rose 50000", "STOCK dpg 50000"], on)
+}
+
+// The trial's bottle has its 1,000 mg of dpg, and the bench has been asked for 3,000 mg of rose.
+pub fn lab_in_mid_pour() -> Lab {
+  var lab = bench_lab([trial])
+  lab.expect_replies([
+    ("NEXT", "POUR t 1 dpg 1000"),
+    ("DONE t 1 1000", "OK ready 4000"),
+    ("NEXT", "POUR t 2 rose 3000"),
+  ])
+  lab
+}
+
 // ## Reading replies
+
+pub fn Lab.is_stalled(edit self, batch: Str) -> Bool {
+  @send("RECORD {batch}").lines().has("stalled")
+}
 
 pub fn number(word: Str) -> Int { word.to_int() else panic("that's a number") }
 

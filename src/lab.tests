@@ -74,6 +74,22 @@ pub fn lab_in_mid_pour() -> Lab {
   lab
 }
 
+// Connection 0 is a 1 mg bench with the rose, and connection 1 is a 50 mg machine with the dpg.
+pub fn two_scale_lab(limit: Int = 15_000) -> Lab {
+  var lab = bench_lab(["STOCK dpg 0", "STOCK rose 1000"])
+  lab.expect_ok(["STATION big machine 50", "STOCK dpg 100000"], on: 1)
+  expect lab.send("QUEUE t {limit} 1 dpg 10000 rose 100") == "OK"
+  lab
+}
+
+// The machine has reported 10,000 mg of dpg, and the bench has been told to check the bottle.
+pub fn lab_in_mid_check(limit: Int = 15_000) -> Lab {
+  var lab = two_scale_lab(limit)
+  lab.expect_replies([("NEXT", "POUR t 1 dpg 10000"), ("DONE t 1 10000", "OK ready 10100")], on: 1)
+  expect lab.send("NEXT") == "WEIGH t 2"
+  lab
+}
+
 // ## Reading replies
 
 pub fn Lab.is_stalled(edit self, batch: Str) -> Bool {

@@ -212,7 +212,7 @@ runs the tests, which need Python 3.
 | Overshoots | A batch only ends as `no_room` if no size from its own up to its limit would save it. If whole increments of each ingredient's scale could finish it, exact pours do, so long as the stock lasts and the offset and the limit stay. | Which of the sizes that fit is picked, and topping up an ingredient that's stocked at two different scales, where a very tight bottle can stall. |
 | Limits | `LIMIT` changes only its batch's limit, and an open batch's can always be kept or raised. Room is counted in single milligrams, so a batch that has room can still stall. | That a limit survives a crash. |
 | Stock | A settled pour comes off the station that poured it, and an abandoned one comes off in full. Three empty pours take the count to 0. Apart from reports and cancels, only a station's own `STOCK` changes it. | Finding all of a station's unconfirmed pours, so that it isn't asked for that stock again. |
-| Connections | A `POUR` or `WEIGH` line is a new step for that connection's station. | Reading requests, the text of the other replies and of records, hang-ups, and stations that race. |
+| Connections | A `POUR` or `WEIGH` line is a new step for that connection's station. | Reading requests and getting as far as accepting them, the text of the other replies and of records, hang-ups, and stations that race. |
 
 The proofs trust the store that holds the data, and that this program wrote it. They don't rule out a
 panic, which ends that connection. The tests compare formulas and records with exact fractions, run
